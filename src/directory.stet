@@ -1,0 +1,139 @@
+// The staff directory: who is or was employed, and how to find their records.
+import time { Date }
+import unicode
+
+// These are compared without regard to case or to spaces around them. A blank one is none, so that
+// two blanks never match.
+pub type EmployeeNumber = distinct Text
+pub type Address = distinct Text
+pub type NameKey = distinct Text
+
+pub fn EmployeeNumber.read(text: Str) -> EmployeeNumber? {
+  EmployeeNumber((try nonblank(text)).upper_ascii())
+}
+
+pub fn Address.read(text: Str) -> Address? { Address(unicode.name_key(try nonblank(text))) }
+pub fn NameKey.read(text: Str) -> NameKey? { NameKey(unicode.name_key(try nonblank(text))) }
+
+fn nonblank(text: Str) -> Str? {
+  trimmed = unicode.trim(text)
+  if trimmed.is_empty() { none } else { trimmed }
+}
+
+// `end` is the last day of work.
+pub data Employment { start: Date, end: Date? }
+
+// An employment that hasn't begun is open too, so that someone who is due back isn't a leaver.
+pub fn Employment.is_open(self, today: Date) -> Bool { not (@end is some(end) and end < today) }
+
+// One that ends before it starts is neither open nor over. That's what a rehire looks like when
+// the start date was updated and the old end date was left.
+pub fn Employment.is_over(self, today: Date) -> Bool { @end is some(end) and @start <= end < today }
+
+// `until` is the last day that a past address was the person's.
+pub data Email { address: Address, until: Date? }
+
+// Records with the same employee number are one person. A record with none is a person by itself.
+pub type PersonId = numbered(EmployeeNumber) | unnumbered(record_id: Text)
+
+pub data Record {
+  person: PersonId,
+  name: Text,
+  name_key: NameKey?,
+  emails: List<Email>,
+  employments: List<Employment>,
+}
+
+pub fn Record.is_employed(self, today: Date) -> Bool { @employments.any(job => job.is_open(today)) }
+
+pub fn Record.has_left(self, today: Date) -> Bool {
+  not @employments.is_empty() and @employments.all(job => job.is_over(today))
+}
+
+pub fn Record.has_address(self, address: Address) -> Bool {
+  @emails.any(email => email.address == address)
+}
+
+// What records can be looked up by.
+pub type Key = person(PersonId) | address(Address) | name(NameKey)
+
+pub spec fn has_key(record: Record, key: Key) -> Bool {
+  match key {
+    :person(id) => record.person == id
+    :address(address) => any email in record.emails { email.address == address }
+    :name(name) => record.name_key == name
+  }
+}
+
+fn Record.keys(self) -> Set<Key> {
+  claim every key: Key { result.has(key) == has_key(self, key) }
+
+  var keys = Set<Key>()
+  keys.add(:person(@person))
+  if @name_key is some(name) { keys.add(:name(name)) }
+  for email in @emails { keys.add(:address(email.address)) }
+  keys
+}
+
+pub type Directory {
+  pub readonly records: List<Record>,
+  pub readonly is_complete: Bool,
+  positions: Map<Key, List<Size>>,
+}
+  // The index finds every record that has a key, and no other.
+  claim every key, found in @positions {
+    every at in found { at < @records.size and has_key(@records[at], key) }
+  }
+  claim every at, record in @records {
+    every key: Key {
+      if has_key(record, key) { @positions.get(key) is some(found) and found.has(at) }
+    }
+  }
+
+pub fn Directory.new(records: [Record], is_complete: Bool) -> Directory {
+  claim result.records == records and result.is_complete == is_complete
+
+  var positions = Map<Key, List<Size>>()
+  for at, record in records {
+    for key in record.keys() { positions.get_or_insert(key, []).push(at) }
+  }
+
+  Directory { records: copy records, is_complete, positions }
+}
+
+pub fn Directory.find(self, key: Key) -> List<Record> {
+  claim every record in result { @records.has(record) and has_key(record, key) }
+  claim every record in @records {
+    if has_key(record, key) { result.has(record) }
+  }
+
+  found = @positions.get(key) else return []
+  found.map(at => @records[at])
+}
+
+// `:employed` has the start of the open employment, and `:left` has the last day of work.
+pub type Standing = employed(since: Date) | left(last_day: Date) | unknown
+
+// Judges a person by all of their records together.
+pub fn Directory.standing(self, person: PersonId, today: Date) -> Standing {
+  claim if result is :left(_) {
+    every record in @records {
+      if record.person == person {
+        every job in record.employments { job.end is some(end) and end < today }
+      }
+    }
+  }
+
+  records = @find(:person(person))
+  jobs = records.flat_map(record => record.employments)
+  if jobs.filter(job => job.is_open(today)).map(job => job.start).min() is some(since) {
+    return :employed(since)
+  }
+
+  if records.all(record => record.has_left(today))
+      and jobs.filter_map(job => job.end).max() is some(last_day) {
+    return :left(last_day)
+  }
+
+  :unknown
+}

@@ -1,0 +1,50 @@
+import ./samples { address, complete, day, numbered, record, today }
+
+fn standing_of(jobs: [Str]) -> Standing {
+  complete([record("E1", "Ann", [], jobs)]).standing(numbered("E1"), today())
+}
+
+test "someone has left only once their last day is over" {
+  expect standing_of(["2015-01-01..2027-02-28"]) == :left(day("2027-02-28"))
+  expect standing_of(["2015-01-01..2027-03-01"]) == :employed(day("2015-01-01"))
+  expect standing_of(["2015-01-01..9999-12-31"]) == :employed(day("2015-01-01"))
+}
+
+test "a rehire is employed, even before their first day back" {
+  expect standing_of(["2024-01-01..", "2015-01-01..2020-01-01"]) == :employed(day("2024-01-01"))
+  expect standing_of(["2015-01-01..2020-01-01", "2027-06-01.."]) == :employed(day("2027-06-01"))
+}
+
+test "someone who left twice has the later last day" {
+  expect standing_of(["2022-01-01..2023-01-01", "2015-01-01..2020-01-01"])
+    == :left(day("2023-01-01"))
+}
+
+test "missing or backward dates don't make a leaver" {
+  expect standing_of([]) == :unknown
+  expect standing_of(["2024-01-01..2020-01-01"]) == :unknown
+}
+
+test "records that share a number are one person" {
+  first = record("E1", "Ann Old", [], ["2015-01-01..2020-01-01"])
+  rehired = complete([first, record(" e1 ", "Ann New", [], ["2024-01-01.."])])
+  expect rehired.standing(numbered("E1"), today()) == :employed(day("2024-01-01"))
+
+  undated = complete([first, record("E1", "Ann New", [], [])])
+  expect undated.standing(numbered("E1"), today()) == :unknown
+}
+
+test "an address finds each record that has had it, once" {
+  john = record("E1", "John", ["JS@x 2018-01-01", "js@x 2020-01-01"], [])
+  jane = record("E2", "Jane", ["js@x"], [])
+  staff = complete([john, record("E3", "Bo", ["bo@x"], []), jane])
+  expect staff.find(:address(address(" Js@X"))) == [john, jane]
+  expect staff.find(:address(address("nobody@x"))).is_empty()
+}
+
+test "a blank is no number, address or name" {
+  blank = each("", " ", "\u{a0}\t")
+  expect EmployeeNumber.read(blank) is none
+  expect Address.read(blank) is none
+  expect NameKey.read(blank) is none
+}
