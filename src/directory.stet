@@ -26,12 +26,14 @@ pub data Employment { start: Date, end: Date? }
 // An employment that hasn't begun is open too, so that someone who is due back isn't a leaver.
 pub fn Employment.is_open(self, today: Date) -> Bool { not (@end is some(end) and end < today) }
 
-// One that ends before it starts is neither open nor over. That's what a rehire looks like when
-// the start date was updated and the old end date was left.
-pub fn Employment.is_over(self, today: Date) -> Bool { @end is some(end) and @start <= end < today }
+// This is what a rehire looks like when the start date was updated and the old end date was left,
+// so such an end can't be trusted.
+pub fn Employment.is_backward(self) -> Bool { @end is some(end) and end < @start }
 
 // `until` is the last day that a past address was the person's.
 pub data Email { address: Address, until: Date? }
+
+pub fn Email.lasts_to(self, day: Date) -> Bool { not (@until is some(until) and until < day) }
 
 // Records with the same employee number are one person. A record with none is a person by itself.
 pub type PersonId = numbered(EmployeeNumber) | unnumbered(record_id: Text)
@@ -44,14 +46,9 @@ pub data Record {
   employments: List<Employment>,
 }
 
-pub fn Record.is_employed(self, today: Date) -> Bool { @employments.any(job => job.is_open(today)) }
-
-pub fn Record.has_left(self, today: Date) -> Bool {
-  not @employments.is_empty() and @employments.all(job => job.is_over(today))
-}
-
-pub fn Record.has_address(self, address: Address) -> Bool {
-  @emails.any(email => email.address == address)
+fn Record.has_left(self, today: Date) -> Bool {
+  not @employments.is_empty()
+    and @employments.all(job => not job.is_open(today) and not job.is_backward())
 }
 
 // What records can be looked up by.
