@@ -108,18 +108,18 @@ pub fn Directory.find(self, key: Key) -> List<Record> {
   found.map(at => @records[at])
 }
 
+// Current employment, as the claims define it: one with no last day, or whose last day isn't past.
+pub spec fn works_here(record: Record, today: Date) -> Bool {
+  any job in record.employments { job.end is none or (job.end is some(end) and end >= today) }
+}
+
 // `:employed` has the start of the open employment, and `:left` has the last day of work.
 pub type Standing = employed(since: Date) | left(last_day: Date) | unknown
 
 // Judges a person by all of their records together.
 pub fn Directory.standing(self, person: PersonId, today: Date) -> Standing {
-  claim if result is :left(_) {
-    every record in @records {
-      if record.person == person {
-        every job in record.employments { job.end is some(end) and end < today }
-      }
-    }
-  }
+  claim (result is :employed(_))
+    == any record in @records { record.person == person and works_here(record, today) }
 
   records = @find(:person(person))
   jobs = records.flat_map(record => record.employments)
