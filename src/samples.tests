@@ -1,5 +1,7 @@
 // Short ways to write the people and accounts that tests need.
 import time { Date }
+import ./accounts { Account }
+import ./linking { Clues }
 import ./directory {
   Address, Directory, Email, EmployeeNumber, Employment, NameKey, PersonId, Record,
 }
@@ -29,3 +31,22 @@ pub fn record(number: Str, name: Str, emails: [Str], jobs: [Str]) -> Record {
 }
 
 pub fn complete(records: [Record]) -> Directory { Directory.new(records, is_complete: true) }
+
+// An account that costs 10 a month, was made in 2016 and was used yesterday.
+pub fn account(id: Str, number: Str = "", email: Str = "", name: Str = "Someone") -> Account {
+  created = day("2016-01-01")
+  Account {
+    id,
+    name,
+    email,
+    clues: Clues {
+      number: EmployeeNumber.read(number),
+      address: Address.read(email),
+      since: created,
+    },
+    created,
+    last_used: day("2027-02-28"),
+    is_suspended: false,
+    monthly_cost: 10,
+  }
+}

@@ -1,0 +1,20 @@
+// An account in the application.
+import time { Date }
+import ./linking { Clues }
+
+pub type Money = Decimal(2)
+
+// The upper limit is only there to keep totals from overflowing.
+pub type Cost = Money where 0 <= it <= 1_000_000_000
+
+// `email` is as the application spells it, for the report. `last_used` is none if it never was.
+pub data Account {
+  id: Text,
+  name: Text,
+  email: Text,
+  clues: Clues,
+  created: Date,
+  last_used: Date?,
+  is_suspended: Bool,
+  monthly_cost: Cost,
+}

@@ -1,0 +1,105 @@
+// Puts each account in one category, and says what removing it could save.
+import time { Date }
+import ./accounts { Account, Cost }
+import ./directory { Directory, works_here }
+import ./linking { points_to }
+import ./ownership { Ownership }
+
+// In the order of the report.
+pub type Category = departed | ownerless | unused | needs_review | keep | closed
+
+// An account is idle if it has gone unused for more than `idle_days`.
+pub data Policy { today: Date, idle_days: Size }
+
+pub data Finding { account: Account, ownership: Ownership, category: Category, saving: Cost }
+
+// The rules that each finding keeps.
+spec fn is_sound(finding: Finding, staff: Directory, today: Date) -> Bool {
+  never_drops_an_employee(finding, staff, today)
+    and is_linked_by_number_or_address(finding, staff)
+    and is_ownerless_only_if_sure(finding, staff)
+    and saves_no_more_than_it_can(finding)
+}
+
+// The person who's listed as departed has no current employment in any of their records, and nor
+// has anyone with the account's number. If a current employee has had its address, it hasn't been
+// used since the leaver's last day.
+spec fn never_drops_an_employee(finding: Finding, staff: Directory, today: Date) -> Bool {
+  if finding.category is not :departed { return true }
+  account = finding.account
+  :left(leaver, last_day) = finding.ownership else return false
+  staff.is_complete and every record in staff.records {
+    if works_here(record, today) {
+      record.person != leaver.id
+        and not (account.clues.number is some(number) and record.person == :numbered(number))
+        and not (points_to(account.clues, record)
+          and account.last_used is some(used)
+          and used > last_day)
+    }
+  }
+}
+
+spec fn is_linked_by_number_or_address(finding: Finding, staff: Directory) -> Bool {
+  if finding.ownership is :employed(owner, _) | :left(owner, _) {
+    any record in staff.records {
+      record.person == owner.id and points_to(finding.account.clues, record)
+    }
+  } else {
+    true
+  }
+}
+
+spec fn is_ownerless_only_if_sure(finding: Finding, staff: Directory) -> Bool {
+  if finding.category is not :ownerless { return true }
+  staff.is_complete
+    and every record in staff.records { not points_to(finding.account.clues, record) }
+}
+
+spec fn saves_no_more_than_it_can(finding: Finding) -> Bool {
+  if finding.category is :needs_review | :keep | :closed { return finding.saving == 0 }
+  0 <= finding.saving <= finding.account.monthly_cost
+}
+
+pub fn audit(accounts: [Account], staff: Directory, policy: Policy) -> List<Finding> {
+  claim result.size == accounts.size
+  claim every at, finding in result { finding.account == accounts[at] }
+  claim every finding in result { is_sound(finding, staff, policy.today) }
+
+  accounts.map(account => assess(account, staff, policy))
+}
+
+fn assess(account: Account, staff: Directory, policy: Policy) -> Finding {
+  claim result.account == account
+  claim is_sound(result, staff, policy.today)
+
+  owned = ownership.judge(staff, account.clues, account.last_used, policy.today)
+  is_paid = account.monthly_cost > 0
+  category = if account.is_suspended and not is_paid {
+    Category.closed
+  } else {
+    category_of(owned, is_paid and is_idle(account, owned, policy))
+  }
+
+  saving: Cost = match category {
+    :departed | :ownerless | :unused => account.monthly_cost
+    :needs_review | :keep | :closed => 0
+  }
+
+  Finding { account, ownership: owned, category, saving }
+}
+
+table category_of(owned: Ownership, is_wasted: Bool) -> Category {
+  :in_doubt(_)    | _     => :needs_review
+  :left(_, _)     | _     => :departed
+  :nobody         | _     => :ownerless
+  :employed(_, _) | true  => :unused
+  :employed(_, _) | false => :keep
+}
+
+// The idle days can't begin before the account was made, or before its person started or came back.
+fn is_idle(account: Account, owned: Ownership, policy: Policy) -> Bool {
+  var latest = account.created
+  if account.last_used is some(used) { latest = max(latest, used) }
+  if owned is :employed(_, since) { latest = max(latest, since) }
+  account.is_suspended or time.days_between(latest, policy.today) > policy.idle_days
+}
