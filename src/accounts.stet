@@ -7,11 +7,15 @@ pub type Money = Decimal(2)
 // The upper limit is only there to keep totals from overflowing.
 pub type Cost = Money where 0 <= it <= 1_000_000_000
 
-// `email` is as the application spells it, for the report. `last_used` is none if it never was.
+pub type Kind = person | robot
+
+// `email` is as the application spells it, for the report. A robot's `clues` are about its sponsor.
+// `last_used` is none if it never was.
 pub data Account {
   id: Text,
   name: Text,
   email: Text,
+  kind: Kind,
   clues: Clues,
   created: Date,
   last_used: Date?,

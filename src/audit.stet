@@ -1,12 +1,20 @@
 // Puts each account in one category, and says what removing it could save.
 import time { Date }
-import ./accounts { Account, Cost }
+import ./accounts { Account, Cost, Kind }
 import ./directory { Directory, works_here }
 import ./linking { points_to }
 import ./ownership { Ownership }
 
 // In the order of the report.
-pub type Category = departed | ownerless | unused | needs_review | keep | closed
+pub type Category =
+  | departed
+  | ownerless
+  | unused
+  | unsponsored_robot
+  | needs_review
+  | sponsored_robot
+  | keep
+  | closed
 
 // An account is idle if it has gone unused for more than `idle_days`.
 pub data Policy { today: Date, idle_days: Size }
@@ -50,13 +58,17 @@ spec fn is_linked_by_number_or_address(finding: Finding, staff: Directory) -> Bo
 }
 
 spec fn is_ownerless_only_if_sure(finding: Finding, staff: Directory) -> Bool {
+  if finding.category is :unsponsored_robot { return staff.is_complete }
   if finding.category is not :ownerless { return true }
   staff.is_complete
     and every record in staff.records { not points_to(finding.account.clues, record) }
 }
 
 spec fn saves_no_more_than_it_can(finding: Finding) -> Bool {
-  if finding.category is :needs_review | :keep | :closed { return finding.saving == 0 }
+  if finding.category is :needs_review | :sponsored_robot | :keep | :closed {
+    return finding.saving == 0
+  }
+
   0 <= finding.saving <= finding.account.monthly_cost
 }
 
@@ -74,32 +86,37 @@ fn assess(account: Account, staff: Directory, policy: Policy) -> Finding {
 
   owned = ownership.judge(staff, account.clues, account.last_used, policy.today)
   is_paid = account.monthly_cost > 0
+  is_wasted = is_paid and is_idle(account, owned, policy)
   category = if account.is_suspended and not is_paid {
     Category.closed
   } else {
-    category_of(owned, is_paid and is_idle(account, owned, policy))
+    category_of(account.kind, owned, is_wasted)
   }
 
   saving: Cost = match category {
     :departed | :ownerless | :unused => account.monthly_cost
-    :needs_review | :keep | :closed => 0
+    // A robot that's still working needs a new sponsor, and removing it would break something.
+    :unsponsored_robot => if is_wasted { account.monthly_cost } else { 0 }
+    :needs_review | :sponsored_robot | :keep | :closed => 0
   }
 
   Finding { account, ownership: owned, category, saving }
 }
 
-table category_of(owned: Ownership, is_wasted: Bool) -> Category {
-  :in_doubt(_)    | _     => :needs_review
-  :left(_, _)     | _     => :departed
-  :nobody         | _     => :ownerless
-  :employed(_, _) | true  => :unused
-  :employed(_, _) | false => :keep
+table category_of(kind: Kind, owned: Ownership, is_wasted: Bool) -> Category {
+  _       | :in_doubt(_)           | _     => :needs_review
+  :person | :left(_, _)            | _     => :departed
+  :person | :nobody                | _     => :ownerless
+  :robot  | :left(_, _) or :nobody | _     => :unsponsored_robot
+  _       | :employed(_, _)        | true  => :unused
+  :person | :employed(_, _)        | false => :keep
+  :robot  | :employed(_, _)        | false => :sponsored_robot
 }
 
 // The idle days can't begin before the account was made, or before its person started or came back.
 fn is_idle(account: Account, owned: Ownership, policy: Policy) -> Bool {
   var latest = account.created
   if account.last_used is some(used) { latest = max(latest, used) }
-  if owned is :employed(_, since) { latest = max(latest, since) }
+  if account.kind is :person and owned is :employed(_, since) { latest = max(latest, since) }
   account.is_suspended or time.days_between(latest, policy.today) > policy.idle_days
 }

@@ -54,3 +54,18 @@ test "a suspended account is closed only if it's no longer paid for" {
   expect outcomes([suspended]) == ["unused 10.00"]
   expect outcomes([Account { ..suspended, monthly_cost: 0 }]) == ["closed 0.00"]
 }
+
+fn robot(sponsor: Str) -> Account { Account { ..account("r", sponsor), kind: :robot } }
+
+test "a working robot needs a sponsor who's still here, but is never a saving" {
+  listed = [robot("E1"), robot("E2"), robot("")]
+  expect outcomes(listed)
+    == ["sponsored_robot 0.00", "unsponsored_robot 0.00", "unsponsored_robot 0.00"]
+  expect outcomes(listed, is_complete: false)
+    == ["sponsored_robot 0.00", "needs_review 0.00", "needs_review 0.00"]
+}
+
+test "an idle robot is a saving, however lately its sponsor came back" {
+  expect outcomes([last_used(robot("E3"), "2020-01-01"), last_used(robot("E2"), "2020-01-01")])
+    == ["unused 10.00", "unsponsored_robot 10.00"]
+}

@@ -39,6 +39,7 @@ pub fn account(id: Str, number: Str = "", email: Str = "", name: Str = "Someone"
     id,
     name,
     email,
+    kind: :person,
     clues: Clues {
       number: EmployeeNumber.read(number),
       address: Address.read(email),
