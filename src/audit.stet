@@ -1,7 +1,7 @@
 // Puts each account in one category, and says what removing it could save.
 import time { Date }
 import ./accounts { Account, Cost, Kind }
-import ./directory { Directory, works_here }
+import ./directory { Directory, PersonId, works_here }
 import ./linking { points_to }
 import ./ownership { Ownership }
 
@@ -9,6 +9,7 @@ import ./ownership { Ownership }
 pub type Category =
   | departed
   | ownerless
+  | duplicate
   | unused
   | unsponsored_robot
   | needs_review
@@ -19,7 +20,20 @@ pub type Category =
 // An account is idle if it has gone unused for more than `idle_days`.
 pub data Policy { today: Date, idle_days: Size }
 
-pub data Finding { account: Account, ownership: Ownership, category: Category, saving: Cost }
+// A duplicate's `kept` is the position of the account that its person keeps.
+pub data Finding {
+  account: Account,
+  ownership: Ownership,
+  category: Category,
+  saving: Cost,
+  kept: Size? = none,
+}
+
+// Returns the current employee whose own open account this is, if it's one.
+fn Finding.employee(self) -> PersonId? {
+  if @account.kind is :robot or @category is :closed { return none }
+  if @ownership is :employed(owner, _) { owner.id } else { none }
+}
 
 // The rules that each finding keeps.
 spec fn is_sound(finding: Finding, staff: Directory, today: Date) -> Bool {
@@ -72,16 +86,70 @@ spec fn saves_no_more_than_it_can(finding: Finding) -> Bool {
   0 <= finding.saving <= finding.account.monthly_cost
 }
 
+// The person with a duplicate has another account of their own, which is neither a duplicate nor
+// closed.
+spec fn leaves_an_account(finding: Finding, findings: [Finding]) -> Bool {
+  if finding.category is not :duplicate { return true }
+  finding.kept is some(at)
+    and at < findings.size
+    and findings[at].category is not :duplicate | :closed
+    and findings[at].account.kind is :person
+    and finding.ownership is :employed(owner, _)
+    and findings[at].ownership is :employed(keeper, _)
+    and keeper.id == owner.id
+}
+
 pub fn audit(accounts: [Account], staff: Directory, policy: Policy) -> List<Finding> {
   claim result.size == accounts.size
   claim every at, finding in result { finding.account == accounts[at] }
   claim every finding in result { is_sound(finding, staff, policy.today) }
+  claim every finding in result { leaves_an_account(finding, result) }
 
-  accounts.map(account => assess(account, staff, policy))
+  findings = accounts.map(account => assess(account, staff, policy))
+  keepers = choose_keepers(findings)
+  List.filled_by(findings.size, at => mark_if_duplicate(findings[at], at, keepers))
+}
+
+fn mark_if_duplicate(finding: Finding, at: Size, keepers: Map<PersonId, Size>) -> Finding {
+  person = finding.employee() else return finding
+  kept = keepers.get(person) else panic("each employee keeps an account")
+  if kept == at { return finding }
+  Finding { ..finding, category: :duplicate, saving: finding.account.monthly_cost, kept }
+}
+
+// Returns the position of the one account that each employee should keep.
+fn choose_keepers(findings: [Finding]) -> Map<PersonId, Size> {
+  claim every person, at in result { at < findings.size and findings[at].employee() == person }
+
+  var keepers = Map<PersonId, Size>()
+  for at, finding in findings {
+    person = finding.employee() else continue
+    edit kept = keepers.get_or_insert(person, at)
+    if is_better_to_keep(finding, findings[kept]) { kept = at }
+  }
+
+  keepers
+}
+
+// A paid place that's in use comes first, so that a free guest account can't displace it. The id
+// breaks a tie, so that the order of the list doesn't matter.
+fn is_better_to_keep(one: Finding, other: Finding) -> Bool {
+  if merit(one) != merit(other) { return merit(one) > merit(other) }
+  one.account.id < other.account.id
+}
+
+fn merit(finding: Finding) -> (Bool, Bool, Bool, Int) {
+  account = finding.account
+  (
+    finding.category is :keep and account.monthly_cost > 0,
+    not account.is_suspended,
+    account.last_used is not none,
+    (account.last_used else account.created).day_number(),
+  )
 }
 
 fn assess(account: Account, staff: Directory, policy: Policy) -> Finding {
-  claim result.account == account
+  claim result.account == account and result.category is not :duplicate
   claim is_sound(result, staff, policy.today)
 
   owned = ownership.judge(staff, account.clues, account.last_used, policy.today)
@@ -94,7 +162,7 @@ fn assess(account: Account, staff: Directory, policy: Policy) -> Finding {
   }
 
   saving: Cost = match category {
-    :departed | :ownerless | :unused => account.monthly_cost
+    :departed | :ownerless | :duplicate | :unused => account.monthly_cost
     // A robot that's still working needs a new sponsor, and removing it would break something.
     :unsponsored_robot => if is_wasted { account.monthly_cost } else { 0 }
     :needs_review | :sponsored_robot | :keep | :closed => 0

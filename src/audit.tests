@@ -69,3 +69,37 @@ test "an idle robot is a saving, however lately its sponsor came back" {
   expect outcomes([last_used(robot("E3"), "2020-01-01"), last_used(robot("E2"), "2020-01-01")])
     == ["unused 10.00", "unsponsored_robot 10.00"]
 }
+
+test "of a person's accounts, the one used last is kept, however each is linked" {
+  listed = [
+    last_used(account("a", "E1"), "2027-02-01"),
+    account("b", email: "ann@x"),
+    last_used(account("c", "E1"), "never"),
+  ]
+  expect outcomes(listed) == ["duplicate 10.00", "keep 0.00", "duplicate 10.00"]
+}
+
+test "a tie goes to the lower id, in either order" {
+  expect outcomes([account("a", "E1"), account("b", "E1")]) == ["keep 0.00", "duplicate 10.00"]
+  expect outcomes([account("b", "E1"), account("a", "E1")]) == ["duplicate 10.00", "keep 0.00"]
+}
+
+test "a free account displaces a paid one only if that's unused" {
+  free = Account { ..account("a", "E1"), monthly_cost: 0 }
+  paid = account("b", "E1")
+  expect outcomes([free, last_used(paid, "2027-02-01")]) == ["duplicate 0.00", "keep 0.00"]
+  expect outcomes([free, last_used(paid, "2020-01-01")]) == ["keep 0.00", "duplicate 10.00"]
+}
+
+test "a suspended account isn't kept in place of an open one" {
+  suspended = Account { ..account("a", "E1"), is_suspended: true }
+  idle = last_used(account("b", "E1"), "2020-01-01")
+  expect outcomes([suspended, idle]) == ["duplicate 10.00", "unused 10.00"]
+}
+
+test "robots, closed accounts and a leaver's accounts aren't duplicates" {
+  closed = Account { ..account("a", "E1"), is_suspended: true, monthly_cost: 0 }
+  expect outcomes([closed, robot("E1"), robot("E1"), account("b", "E1")])
+    == ["closed 0.00", "sponsored_robot 0.00", "sponsored_robot 0.00", "keep 0.00"]
+  expect outcomes([account("a", "E2"), account("b", "E2")]) == ["departed 10.00", "departed 10.00"]
+}
