@@ -1,4 +1,5 @@
-import ./samples { account, day, record, today }
+import ./directory { Record }
+import ./samples { account, complete, day, record, today }
 
 fn staff(is_complete: Bool = true) -> Directory {
   Directory.new(
@@ -102,4 +103,89 @@ test "robots, closed accounts and a leaver's accounts aren't duplicates" {
   expect outcomes([closed, robot("E1"), robot("E1"), account("b", "E1")])
     == ["closed 0.00", "sponsored_robot 0.00", "sponsored_robot 0.00", "keep 0.00"]
   expect outcomes([account("a", "E2"), account("b", "E2")]) == ["departed 10.00", "departed 10.00"]
+}
+
+// ## Generated companies
+// These know who really owns each account. Names and addresses are few, so they're often shared.
+
+type Few = Int where 0 <= it <= 3
+type Career = stays | leaves | back_in_same_record | back_in_new_record | back_with_new_number
+type Hint = number | address | both
+data Login { hint: Hint, idle_years: Few }
+data Worker { name: Few, address: Few, hired: Few, career: Career, logins: List<Login> }
+
+fn records_of(at: Int, worker: Worker) -> List<Record> {
+  start = "{2010 + 2 * worker.hired}-01-01.."
+  first = "{start}{2013 + 2 * worker.hired}-06-30"
+  second = "2024-01-01.."
+  name = "Name {worker.name}"
+  email = "{worker.address}@x"
+  past = record("E{at}", name, [email], [first])
+  match worker.career {
+    :stays => [record("E{at}", name, [email], [start])]
+    :leaves => [past]
+    :back_in_same_record => [record("E{at}", name, [email], [first, second])]
+    :back_in_new_record => [past, record("E{at}", "Married {at}", ["new{at}@x"], [second])]
+    :back_with_new_number => [past, record("N{at}", name, ["new{at}@x"], [second])]
+  }
+}
+
+// Each is made in the worker's first year, and its id begins with the worker's position.
+fn accounts_of(at: Int, worker: Worker) -> List<Account> {
+  created = day("{2010 + 2 * worker.hired}-03-01")
+  List.filled_by(worker.logins.size, n => {
+    login = worker.logins[n]
+    number = if login.hint is :address { "" } else { "E{at}" }
+    email = if login.hint is :number { "" } else { "{worker.address}@x" }
+    base = account("{at}/{n}", number, email, "Name {worker.name}")
+    Account {
+      ..base,
+      clues: linking.Clues { ..base.clues, since: created },
+      created,
+      last_used: max(created, day("{2027 - 5 * login.idle_years}-02-01")),
+    }
+  })
+}
+
+fn company(workers: [Worker]) -> (List<Record>, List<Account>) {
+  var records = List<Record>(), listed = List<Account>()
+  for at, worker in workers {
+    records.append(records_of(at, worker))
+    listed.append(accounts_of(at, worker))
+  }
+
+  (records, listed)
+}
+
+fn categories(records: [Record], listed: [Account]) -> Map<Text, Category> {
+  findings = audit(listed, complete(records), Policy { today: today(), idle_days: 90 })
+  Map.of(findings, finding => (finding.account.id, finding.category))
+}
+
+test "no verdict is wrong about who really owns the account" (workers: List<Worker>) {
+  (records, listed) = company(workers)
+  found = categories(records, listed)
+  for at, worker in workers {
+    own = accounts_of(at, worker).map(one => found.get(one.id) else panic("it's in the list"))
+    if worker.career is :leaves {
+      expect own.all(category => category is :departed | :needs_review)
+    } else {
+      expect not own.has(:departed) and not own.has(:ownerless)
+      expect own.count(category => category is :keep | :unused) <= 1
+      expect own.is_empty() or not own.all(category => category is :duplicate)
+    }
+
+    // With nothing shared and no new number, there's no excuse for a doubt.
+    lookalikes =
+      workers.count(other => other.name == worker.name or other.address == worker.address)
+    if lookalikes == 1 and worker.career is not :back_with_new_number {
+      expect not own.has(:needs_review)
+    }
+  }
+}
+
+test "neither order nor accounts' names change a category" (workers: List<Worker>) {
+  (records, listed) = company(workers)
+  renamed = listed.reversed().map(one => Account { ..one, name: "Name 0" })
+  expect categories(records.reversed(), renamed) == categories(records, listed)
 }
