@@ -1,0 +1,84 @@
+// Reads from one service with short-lived access tokens, which it gets by OAuth's client
+// credentials grant (RFC 6749, section 4.4) and renews as it goes.
+import error
+import json { Json }
+import web
+
+// `secret` adds the client's secret to a request for `token_url`, and to no other.
+pub data Endpoints { api_url: Url, token_url: Url, client_id: Text, secret: web.Auth }
+
+pub type Session {
+  api_url: Url,
+  api: web.Client,
+  issuer: web.Client,
+  client_id: Text,
+  token: Token?,
+}
+
+// A token with no stated lifetime is used until it's refused.
+type Token { auth: web.Auth, renew_at: MonotonicTime? }
+
+data Grant is Json { access_token: Text, expires_in: Size? }
+
+// A token can be revoked early, and its replacement can expire while a busy service makes us wait.
+const max_tokens_per_call = 3
+
+pub fn Session.new(endpoints: Endpoints) -> Session {
+  retry = web.Retry {
+    max_attempts: 5,
+    statuses: [429, 500, 502, 503, 504],
+    first_delay: 500ms,
+    time_limit: 5m,
+  }
+
+  Session {
+    api_url: endpoints.api_url,
+    api: web.Client { site: web.site(endpoints.api_url), timeout: 30s, retry },
+    issuer: web.Client {
+      site: web.site(endpoints.token_url),
+      auth: endpoints.secret,
+      timeout: 30s,
+      retry,
+    },
+    client_id: endpoints.client_id,
+    token: none,
+  }
+}
+
+pub type Failure = no_token(error.Error) | no_answer(error.Error)
+
+pub fn Failure.message(self) -> Text {
+  match self {
+    :no_token(e) => "can't get an access token: {e.operator_message()}"
+    :no_answer(e) => e.operator_message()
+  }
+}
+
+pub fn Session.get<T: Json + Owned>(edit self, path: Url) -> T {
+  var tokens_tried = 0
+  loop {
+    auth = @current_token() catch e { fail Failure.no_token(e) }
+    tokens_tried += 1
+    return web.Client { ..@api, auth }.get_json<T>(path) catch e {
+      if e.code != "401" or tokens_tried == max_tokens_per_call { fail Failure.no_answer(e) }
+      @token = none
+      continue
+    }
+  }
+}
+
+fn Session.current_token(edit self) -> web.Auth {
+  now = Clock.monotonic()
+  if @token is some(token) and not (token.renew_at is some(due) and now >= due) {
+    return token.auth
+  }
+
+  form = web.form([("grant_type", "client_credentials"), ("client_id", @client_id)])
+  grant = @issuer.post("/", :form(form), effect: :repeatable).parse_json<Grant>()
+  auth = web.bearer_from_secret(grant.access_token, @api_url)
+
+  // The last tenth of its life is left for a request to get there.
+  renew_at = grant.expires_in.map(seconds => now + Duration.from_seconds(seconds) / 10 * 9)
+  @token = Token { auth, renew_at }
+  auth
+}

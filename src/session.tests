@@ -1,0 +1,60 @@
+import tasks
+
+fn session() -> Session {
+  token_url: Url = "https://login.example/token"
+  secret = web.basic_from_secret("audit", "placeholder", token_url)
+  Session.new(Endpoints { api_url: "https://api.example", token_url, client_id: "audit", secret })
+}
+
+fn grant(token: Str) -> web.SendResult {
+  web.reply(200, "\{\"access_token\": \"{token}\", \"expires_in\": 100}")
+}
+
+fn tokens_sent(http: web.FakeHttp) -> List<Text> {
+  http.sent.filter(call => call.method == "GET").map(call => call.secrets[0].1)
+}
+
+test "a token is reused, and then renewed before it expires" {
+  one = web.reply(200, "1")
+  var http = web.FakeHttp { replies: [grant("a"), one, one, grant("b"), one] }
+  with Http = edit http {
+    var service = session()
+    for wait in [89s, 1s, 0s] {
+      expect service.get<Int>("/n") == 1
+      _ = tasks.sleep(wait)
+    }
+  }
+
+  expect tokens_sent(http) == ["Bearer a", "Bearer a", "Bearer b"]
+}
+
+test "a token that's refused is replaced" {
+  var http = web.FakeHttp { replies: [grant("a"), web.reply(401), grant("b"), web.reply(200, "1")] }
+  with Http = edit http {
+    var service = session()
+    expect service.get<Int>("/n") == 1
+  }
+
+  expect tokens_sent(http) == ["Bearer a", "Bearer b"]
+}
+
+test "it gives up on a service that refuses every token" {
+  no = web.reply(401)
+  var http = web.FakeHttp { replies: [grant("a"), no, grant("b"), no, grant("c"), no, grant("d")] }
+  with Http = edit http {
+    var service = session()
+    expect service.get<Int>("/n") fails Failure.no_answer(_)
+  }
+
+  expect http.sent.size == 6
+}
+
+test "nothing is asked of the service without a usable token" {
+  var http = web.FakeHttp { replies: [each(web.reply(401), web.reply(200, "<html>"), grant(""))] }
+  with Http = edit http {
+    var service = session()
+    expect service.get<Int>("/n") fails Failure.no_token(_)
+  }
+
+  expect http.sent.size == 1
+}
