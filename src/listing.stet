@@ -1,0 +1,67 @@
+// Reads a list that comes in pages, and keeps track of whether all of it came.
+import json { Json, RawJson }
+import ./session { Session }
+
+// `next` is the cursor of the next page, and `total` is the length of the whole list.
+pub data Page is Json { items: List<RawJson>, next: Text?, total: Size }
+
+// Entries are decoded later, one by one, so that a bad one doesn't cost the rest of its page.
+pub data Entry { id: Text?, value: RawJson }
+data Identified is Json { id: Text }
+
+// A reason to think that some of the list is missing.
+pub type Gap = page_failed(Text) | list_changed | no_progress | wrong_count
+
+// `entries` has each id once. `total` is what the first page said.
+pub data Listing { entries: List<Entry>, total: Size, gap: Gap? }
+
+// Fails only if there's no first page. After that it returns what it has, with the gap.
+pub fn read_all(edit service: Session, path: Url) -> Listing {
+  claim if succeeds and result.gap is none {
+    result.entries.size == result.total
+      and fetch never failed
+      and (last fetch returned page and page.next is none)
+  }
+
+  var page = fetch(edit service, path, none)
+  var listing = Listing { entries: [], total: page.total, gap: none }
+  var ids = Set<Text>()
+  loop {
+    had = listing.entries.size
+    listing.add(page, edit ids)
+    cursor = page.next else break
+
+    // Without these, a service whose cursors go in a circle would be read forever.
+    if listing.entries.size == had { return Listing { ..listing, gap: :no_progress } }
+    if listing.entries.size > page.total { return Listing { ..listing, gap: :wrong_count } }
+
+    page = fetch(edit service, path, cursor) catch e {
+      return Listing { ..listing, gap: :page_failed(e.message()) }
+    }
+  }
+
+  if listing.gap is none and listing.entries.size != listing.total { listing.gap = :wrong_count }
+  listing
+}
+
+fn fetch(edit service: Session, path: Url, cursor: Str?) -> Page {
+  page: Page = match cursor {
+    some(at) => service.get<Page>("{path}?cursor={at}")
+    none => service.get<Page>(path)
+  }
+
+  if page.next == "" { Page { ..page, next: none } } else { page }
+}
+
+// A new total or a repeated id means that entries moved between pages, so one may have been missed.
+fn Listing.add(edit self, page: Page, edit ids: Set<Text>) {
+  if page.total != @total { @gap = :list_changed }
+  for value in page.items {
+    id = json.try_decode<Identified>(value.text()).map(entry => entry.id)
+    if id is some(known) and not ids.add(known) {
+      @gap = :list_changed
+    } else {
+      @entries.push(Entry { id, value })
+    }
+  }
+}

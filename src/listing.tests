@@ -1,0 +1,60 @@
+import web
+
+fn page(ids: Str, next: Str, total: Int) -> web.SendResult {
+  items = ids.words().map(id => json.object().put("id", id).finish())
+  web.reply(
+    200,
+    json.object().raw_list("items", items).put("next", next).put("total", total).finish(),
+  )
+}
+
+fn serving(pages: [web.SendResult]) -> web.FakeHttp {
+  web.FakeHttp { replies: [web.reply(200, `{"access_token": "t"}`)] + pages }
+}
+
+fn read_people() -> Listing {
+  url: Url = "https://api.example"
+  secret = web.basic_from_secret("audit", "placeholder", url)
+  var service =
+    Session.new(session.Endpoints { api_url: url, token_url: url, client_id: "audit", secret })
+  read_all(edit service, "/people")
+}
+
+// Returns the ids that were read from these pages, and the gap.
+fn outcome(pages: [web.SendResult]) -> (Text, Gap?) {
+  listing = with Http = serving(pages) { read_people() }
+  (listing.entries.map(entry => entry.id else "?").join(" "), listing.gap)
+}
+
+test "it follows the cursors to the end" {
+  var http = serving([page("a b", "x&y=/+", 3), page("c", "z", 3), page("", "", 3)])
+  listing = with Http = edit http { read_people() }
+  expect listing.entries.size == 3 and listing.gap is none
+  expect http.sent[2].url == "https://api.example/people?cursor=x%26y%3D%2F%2B"
+}
+
+test "a page that fails leaves a gap, and what came before it" {
+  bad = each(web.reply(403), web.reply(200, `{"items": [`), web.reply(200, `{"items": []}`))
+  (ids, gap) = outcome([page("a b", "x", 3), bad])
+  expect ids == "a b" and gap is some(:page_failed(_))
+}
+
+test "with no first page there's no list" {
+  expect outcome([web.reply(403)]) fails session.Failure.no_answer(_)
+}
+
+test "a list that isn't as long as it says has a gap" {
+  expect outcome([page("a b", "", each(1, 3))]) == ("a b", :wrong_count)
+}
+
+test "a list that changes while it's read has a gap, and each entry once" {
+  expect outcome([page("a b", "x", 3), page("c", "", 4)]) == ("a b c", :list_changed)
+  expect outcome([page("a b", "x", 3), page("b c", "", 3)]) == ("a b c", :list_changed)
+}
+
+test "pages that never end are given up on" {
+  expect outcome([page("a", "x", 3), page(each("a", ""), "x", 3)]) == ("a", :no_progress)
+
+  nameless = web.reply(200, `{"items": [7], "next": "x", "total": 1}`)
+  expect outcome([nameless, nameless, nameless]) == ("? ?", :wrong_count)
+}
