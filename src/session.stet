@@ -7,16 +7,14 @@ import web
 // `secret` adds the client's secret to a request for `token_url`, and to no other.
 pub data Endpoints { api_url: Url, token_url: Url, client_id: Text, secret: web.Auth }
 
+// `api.auth` is the current token. One with no stated lifetime is used until it's refused.
 pub type Session {
   api_url: Url,
   api: web.Client,
   issuer: web.Client,
   client_id: Text,
-  token: Token?,
+  renew_at: MonotonicTime?,
 }
-
-// A token with no stated lifetime is used until it's refused.
-type Token { auth: web.Auth, renew_at: MonotonicTime? }
 
 data Grant is Json { access_token: Text, expires_in: Size? }
 
@@ -41,7 +39,7 @@ pub fn Session.new(endpoints: Endpoints) -> Session {
       retry,
     },
     client_id: endpoints.client_id,
-    token: none,
+    renew_at: none,
   }
 }
 
@@ -57,28 +55,29 @@ pub fn Failure.message(self) -> Text {
 pub fn Session.get<T: Json + Owned>(edit self, path: Url) -> T {
   var tokens_tried = 0
   loop {
-    auth = @current_token() catch e { fail Failure.no_token(e) }
+    if @needs_token() {
+      @renew() catch e { fail Failure.no_token(e) }
+    }
+
     tokens_tried += 1
-    return web.Client { ..@api, auth }.get_json<T>(path) catch e {
+    return @api.get_json<T>(path) catch e {
       if e.code != "401" or tokens_tried == max_tokens_per_call { fail Failure.no_answer(e) }
-      @token = none
+      @api.auth = none
       continue
     }
   }
 }
 
-fn Session.current_token(edit self) -> web.Auth {
-  now = Clock.monotonic()
-  if @token is some(token) and not (token.renew_at is some(due) and now >= due) {
-    return token.auth
-  }
+fn Session.needs_token(self) -> Bool {
+  @api.auth is none or (@renew_at is some(due) and Clock.monotonic() >= due)
+}
 
+fn Session.renew(edit self) {
+  asked_at = Clock.monotonic()
   form = web.form([("grant_type", "client_credentials"), ("client_id", @client_id)])
   grant = @issuer.post("/", :form(form), effect: :repeatable).parse_json<Grant>()
-  auth = web.bearer_from_secret(grant.access_token, @api_url)
+  @api.auth = web.bearer_from_secret(grant.access_token, @api_url)
 
   // The last tenth of its life is left for a request to get there.
-  renew_at = grant.expires_in.map(seconds => now + Duration.from_seconds(seconds) / 10 * 9)
-  @token = Token { auth, renew_at }
-  auth
+  @renew_at = grant.expires_in.map(seconds => asked_at + Duration.from_seconds(seconds) / 10 * 9)
 }
