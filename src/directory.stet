@@ -1,4 +1,5 @@
 // The staff directory: who is or was employed, and how to find their records.
+import json { Json }
 import time { Date }
 import unicode
 
@@ -21,7 +22,7 @@ fn nonblank(text: Str) -> Str? {
 }
 
 // `end` is the last day of work.
-pub data Employment { start: Date, end: Date? }
+pub data Employment is Json { start: Date, end: Date? }
 
 // An employment that hasn't begun is open too, so that someone who is due back isn't a leaver.
 pub fn Employment.is_open(self, today: Date) -> Bool { not (@end is some(end) and end < today) }

@@ -1,0 +1,62 @@
+import ./samples { address, day, record }
+
+fn listing_of(texts: [Str]) -> Listing {
+  entries = texts.map(text => Entry {
+    id: none,
+    value: json.RawJson.read_json(text) else panic("it's JSON"),
+  })
+
+  Listing { entries, total: entries.size, gap: none }
+}
+
+const ann = """
+  \{"id": "1", "employee_number": "E1", "name": "Ann", "title": "Engineer",
+   "emails": [\{"address": "Old@x", "until": "2018-01-01"}, \{"address": " "}, \{"address": "ann@x"}],
+   "employments": [\{"start": "2015-01-01", "end": "2020-01-01"}, \{"start": "2024-01-01", "end": null}]}
+  """
+
+test "a person is read with their history" {
+  (staff, unreadable) = read_directory(listing_of([ann]))
+  expect staff.is_complete and unreadable.is_empty()
+  expect staff.records == [
+    record("E1", "Ann", ["old@x 2018-01-01", "ann@x"], ["2015-01-01..2020-01-01", "2024-01-01.."]),
+  ]
+}
+
+test "people with blank numbers aren't one person" {
+  blank = ann.replace("E1", "")
+  (staff, _) = read_directory(listing_of([blank, blank.replace(`"1"`, `"2"`)]))
+  expect staff.records.map(one => one.person) == [:unnumbered("1"), :unnumbered("2")]
+}
+
+test "a directory with an unreadable record, or with nobody, is incomplete" {
+  bad = each(ann.replace("2020-01-01", "2020-02-30"), ann.replace("emails", "mail"), "null")
+  (staff, unreadable) = read_directory(listing_of([ann, bad]))
+  expect not staff.is_complete and staff.records.size == 1 and unreadable[0].position == 2
+  expect not read_directory(listing_of([])).0.is_complete
+}
+
+fn account_with(fields: Str) -> (List<Account>, List<Unreadable>) {
+  read_accounts(listing_of(["\{\"id\": \"a\", \"created\": \"2020-01-01\", {fields}}"]))
+}
+
+test "a robot is linked by its sponsor, and not by its own address or number" {
+  own = `"monthly_cost": 0, "kind": "robot", "email": "bot@x", "employee_number": "E1"`
+  expect account_with(own).0[0].clues
+    == Clues { number: none, address: none, since: day("2020-01-01") }
+  expect account_with(own + `, "sponsor": {"email": "ann@x", "since": "2024-05-01"}`).0[0].clues
+    == Clues { number: none, address: address("ann@x"), since: day("2024-05-01") }
+}
+
+test "an account with a cost or a kind that makes no sense is unreadable" {
+  expect account_with(`"monthly_cost": 12.5`).0[0].monthly_cost == 12.50
+
+  fields = each(
+    `"monthly_cost": -1`,
+    `"monthly_cost": 1e30`,
+    `"monthly_cost": null`,
+    `"monthly_cost": 1, "kind": "team"`,
+  )
+  (read, unreadable) = account_with(fields)
+  expect read.is_empty() and unreadable.size == 1
+}
