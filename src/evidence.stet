@@ -1,0 +1,127 @@
+// Explains a finding in sentences that an administrator can check.
+import time { Date }
+import ./accounts { Account }
+import ./audit { Finding }
+import ./directory { Directory, NameKey, PersonId, Record }
+import ./linking { Clues, Conflict, Owner }
+import ./ownership { Doubt, Sign }
+
+// Any more people than this are only counted.
+const max_people_named = 3
+
+pub fn explain(finding: Finding, findings: [Finding], staff: Directory) -> Text {
+  account = finding.account
+  var sentences = List<Text>()
+  if account.kind is :robot { sentences.push("A robot, judged by its sponsor.") }
+  sentences.push(about_owner(finding, staff))
+  if finding.kept is some(at) {
+    kept = findings[at].account
+    sentences.push("They also have account {kept.id} ({usage(kept)}).")
+  }
+
+  sentences.push("Made {account.created}, {usage(account)}.")
+  if account.kind is :person
+      and finding.ownership is :left(_, last_day)
+      and account.last_used is some(used)
+      and used > last_day {
+    sentences.push("It was used after they left, so find out by whom.")
+  }
+
+  sentences.join(" ")
+}
+
+fn usage(account: Account) -> Text {
+  used: Text = if account.last_used is some(day) { "last used {day}" } else { "never used" }
+  if account.is_suspended { "{used}, suspended" } else { used }
+}
+
+fn about_owner(finding: Finding, staff: Directory) -> Text {
+  clues = finding.account.clues
+  match finding.ownership {
+    :employed(owner, since) => "{linked(owner, clues)} Their employment runs from {since}."
+    :left(owner, last_day) => left(owner, clues, last_day)
+    :nobody => unmatched(clues, "the directory") + namesakes(finding.account, staff)
+    :in_doubt(doubt) => about_doubt(doubt, clues)
+  }
+}
+
+fn linked(owner: Owner, clues: Clues) -> Text {
+  basis: Text = match owner.basis {
+    :number => "employee number"
+    :address => "{identifiers(clues)} and their employment dates"
+  }
+
+  "Linked to {label(owner.name, owner.id)} by {basis}."
+}
+
+fn left(owner: Owner, clues: Clues, last_day: Date) -> Text {
+  "{linked(owner, clues)} Their last day was {last_day}."
+}
+
+fn unmatched(clues: Clues, searched: Str) -> Text {
+  if clues.number is none and clues.address is none {
+    return "There's no employee number or address to link it by."
+  }
+
+  "Nobody in {searched} has had {identifiers(clues)}."
+}
+
+fn namesakes(account: Account, staff: Directory) -> Text {
+  name = NameKey.read(account.name) else return ""
+  found = staff.find(:name(name))
+  if found.is_empty() {
+    ""
+  } else {
+    " Only the name matches {labels(found)}, which isn't a link."
+  }
+}
+
+fn about_doubt(doubt: Doubt, clues: Clues) -> Text {
+  match doubt {
+    :conflict(conflict, candidates) => "It has {identifiers(clues, "and")}. {about_conflict(conflict, clues.since)}: {labels(candidates)}."
+    :no_match_so_far => "{unmatched(clues, "the part that was read")} The directory is incomplete."
+    :unusable_dates(owner) =>
+      "{linked(owner, clues)} Their employment dates are missing or backward."
+    :may_not_have_left(owner, last_day, sign) =>
+      "{left(owner, clues, last_day)} {about_sign(sign, clues.since)}"
+  }
+}
+
+fn about_conflict(conflict: Conflict, since: Date) -> Text {
+  match conflict {
+    :number_and_address_differ => "Those belong to different people"
+    :unknown_number => "That number wasn't found, but the address was"
+    :dates_fit_nobody => "The dates of those who have had it don't fit {since}"
+    :dates_fit_several => "The dates of several who have had it fit {since}"
+  }
+}
+
+fn about_sign(sign: Sign, since: Date) -> Text {
+  match sign {
+    :directory_partly_read => "But the directory is incomplete, and the rest may show a rehire."
+    :given_after_leaving => "But it became theirs on {since}, so they may be back."
+    :used_by_successor(holder) =>
+      "But it has been used since, and {labels([holder])} has had its address too."
+    :possible_rehire(namesake) => "But {labels([namesake])} may be the same person, rehired."
+  }
+}
+
+fn identifiers(clues: Clues, conjunction: Str = "or") -> Text {
+  var parts = List<Text>()
+  if clues.number is some(number) { parts.push("the number {number}") }
+  if clues.address is some(address) { parts.push("the address {address}") }
+  parts.join(" {conjunction} ")
+}
+
+fn labels(records: [Record]) -> Text {
+  named = records.first_items(max_people_named).map(one => label(one.name, one.person)).join(", ")
+  if records.size <= max_people_named { return named }
+  "{named} and {records.size - max_people_named} more"
+}
+
+fn label(name: Str, person: PersonId) -> Text {
+  match person {
+    :numbered(number) => "{name} ({number})"
+    :unnumbered(id) => "{name} (record {id})"
+  }
+}

@@ -1,0 +1,49 @@
+import ./samples { account, complete, day, record, today }
+
+fn staff() -> List<Record> {
+  [
+    record("E1", "Ann", ["ann@x"], ["2015-01-01.."]),
+    record("E2", "Bo", ["bo@x"], ["2015-01-01..2020-06-30"]),
+    record("E3", "Cy", ["c@x"], ["2015-01-01..2020-06-30"]),
+    record("E4", "Col", ["c@x"], ["2022-01-01.."]),
+  ]
+}
+
+// Returns the evidence for the last of these accounts.
+fn evidence_for(listed: [Account], records: [Record] = staff()) -> Text {
+  people = complete(records)
+  findings = audit.audit(listed, people, audit.Policy { today: today(), idle_days: 90 })
+  explain(findings[findings.size - 1], findings, people)
+}
+
+test "a leaver's account says how it's linked, and warns if it was used later" {
+  expect evidence_for([Account { ..account("a", "E2"), last_used: day("2020-06-30") }])
+    == "Linked to Bo (E2) by employee number. Their last day was 2020-06-30. "
+      + "Made 2016-01-01, last used 2020-06-30."
+  expect evidence_for([account("a", email: "bo@x")])
+    == "Linked to Bo (E2) by the address bo@x and their employment dates. "
+      + "Their last day was 2020-06-30. Made 2016-01-01, last used 2027-02-28. "
+      + "It was used after they left, so find out by whom."
+}
+
+test "a duplicate names the account to keep" {
+  expect evidence_for([account("a", "E1"), account("b", "E1")])
+    .contains("They also have account a (last used 2027-02-28).")
+}
+
+test "an ownerless account says what was looked for, and mentions a namesake" {
+  expect evidence_for([account("a", "E9", "who@x", "ann")]).starts_with(
+    "Nobody in the directory has had the number E9 or the address who@x. "
+      + "Only the name matches Ann (E1), which isn't a link."
+  )
+}
+
+test "a doubt names the people involved" {
+  expect evidence_for([account("a", "E2", "ann@x")])
+    .contains("different people: Bo (E2), Ann (E1).")
+  expect evidence_for([account("a", email: "c@x")]).contains("Col (E4) has had its address too.")
+
+  desk = List.filled_by(5, n => record("D{n}", "Di", ["desk@x"], ["2015-01-01.."]))
+  expect evidence_for([account("a", email: "desk@x")], desk)
+    .contains("fit 2016-01-01: Di (D0), Di (D1), Di (D2) and 2 more.")
+}
