@@ -9,6 +9,8 @@ import ./listing { Entry, Listing }
 // `position` counts from 1, and identifies an entry that has no id.
 pub data Unreadable { id: Text?, position: Int, problem: Text }
 
+pub fn Unreadable.label(self) -> Text { @id else "entry {@position}" }
+
 data PersonJson is Json {
   id: Text,
   employee_number: Text?,
