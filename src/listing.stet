@@ -12,6 +12,15 @@ data Identified is Json { id: Text }
 // A reason to think that some of the list is missing.
 pub type Gap = page_failed(Text) | list_changed | no_progress | wrong_count
 
+pub fn Gap.message(self) -> Text {
+  match self {
+    :page_failed(reason) => "a page failed: {reason}"
+    :list_changed => "it changed while it was being read"
+    :no_progress => "its pages stopped bringing anything new"
+    :wrong_count => "it isn't as long as it says"
+  }
+}
+
 // `entries` has each id once. `total` is what the first page said.
 pub data Listing { entries: List<Entry>, total: Size, gap: Gap? }
 

@@ -1,0 +1,220 @@
+// These run the real main against a fake directory and a fake application, on a simulated network
+// and clock. Each test begins on 2027-03-01 at 09:00 UTC.
+import csv
+import json
+import server/scenarios {
+  CommandResult, FakeResponse, PeerRequest, Peers, peer_address, run_command, set_peer, wait,
+}
+
+with scenarios
+
+// ## The fake services
+
+// Bo has left. Cy left too, and the record of his return is on the last page.
+const people_json: List<Text> = [
+  `{"id": "1", "employee_number": "E1", "name": "Ann", "emails": [{"address": "ann@x"}], "employments": [{"start": "2015-01-01"}]}`,
+  `{"id": "2", "employee_number": "E2", "name": "Bo", "emails": [], "employments": [{"start": "2015-01-01", "end": "2020-06-30"}]}`,
+  `{"id": "3", "employee_number": "E3", "name": "Cy", "emails": [], "employments": [{"start": "2015-01-01", "end": "2020-06-30"}]}`,
+  `{"id": "4", "name": "Di", "emails": [{"address": "di@x"}], "employments": [{"start": "2015-01-01", "end": "2027-02-28"}]}`,
+  `{"id": "5", "employee_number": "E3", "name": "Cy", "emails": [], "employments": [{"start": "2024-01-01"}]}`,
+]
+
+const accounts_json: List<Text> = [
+  `{"id": "ann", "email": "ann@x", "created": "2016-01-01", "last_used": "2027-02-01", "monthly_cost": 10}`,
+  `{"id": "bo", "employee_number": "E2", "created": "2016-01-01", "monthly_cost": 10}`,
+  `{"id": "cy", "employee_number": "E3", "created": "2016-01-01", "last_used": "2027-02-27", "monthly_cost": 10}`,
+  `{"id": "di", "email": "di@x", "created": "2016-01-01", "last_used": "2027-02-27", "monthly_cost": 10}`,
+  `{"id": "who", "name": "Ann", "email": "who@x", "created": "2016-01-01", "monthly_cost": 10}`,
+]
+
+const whole_audit = "departed bo, ownerless who, keep ann, keep cy, keep di"
+
+// `tokens` has each token's service and expiry. `broken` is a service and a cursor that it refuses.
+shared type Services {
+  people: List<Text> = people_json,
+  accounts: List<Text> = accounts_json,
+  tokens: Map<Text, (Text, Moment)> = Map(),
+  stated_lifetime: Int = 30,
+  refusals: Int = 0,
+  broken: (Text, Int)? = none,
+}
+
+Services is Peers {
+  fn respond(edit self, request: PeerRequest) -> FakeResponse {
+    if request.peer.strip_suffix("-login") is some(service) { return @grant(service, request) }
+
+    // The audit only reads, and a service only ever sees its own tokens.
+    expect request.route == ["GET", if request.peer == "app" { "accounts" } else { "people" }]
+    (issued_for, expiry) =
+      @tokens.get(request.header("authorization") else "") else panic("no token")
+    expect issued_for == request.peer and not request.header_text.contains("secret")
+    if request.at >= expiry {
+      @refusals += 1
+      return FakeResponse { status: 401 }
+    }
+
+    start = (request.query.get("cursor") else "0").to_int() else panic("a made-up cursor")
+    if @broken == (request.peer, start) { return FakeResponse { status: 503 } }
+    page(if request.peer == "app" { @accounts } else { @people }, start)
+  }
+}
+
+fn Services.grant(edit self, service: Str, request: PeerRequest) -> FakeResponse {
+  expect request.route == ["POST", "token"]
+  expect request.body
+    == "grant_type=client_credentials&client_id=audit&client_secret={service}-secret%2B1"
+  token = "token{@tokens.size}"
+  @tokens["Bearer {token}"] = (service, request.at + 30s)
+  FakeResponse {
+    body: json.object().put("access_token", token).put("expires_in", @stated_lifetime).finish(),
+  }
+}
+
+// A page has two entries and takes 20 s, so a token doesn't last for a whole list.
+fn page(entries: [Text], start: Int) -> FakeResponse {
+  end = min(start + 2, entries.size)
+  next: Text = if end < entries.size { "{end}" } else { "" }
+  body = json.object()
+    .raw_list("items", entries[start..end])
+    .put("next", next)
+    .put("total", entries.size)
+  FakeResponse { body: body.finish(), delay_ms: 20_000 }
+}
+
+with Peers = Services {}
+
+// ## Running the tool
+
+fn with_services(scene: fn()) {
+  variables: [Str] = [
+    "APP_URL={peer_address("app")}",
+    "APP_TOKEN_URL={peer_address("app-login")}/token",
+    "APP_CLIENT_ID=audit",
+    "APP_CLIENT_SECRET=app-secret+1",
+    "DIRECTORY_URL={peer_address("directory")}",
+    "DIRECTORY_TOKEN_URL={peer_address("directory-login")}/token",
+    "DIRECTORY_CLIENT_ID=audit",
+    "DIRECTORY_CLIENT_SECRET=directory-secret+1",
+  ]
+  scenarios.run(main, autostart: false, settings: variables, scene)
+}
+
+// Returns each row's category and account.
+fn verdicts(run: CommandResult) -> Text {
+  csv.rows(run.stdout, ',')[1..].map(cells => "{cells[0]} {cells[1]}").join(", ")
+}
+
+// ## Tests
+
+test "it audits every account, renewing tokens before they expire" {
+  with_services(() => {
+    run = run_command("--csv")
+    expect run.exit_code == 0 and run.stderr == "" and verdicts(run) == whole_audit
+    expect Peers.tokens.size == 4 and Peers.refusals == 0
+    expect run_command("").stdout.contains("total                     5                    20.00\n")
+  })
+}
+
+test "it carries on when tokens expire sooner than they said" {
+  Peers.stated_lifetime = Int.max_value() >> 8
+  with_services(() => {
+    run = run_command("--csv")
+    expect run.exit_code == 0 and verdicts(run) == whole_audit and Peers.refusals == 2
+  })
+}
+
+test "someone has left only once their last day is over everywhere" {
+  with_services(() => {
+    expect verdicts(run_command("--csv")).contains("keep di")
+    wait(3h)
+    expect verdicts(run_command("--csv")).contains("departed di")
+  })
+}
+
+test "--idle-days sets when a place is unused" {
+  with_services(() => {
+    expect verdicts(run_command("--csv --idle-days 26")).contains("unused ann")
+    expect verdicts(run_command("--csv --idle-days 27")) == whole_audit
+  })
+}
+
+test "with part of the directory, nobody is departed or ownerless" {
+  Peers.broken = ("directory", 4)
+  with_services(() => {
+    run = run_command("--csv")
+    expect verdicts(run) == "needs_review bo, needs_review cy, needs_review who, keep ann, keep di"
+    expect run.exit_code == 3 and run.stderr.contains("the directory gave 4 of 5 entries")
+    expect run_command("").stdout.contains("\nINCOMPLETE: the directory gave 4 of 5 entries")
+  })
+}
+
+test "an unreadable record or an empty directory counts as a partial read" {
+  Peers.people = each(people_json.map(text => text.replace("2024-01-01", "soon")), [])
+  with_services(() => {
+    run = run_command("--csv")
+    expect run.exit_code == 3
+    expect verdicts(run).contains("needs_review bo, needs_review cy")
+    expect verdicts(run).contains("needs_review who")
+  })
+}
+
+test "with part of the account list, it reports that part and says so" {
+  Peers.broken = ("app", 2)
+  with_services(() => {
+    run = run_command("--csv")
+    expect verdicts(run) == "departed bo, keep ann"
+    expect run.exit_code == 3 and run.stderr.contains("the account list gave 2 of 5 entries")
+  })
+}
+
+test "an unreadable account is listed for review" {
+  Peers.accounts = [`{"id": "odd"}`]
+  with_services(() => {
+    run = run_command("--csv")
+    expect run.exit_code == 3 and verdicts(run) == "needs_review odd"
+  })
+}
+
+test "if a service can't be read at all, there's no report" {
+  with_services(() => {
+    set_peer(each("app", "app-login", "directory", "directory-login"), each(:status(401), :stall))
+    run = run_command("")
+    expect run.exit_code == 1 and run.stdout == "" and run.stderr.contains("can't read the ")
+    expect not run.stderr.contains("secret") and not run.stderr.contains("token0")
+  })
+}
+
+test "a bad option or setting is refused before any call" {
+  with_services(() => {
+    run = run_command(
+      each(
+        "--idle-days 0",
+        "DIRECTORY_URL=",
+        "APP_URL=ftp://x",
+        "DIRECTORY_CLIENT_SECRET=",
+        "APP_CLIENT_ID=",
+      )
+    )
+    expect run.exit_code == 2 and Peers.tokens.is_empty()
+  })
+}
+
+test "whatever fails, the audit is right or says that it's incomplete" {
+  with_services(() => {
+    set_peer("directory", :flaky(each(0, 70)), optional: true)
+    run = simulate(() => run_command("--csv"))
+    if run.exit_code == 0 {
+      expect verdicts(run) == whole_audit
+    } else if run.exit_code == 3 {
+      found = verdicts(run)
+      expect found.split_text(", ")
+        .all(one => whole_audit.contains(one) or one.starts_with("needs_review"))
+      if run.stderr.contains("the directory gave") {
+        expect not found.contains("departed") and not found.contains("ownerless")
+      }
+    } else {
+      // 137 and 143 are runs that the simulation ended, by SIGKILL and SIGTERM.
+      expect run.exit_code is 1 | 137 | 143 and run.stdout == ""
+    }
+  })
+}
