@@ -1,0 +1,47 @@
+#!/usr/bin/env python3
+# Runs the built program over real sockets, on the demo's company and on a very large one.
+import collections
+import csv
+import io
+import os
+import sys
+
+sys.path.insert(0, os.path.join(os.path.dirname(os.path.abspath(__file__)), "..", "demo"))
+import services
+from services import account, person
+
+
+def audit(people, accounts, page_size):
+    command = [os.environ["PROGRAM"], "--csv"]
+    done = services.run(command, people, accounts, page_size, capture_output=True, timeout=120)
+    assert (done.returncode, done.stderr) == (0, b""), (done.returncode, done.stderr)
+    return list(csv.DictReader(io.StringIO(done.stdout.decode("utf-8-sig"))))
+
+
+rows = audit(services.PEOPLE, services.ACCOUNTS, page_size=3)
+assert [(row["category"], row["account"], row["possible_saving"]) for row in rows] == [
+    ("departed", "john", "12.50"),
+    ("ownerless", "stranger", "12.50"),
+    ("duplicate", "ann-old", "12.50"),
+    ("unused", "omar", "12.50"),
+    ("unsponsored_robot", "backup", "0.00"),
+    ("needs_review", "li", "0.00"),
+    ("sponsored_robot", "deploy", "0.00"),
+    ("keep", "ann", "0.00"),
+    ("keep", "jane", "0.00"),
+    ("keep", "zoe", "0.00"),
+    ("closed", "trial", "0.00"),
+], rows
+
+# A quarter have left. Each name is shared by 100 people, and one address by 1,000.
+COUNT = 100_000
+people, accounts = [], []
+for n in range(COUNT):
+    name, email = f"Name {n // 100}", "desk" if n < 1000 else f"user{n}"
+    people.append(person(f"E{n}", name, [email], (2000, 500 if n % 4 == 0 else None)))
+    accounts.append(account(f"a{n}", name, email, 1990, 510 if n % 4 == 0 else 2))
+
+rows = audit(people, accounts, page_size=1000)
+assert len({row["account"] for row in rows}) == COUNT
+counts = collections.Counter(row["category"] for row in rows)
+assert counts == {"needs_review": 1000, "departed": 24_750, "keep": 74_250}, counts
