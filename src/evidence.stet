@@ -3,11 +3,8 @@ import time { Date }
 import ./accounts { Account }
 import ./audit { Finding }
 import ./directory { Directory, NameKey, PersonId, Record }
-import ./linking { Clues, Conflict, Owner }
+import ./linking { Candidates, Clues, Conflict, Owner }
 import ./ownership { Doubt, Sign }
-
-// Any more people than this are only counted.
-const max_people_named = 3
 
 pub fn explain(finding: Finding, findings: [Finding], staff: Directory) -> Text {
   account = finding.account
@@ -72,7 +69,7 @@ fn namesakes(account: Account, staff: Directory) -> Text {
   if found.is_empty() {
     ""
   } else {
-    " Only the name matches {labels(found)}, which isn't a link."
+    " Only the name matches {labels(Candidates.of(found))}, which isn't a link."
   }
 }
 
@@ -101,8 +98,9 @@ fn about_sign(sign: Sign, since: Date) -> Text {
     :directory_partly_read => "But the directory is incomplete, and the rest may show a rehire."
     :given_after_leaving => "But it became theirs on {since}, so they may be back."
     :used_by_successor(holder) =>
-      "But it has been used since, and {labels([holder])} has had its address too."
-    :possible_rehire(namesake) => "But {labels([namesake])} may be the same person, rehired."
+      "But it has been used since, and {label(holder.name, holder.person)} has had its address too."
+    :possible_rehire(namesake) =>
+      "But {label(namesake.name, namesake.person)} may be the same person, rehired."
   }
 }
 
@@ -113,10 +111,10 @@ fn identifiers(clues: Clues, conjunction: Str = "or") -> Text {
   parts.join(" {conjunction} ")
 }
 
-fn labels(records: [Record]) -> Text {
-  named = records.first_items(max_people_named).map(one => label(one.name, one.person)).join(", ")
-  if records.size <= max_people_named { return named }
-  "{named} and {records.size - max_people_named} more"
+fn labels(people: Candidates) -> Text {
+  named = people.first.map(one => label(one.name, one.person)).join(", ")
+  rest = people.count - people.first.size
+  if rest == 0 { named } else { "{named} and {rest} more" }
 }
 
 fn label(name: Str, person: PersonId) -> Text {

@@ -19,7 +19,14 @@ pub type Conflict =
   | dates_fit_nobody
   | dates_fit_several
 
-pub type Link = owner(Owner) | no_match | unclear(Conflict, candidates: List<Record>)
+// A shared mailbox can have thousands of holders, so only the first few are kept for the evidence.
+pub data Candidates { first: List<Record>, count: Size }
+
+pub fn Candidates.of(records: [Record]) -> Candidates {
+  Candidates { first: records.first_items(3), count: records.size }
+}
+
+pub type Link = owner(Owner) | no_match | unclear(Conflict, Candidates)
 
 pub spec fn points_to(clues: Clues, record: Record) -> Bool {
   (clues.number is some(number) and record.person == :numbered(number))
@@ -49,9 +56,9 @@ pub fn link(staff: Directory, clues: Clues) -> Link {
   if by_address.is_empty() { return :no_match }
 
   fitting = by_address.filter(record => could_own(staff, record, address, clues.since))
-  chosen = fitting.last() else return :unclear(:dates_fit_nobody, by_address)
+  chosen = fitting.last() else return :unclear(:dates_fit_nobody, Candidates.of(by_address))
   if fitting.any(record => record.person != chosen.person) {
-    return :unclear(:dates_fit_several, fitting)
+    return :unclear(:dates_fit_several, Candidates.of(fitting))
   }
 
   :owner(Owner { id: chosen.person, name: chosen.name, basis: :address })
@@ -61,11 +68,15 @@ pub fn link(staff: Directory, clues: Clues) -> Link {
 // been someone else's. One of the two is then a mistake.
 fn link_by_number(staff: Directory, number: EmployeeNumber, by_address: [Record]) -> Link {
   chosen = staff.find(:person(:numbered(number))).last() else {
-    return if by_address.is_empty() { :no_match } else { :unclear(:unknown_number, by_address) }
+    return if by_address.is_empty() {
+      :no_match
+    } else {
+      :unclear(:unknown_number, Candidates.of(by_address))
+    }
   }
 
   if not by_address.is_empty() and by_address.all(record => record.person != chosen.person) {
-    return :unclear(:number_and_address_differ, [chosen] + by_address)
+    return :unclear(:number_and_address_differ, Candidates.of([chosen] + by_address))
   }
 
   :owner(Owner { id: chosen.person, name: chosen.name, basis: :number })

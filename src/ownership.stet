@@ -2,7 +2,7 @@
 // account removed, so anything short of sure is a doubt for a person to review.
 import time { Date }
 import ./directory { Directory, Record, has_key, works_here }
-import ./linking { Clues, Conflict, Owner, points_to }
+import ./linking { Candidates, Clues, Conflict, Owner, points_to }
 
 pub type Ownership =
   | employed(Owner, since: Date)
@@ -11,7 +11,7 @@ pub type Ownership =
   | in_doubt(Doubt)
 
 pub type Doubt =
-  | conflict(Conflict, candidates: List<Record>)
+  | conflict(Conflict, Candidates)
   | no_match_so_far
   | unusable_dates(Owner)
   | may_not_have_left(Owner, last_day: Date, Sign)
