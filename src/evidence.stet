@@ -11,17 +11,21 @@ pub fn explain(finding: Finding, findings: [Finding], staff: Directory) -> Text 
   var sentences = List<Text>()
   if account.kind is :robot { sentences.push("A robot, judged by its sponsor.") }
   sentences.push(about_owner(finding, staff))
+  sentences.push("Made {account.created}, {usage(account)}.")
   if finding.kept is some(at) {
     kept = findings[at].account
     sentences.push("They also have account {kept.id} ({usage(kept)}).")
   }
 
-  sentences.push("Made {account.created}, {usage(account)}.")
-  if account.kind is :person
-      and finding.ownership is :left(_, last_day)
-      and account.last_used is some(used)
-      and used > last_day {
-    sentences.push("It was used after they left, so find out by whom.")
+  if account.kind is :person and finding.ownership is :left(leaver, last_day) {
+    if account.last_used is some(used) and used > last_day {
+      sentences.push("It was used after they left, so find out by whom.")
+    }
+
+    others = linking.holders(staff, account.clues.address).filter(one => one.person != leaver.id)
+    if not others.is_empty() {
+      sentences.push("Its address has also belonged to {labels(Candidates.of(others))}.")
+    }
   }
 
   sentences.join(" ")

@@ -26,9 +26,14 @@ test "a leaver's account says how it's linked, and warns if it was used later" {
       + "It was used after they left, so find out by whom."
 }
 
+test "a leaver's account says who else has had its address" {
+  expect evidence_for([Account { ..account("a", email: "c@x"), last_used: none }])
+    .ends_with("never used. Its address has also belonged to Col (E4).")
+}
+
 test "a duplicate names the account to keep" {
   expect evidence_for([account("a", "E1"), account("b", "E1")])
-    .contains("They also have account a (last used 2027-02-28).")
+    .ends_with("They also have account a (last used 2027-02-28).")
 }
 
 test "an ownerless account says what was looked for, and mentions a namesake" {
