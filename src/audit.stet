@@ -18,7 +18,7 @@ pub type Category =
   | closed
 
 // An account is idle if it has gone unused for more than `idle_days`.
-pub data Policy { today: Date, idle_days: Size }
+pub data Policy { today: Date, idle_days: Int }
 
 // A duplicate's `kept` is the position of the account that its person keeps.
 pub data Finding {

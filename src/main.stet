@@ -21,7 +21,7 @@ data Options is cli.Cli {
   csv: Bool,                 // print CSV, for a spreadsheet
 }
 
-type IdleDays = Size where it >= 1
+type IdleDays = Int where it >= 1
 
 const exit_no_report: u8 = 1
 const exit_bad_setting: u8 = 2
@@ -41,7 +41,7 @@ fn connect(url: Literal, token_url: Literal, client_id: Literal, secret: Literal
 
 data Unreachable { message: Text }
 
-fn review(take app: Session, take directory: Session, idle_days: Size) -> Report {
+fn review(take app: Session, take directory: Session, idle_days: Int) -> Report {
   // The date in the last time zone to reach it, so that nobody is a leaver during their last day.
   today = time.date(Clock.now() - 12h)
 
