@@ -53,6 +53,13 @@ pub fn Failure.message(self) -> Text {
 }
 
 pub fn Session.get<T: Json + Owned>(edit self, path: Url) -> T {
+  // The service chooses how large its pages are, and may send a whole list in one.
+  call = web.Request {
+    headers: [("accept", "application/json")],
+    decompress: true,
+    max_body: 1 << 30,
+  }
+
   var tokens_tried = 0
   loop {
     if @needs_token() {
@@ -60,7 +67,7 @@ pub fn Session.get<T: Json + Owned>(edit self, path: Url) -> T {
     }
 
     tokens_tried += 1
-    return @api.get_json<T>(path) catch e {
+    return @api.request(path, call).parse_json<T>() catch e {
       if e.code != "401" or tokens_tried == max_tokens_per_call { fail Failure.no_answer(e) }
       @api.auth = none
       continue

@@ -42,6 +42,7 @@ for n in range(COUNT):
     accounts.append(account(f"a{n}", name, email, 1990, 510 if n % 4 == 0 else 2))
 
 rows = audit(people, accounts, page_size=1000)
+assert audit(people, accounts, page_size=COUNT) == rows
 assert len({row["account"] for row in rows}) == COUNT
 counts = collections.Counter(row["category"] for row in rows)
 assert counts == {"needs_review": 1000, "departed": 24_750, "keep": 74_250}, counts
