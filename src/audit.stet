@@ -1,7 +1,7 @@
 // Puts each account in one category, and says what removing it could save.
 import time { Date }
 import ./accounts { Account, Cost, Kind }
-import ./directory { Directory, PersonId, works_here }
+import ./directory { Directory, PersonId, is_last_day_of, works_here }
 import ./linking { points_to }
 import ./ownership { Ownership }
 
@@ -50,15 +50,17 @@ spec fn never_drops_an_employee(finding: Finding, staff: Directory, today: Date)
   if finding.category is not :departed { return true }
   account = finding.account
   :left(leaver, last_day) = finding.ownership else return false
-  staff.is_complete and every record in staff.records {
-    if works_here(record, today) {
-      record.person != leaver.id
-        and not (account.clues.number is some(number) and record.person == :numbered(number))
-        and not (points_to(account.clues, record)
-          and account.last_used is some(used)
-          and used > last_day)
+  staff.is_complete
+    and is_last_day_of(leaver.id, last_day, staff.records)
+    and every record in staff.records {
+      if works_here(record, today) {
+        record.person != leaver.id
+          and not (account.clues.number is some(number) and record.person == :numbered(number))
+          and not (points_to(account.clues, record)
+            and account.last_used is some(used)
+            and used > last_day)
+      }
     }
-  }
 }
 
 spec fn is_linked_by_number_or_address(finding: Finding, staff: Directory) -> Bool {

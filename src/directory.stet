@@ -114,6 +114,13 @@ pub spec fn works_here(record: Record, today: Date) -> Bool {
   any job in record.employments { job.end is none or (job.end is some(end) and end >= today) }
 }
 
+// Whether this is the day that one of the person's employments ended.
+pub spec fn is_last_day_of(person: PersonId, day: Date, records: [Record]) -> Bool {
+  any record in records {
+    record.person == person and any job in record.employments { job.end == day }
+  }
+}
+
 // `:employed` has the start of the open employment, and `:left` has the last day of work.
 pub type Standing = employed(since: Date) | left(last_day: Date) | unknown
 
@@ -121,6 +128,7 @@ pub type Standing = employed(since: Date) | left(last_day: Date) | unknown
 pub fn Directory.standing(self, person: PersonId, today: Date) -> Standing {
   claim (result is :employed(_))
     == any record in @records { record.person == person and works_here(record, today) }
+  claim if result is :left(last_day) { is_last_day_of(person, last_day, @records) }
 
   records = @find(:person(person))
   jobs = records.flat_map(record => record.employments)

@@ -1,7 +1,7 @@
 // Decides whether an account's person is still here. Wrongly saying that they aren't gets a working
 // account removed, so anything short of sure is a doubt for a person to review.
 import time { Date }
-import ./directory { Directory, Record, has_key, works_here }
+import ./directory { Directory, Record, has_key, is_last_day_of, works_here }
 import ./linking { Candidates, Clues, Conflict, Owner, points_to }
 
 pub type Ownership =
@@ -31,6 +31,7 @@ pub fn judge(staff: Directory, clues: Clues, last_used: Date?, today: Date) -> O
 
   claim (result is :nobody)
     == (staff.is_complete and every record in staff.records { not points_to(clues, record) })
+  claim if result is :left(owner, last_day) { is_last_day_of(owner.id, last_day, staff.records) }
   claim if result is :left(owner, last_day) {
     every record in staff.records {
       if works_here(record, today) {
