@@ -20,3 +20,30 @@
    should stay or is in doubt.
 7. The audit changes nothing in either service, and each secret and token goes only to its own
    service.
+
+## Other rules
+- Today is the date in the last time zone to reach it (UTC-12), so the report's date can be a day
+  behind yours. Someone is employed through their last day, and also if they're due to start.
+- Numbers, addresses and names are compared without regard to case or surrounding spaces. Leading
+  zeros and `+tags` count.
+- An employee number decides the link. If the number is unknown but the address isn't, or the address
+  has only ever been someone else's, the account needs review.
+- With no number, an address links an account to the one person who hadn't yet given it up, and was
+  employed or due to start within 30 days, when the account was made. For a robot that day is its
+  sponsor's `since`, if there is one. If no holder fits, or several do, it needs review.
+- Someone whose employment dates are missing, or end before they start, isn't a leaver. Their
+  accounts need review, unless they have another employment that's open.
+- A leaver's account needs review if it became theirs after they left, or if it has been used since
+  and someone who hasn't left has had its address.
+- It also needs review if a namesake who hasn't left shares an address with the leaver, started on or
+  after their last day, or has no usable dates. That doesn't link it to the namesake.
+- The directory is incomplete if it's empty, has an unreadable record, repeats an id or changes its
+  total while it's read. Current employees' accounts are still judged by what was read.
+- If the account list is cut short, the accounts that came are reported. An unreadable account needs
+  review, and so does one that costs less than 0 or more than a billion.
+- Idle days count from the latest of an account's last use, its creation and, unless it's a robot,
+  the start of its person's current employment.
+- Of a person's accounts, the one to keep is a paid one in use, then one that isn't suspended, then
+  the one used last (or made last, if none was used), then the lowest id. It may itself be unused.
+- A call is tried five times, for 30 seconds each and five minutes in all, with up to three tokens.
+  A page can be up to 1 GiB.
