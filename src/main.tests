@@ -5,6 +5,7 @@ import json
 import server/scenarios {
   CommandResult, FakeResponse, PeerRequest, Peers, peer_address, run_command, set_peer, wait,
 }
+import ./samples { day }
 
 with scenarios
 
@@ -217,4 +218,67 @@ test "whatever fails, the audit is right or says that it's incomplete" {
       expect run.exit_code is 1 | 137 | 143 and run.stdout == ""
     }
   })
+}
+
+// ## Rehires with new numbers
+// Days count back from the report's date.
+
+fn ago(days: Int) -> Text {
+  "{day("2027-02-28").plus_days(-days) else panic("too long ago")}"
+}
+
+fn person_entry(number: Str, name: Str, address: Str, start: Int, end: Int? = none) -> Text {
+  var job = json.object().put("start", ago(start))
+  if end is some(days) { job = job.put("end", ago(days)) }
+  json.object()
+    .put("id", number)
+    .put("employee_number", number)
+    .put("name", name)
+    .raw_list("emails", [json.object().put("address", address).finish()])
+    .raw_list("employments", [job.finish()])
+    .finish()
+}
+
+// Each `put` on the result adds a field.
+fn account_entry(id: Str, address: Str, made: Int, used: Int, cost: Int = 10) -> json.Writer {
+  json.object()
+    .put("id", id)
+    .put("email", address)
+    .put("created", ago(made))
+    .put("last_used", ago(used))
+    .put("monthly_cost", cost)
+}
+
+// Runs a complete audit, and returns each row as "ACCOUNT CATEGORY SAVING: EVIDENCE".
+fn audited(people: [Text], accounts: [json.Writer], options: Str = "") -> List<Text> {
+  Peers.people = people
+  Peers.accounts = accounts.map(entry => entry.finish())
+  var found = List<Text>()
+  with_services(() => {
+    run = run_command("--csv {options}")
+    expect run.exit_code == 0 and run.stderr == ""
+    found =
+      csv.rows(run.stdout, ',')[1..].map(cells => "{cells[1]} {cells[0]} {cells[5]}: {cells[6]}")
+  })
+
+  expect found.size == accounts.size
+  found
+}
+
+test "a contractor who joined the staff before the contract ended keeps using her account" {
+  people = [
+    person_entry("C1", "Ann Lee", "ann.ext@example.com", 900, 100),
+    person_entry("E9", "Ann Lee", "ann@example.com", 101),
+  ]
+  in_use = account_entry("a", "ann.ext@example.com", made: 890, used: 1).put("name", "Ann Lee")
+  expect audited(people, [in_use])[0].starts_with("a needs_review 0.00:")
+}
+
+test "a rehire whose name is now spelled differently keeps using his account" {
+  people = [
+    person_entry("E1", "José Núñez", "jose@example.com", 2000, 500),
+    person_entry("E9", "Jose Nunez", "jose.n@example.com", 100),
+  ]
+  in_use = account_entry("a", "jose@example.com", made: 1990, used: 1).put("name", "José Núñez")
+  expect audited(people, [in_use])[0].starts_with("a needs_review 0.00:")
 }
