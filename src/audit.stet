@@ -36,8 +36,9 @@ fn Finding.employee(self) -> PersonId? {
 }
 
 // The rules that each finding keeps.
-spec fn is_sound(finding: Finding, staff: Directory, today: Date) -> Bool {
-  never_drops_an_employee(finding, staff, today)
+spec fn is_sound(finding: Finding, staff: Directory, policy: Policy) -> Bool {
+  never_drops_an_employee(finding, staff, policy.today)
+    and never_drops_an_account_in_use(finding, policy)
     and is_linked_by_number_or_address(finding, staff)
     and is_ownerless_only_if_sure(finding, staff)
     and saves_no_more_than_it_can(finding)
@@ -61,6 +62,19 @@ spec fn never_drops_an_employee(finding: Finding, staff: Directory, today: Date)
             and used > last_day)
       }
     }
+}
+
+// Whatever the directory says, somebody depends on an account that's still in use.
+spec fn never_drops_an_account_in_use(finding: Finding, policy: Policy) -> Bool {
+  if finding.category is not :departed { return true }
+  finding.ownership is :left(_, last_day) and not is_in_use_after(finding.account, last_day, policy)
+}
+
+spec fn is_in_use_after(account: Account, last_day: Date, policy: Policy) -> Bool {
+  not account.is_suspended
+    and account.last_used is some(used)
+    and used > last_day
+    and policy.today.day_number() - used.day_number() <= policy.idle_days
 }
 
 spec fn is_linked_by_number_or_address(finding: Finding, staff: Directory) -> Bool {
@@ -104,7 +118,7 @@ spec fn leaves_an_account(finding: Finding, findings: [Finding]) -> Bool {
 pub fn audit(accounts: [Account], staff: Directory, policy: Policy) -> List<Finding> {
   claim result.size == accounts.size
   claim every at, finding in result { finding.account == accounts[at] }
-  claim every finding in result { is_sound(finding, staff, policy.today) }
+  claim every finding in result { is_sound(finding, staff, policy) }
   claim every finding in result { leaves_an_account(finding, result) }
 
   findings = accounts.map(account => assess(account, staff, policy))
@@ -152,7 +166,7 @@ fn merit(finding: Finding) -> (Bool, Bool, Bool, Int) {
 
 fn assess(account: Account, staff: Directory, policy: Policy) -> Finding {
   claim result.account == account and result.category is not :duplicate
-  claim is_sound(result, staff, policy.today)
+  claim is_sound(result, staff, policy)
 
   owned = ownership.judge(staff, account.clues, account.last_used, policy.today)
   is_paid = account.monthly_cost > 0

@@ -1,5 +1,5 @@
 import ./directory { Record }
-import ./samples { account, complete, day, record, today }
+import ./samples { account, complete, day, numbered, record, today }
 
 fn staff(is_complete: Bool = true) -> Directory {
   Directory.new(
@@ -109,7 +109,16 @@ test "robots, closed accounts and a leaver's accounts aren't duplicates" {
 // These know who really owns each account. Names and addresses are few, so they're often shared.
 
 type Few = Int where 0 <= it <= 3
-type Career = stays | leaves | back_in_same_record | back_in_new_record | back_with_new_number
+
+type Career =
+  | stays
+  | leaves
+  | back_in_same_record
+  | back_in_new_record
+  | back_with_new_number
+  | new_number_before_leaving
+  | back_as_a_stranger
+
 type Hint = number | address | both
 data Login { hint: Hint, idle_years: Few }
 data Worker { name: Few, address: Few, hired: Few, career: Career, logins: List<Login> }
@@ -127,6 +136,11 @@ fn records_of(at: Int, worker: Worker) -> List<Record> {
     :back_in_same_record => [record("E{at}", name, [email], [first, second])]
     :back_in_new_record => [past, record("E{at}", "Married {at}", ["new{at}@x"], [second])]
     :back_with_new_number => [past, record("N{at}", name, ["new{at}@x"], [second])]
+    :new_number_before_leaving => [
+      past,
+      record("N{at}", name, ["new{at}@x"], ["{2013 + 2 * worker.hired}-06-29.."]),
+    ]
+    :back_as_a_stranger => [past, record("N{at}", "Married {at}", ["new{at}@x"], [second])]
   }
 }
 
@@ -169,6 +183,11 @@ test "no verdict is wrong about who really owns the account" (workers: List<Work
     own = accounts_of(at, worker).map(one => found.get(one.id) else panic("it's in the list"))
     if worker.career is :leaves {
       expect own.all(category => category is :departed | :needs_review)
+    } else if worker.career is :new_number_before_leaving | :back_as_a_stranger {
+      // The directory can't show that they're back, so only their use of an account protects it.
+      for n, login in worker.logins {
+        expect own[n] is :needs_review or (own[n] is :departed and login.idle_years > 0)
+      }
     } else {
       expect not own.has(:departed) and not own.has(:ownerless)
       expect own.count(category => category is :keep | :unused) <= 1
@@ -178,7 +197,7 @@ test "no verdict is wrong about who really owns the account" (workers: List<Work
     // With nothing shared and no new number, there's no excuse for a doubt.
     lookalikes =
       workers.count(other => other.name == worker.name or other.address == worker.address)
-    if lookalikes == 1 and worker.career is not :back_with_new_number {
+    if lookalikes == 1 and not records.any(one => one.person == numbered("N{at}")) {
       expect not own.has(:needs_review)
     }
   }
