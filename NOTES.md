@@ -20,6 +20,7 @@
    should stay or is in doubt.
 7. The audit changes nothing in either service, and each secret and token goes only to its own
    service.
+8. An account that's still in use after its person's last day is never listed as departed.
 
 ## Other rules
 - Today is the date in the last time zone to reach it (UTC-12), so the report's date can be a day
@@ -37,6 +38,7 @@
   and someone who hasn't left has had its address.
 - It also needs review if a namesake who hasn't left shares an address with the leaver, started on or
   after their last day, or has no usable dates. That doesn't link it to the namesake.
+- A last use that's dated after the report's date counts as still in use.
 - The directory is incomplete if it's empty, has an unreadable record, repeats an id or changes its
   total while it's read. Current employees' accounts are still judged by what was read.
 - If the account list is cut short, the accounts that came are reported. An unreadable account needs

@@ -168,7 +168,7 @@ fn assess(account: Account, staff: Directory, policy: Policy) -> Finding {
   claim result.account == account and result.category is not :duplicate
   claim is_sound(result, staff, policy)
 
-  owned = ownership.judge(staff, account.clues, account.last_used, policy.today)
+  owned = ownership_of(account, staff, policy)
   is_paid = account.monthly_cost > 0
   is_wasted = is_paid and is_idle(account, owned, policy)
   category = if account.is_suspended and not is_paid {
@@ -185,6 +185,23 @@ fn assess(account: Account, staff: Directory, policy: Policy) -> Finding {
   }
 
   Finding { account, ownership: owned, category, saving }
+}
+
+// The directory can't always tell a rehire from a newcomer, so a leaver's own account is also held
+// back by what it shows itself.
+fn ownership_of(account: Account, staff: Directory, policy: Policy) -> Ownership {
+  owned = ownership.judge(staff, account.clues, account.last_used, policy.today)
+  :left(leaver, last_day) = owned else return owned
+  if account.kind is :robot { return owned }
+
+  if not account.is_suspended
+      and account.last_used is some(used)
+      and used > last_day
+      and time.days_between(used, policy.today) <= policy.idle_days {
+    return :in_doubt(:may_not_have_left(leaver, last_day, :still_in_use(used)))
+  }
+
+  owned
 }
 
 table category_of(kind: Kind, owned: Ownership, is_wasted: Bool) -> Category {

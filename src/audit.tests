@@ -24,13 +24,18 @@ fn last_used(base: Account, date: Str) -> Account {
 test "each account gets its category and its saving" {
   listed = [
     account("a", "E1"),
-    account("b", email: "bo@x"),
+    last_used(account("b", email: "bo@x"), "2020-06-30"),
     account("c", email: "who@x"),
     account("d", "E2", "ann@x"),
   ]
   expect outcomes(listed) == ["keep 0.00", "departed 10.00", "ownerless 10.00", "needs_review 0.00"]
   expect outcomes(listed, is_complete: false)
     == ["keep 0.00", "needs_review 0.00", "needs_review 0.00", "needs_review 0.00"]
+}
+
+test "a leaver's account is in use even if its last use is dated today or later" {
+  used = each("2027-03-01", "2027-03-02", "9999-12-31")
+  expect outcomes([last_used(account("a", "E2"), used)]) == ["needs_review 0.00"]
 }
 
 test "a name alone links nobody" {
@@ -102,7 +107,8 @@ test "robots, closed accounts and a leaver's accounts aren't duplicates" {
   closed = Account { ..account("a", "E1"), is_suspended: true, monthly_cost: 0 }
   expect outcomes([closed, robot("E1"), robot("E1"), account("b", "E1")])
     == ["closed 0.00", "sponsored_robot 0.00", "sponsored_robot 0.00", "keep 0.00"]
-  expect outcomes([account("a", "E2"), account("b", "E2")]) == ["departed 10.00", "departed 10.00"]
+  left_behind = [account("a", "E2"), account("b", "E2")].map(one => last_used(one, "2020-06-30"))
+  expect outcomes(left_behind) == ["departed 10.00", "departed 10.00"]
 }
 
 // ## Generated companies
@@ -194,11 +200,13 @@ test "no verdict is wrong about who really owns the account" (workers: List<Work
       expect own.is_empty() or not own.all(category => category is :duplicate)
     }
 
-    // With nothing shared and no new number, there's no excuse for a doubt.
+    // With nothing shared and no new number, the only doubt is a leaver's account that's in use.
     lookalikes =
       workers.count(other => other.name == worker.name or other.address == worker.address)
     if lookalikes == 1 and not records.any(one => one.person == numbered("N{at}")) {
-      expect not own.has(:needs_review)
+      for n, login in worker.logins {
+        expect (own[n] is :needs_review) == (worker.career is :leaves and login.idle_years == 0)
+      }
     }
   }
 }

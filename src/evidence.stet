@@ -105,6 +105,7 @@ fn about_sign(sign: Sign, since: Date) -> Text {
       "But it has been used since, and {label(holder.name, holder.person)} has had its address too."
     :possible_rehire(namesake) =>
       "But {label(namesake.name, namesake.person)} may be the same person, rehired."
+    :still_in_use(last_used) => "But it was used on {last_used}, so find out who is using it."
   }
 }
 

@@ -20,10 +20,17 @@ test "a leaver's account says how it's linked, and warns if it was used later" {
   expect evidence_for([Account { ..account("a", "E2"), last_used: day("2020-06-30") }])
     == "Linked to Bo (E2) by employee number. Their last day was 2020-06-30. "
       + "Made 2016-01-01, last used 2020-06-30."
-  expect evidence_for([account("a", email: "bo@x")])
+  expect evidence_for([Account { ..account("a", email: "bo@x"), last_used: day("2020-07-01") }])
     == "Linked to Bo (E2) by the address bo@x and their employment dates. "
-      + "Their last day was 2020-06-30. Made 2016-01-01, last used 2027-02-28. "
+      + "Their last day was 2020-06-30. Made 2016-01-01, last used 2020-07-01. "
       + "It was used after they left, so find out by whom."
+}
+
+test "a leaver's account that's still in use gives the last day and the last use" {
+  expect evidence_for([account("a", "E2")])
+    == "Linked to Bo (E2) by employee number. Their last day was 2020-06-30. "
+      + "But it was used on 2027-02-28, so find out who is using it. "
+      + "Made 2016-01-01, last used 2027-02-28."
 }
 
 test "a leaver's account says who else has had its address" {

@@ -282,3 +282,38 @@ test "a rehire whose name is now spelled differently keeps using his account" {
   in_use = account_entry("a", "jose@example.com", made: 1990, used: 1).put("name", "José Núñez")
   expect audited(people, [in_use])[0].starts_with("a needs_review 0.00:")
 }
+
+fn only_bob() -> List<Text> {
+  [person_entry("E2", "Bob Ray", "bob@example.com", 1000, 200)]
+}
+
+fn bobs_account(used: Int, cost: Int = 10) -> json.Writer {
+  account_entry("a", "bob@example.com", made: 990, used, cost)
+}
+
+test "a leaver's account is in use for --idle-days after its last use" {
+  (used, options, expected) = each(
+    (90, "", "a needs_review 0.00:"),
+    (91, "", "a departed 10.00:"),
+    (90, "--idle-days 30", "a departed 10.00:"),
+  )
+  expect audited(only_bob(), [bobs_account(used)], options)[0].starts_with(expected)
+}
+
+test "only a use after the leaver's last day holds their account back" {
+  (used, expected) = each((200, "a departed 10.00:"), (199, "a needs_review 0.00:"))
+  expect audited(only_bob(), [bobs_account(used)], "--idle-days 365")[0].starts_with(expected)
+}
+
+test "a leaver's suspended account isn't in use" {
+  (cost, expected) = each((10, "a departed 10.00:"), (0, "a closed 0.00:"))
+  suspended = bobs_account(used: 1, cost).put("suspended", true)
+  expect audited(only_bob(), [suspended])[0].starts_with(expected)
+}
+
+test "a leaver's robot that's in use still needs a sponsor" {
+  robot = account_entry("a", "robot@example.com", made: 990, used: 1)
+    .put("kind", "robot")
+    .raw("sponsor", `{"employee_number": "E2"}`)
+  expect audited(only_bob(), [robot])[0].starts_with("a unsponsored_robot 0.00:")
+}

@@ -22,6 +22,7 @@ pub type Sign =
   | given_after_leaving
   | used_by_successor(Record)
   | possible_rehire(Record)
+  | still_in_use(last_used: Date)
 
 pub fn judge(staff: Directory, clues: Clues, last_used: Date?, today: Date) -> Ownership {
   claim if result is :left(_, _) | :nobody { staff.is_complete }
