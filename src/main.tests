@@ -317,3 +317,30 @@ test "a leaver's robot that's in use still needs a sponsor" {
     .raw("sponsor", `{"employee_number": "E2"}`)
   expect audited(only_bob(), [robot])[0].starts_with("a unsponsored_robot 0.00:")
 }
+
+// Ann Lee left, and Ann Roy has had her address for three days.
+fn two_anns() -> List<Text> {
+  [
+    person_entry("E1", "Ann Lee", "ann@example.com", 2000, 500),
+    person_entry("E9", "Ann Roy", "ann@example.com", 3),
+  ]
+}
+
+fn old_and_new_accounts(old_name: Str) -> List<json.Writer> {
+  [
+    account_entry("old", "ann@example.com", made: 1990, used: 505).put("name", old_name),
+    account_entry("new", "ann@example.com", made: 3, used: 1).put("employee_number", "E9"),
+  ]
+}
+
+test "an old account that was renamed for a rehire is held back, and isn't her duplicate" {
+  rows = audited(two_anns(), old_and_new_accounts("Ann Roy"))
+  expect rows[0].starts_with("old needs_review 0.00:")
+  expect rows[0].contains("Ann Lee (E1)") and rows[0].contains("Ann Roy (E9)")
+  expect rows[1].starts_with("new keep 0.00:")
+}
+
+test "an old account that still bears the leaver's name is departed" {
+  rows = audited(two_anns(), old_and_new_accounts("Ann Lee"))
+  expect rows[0].starts_with("old departed 10.00:") and rows[1].starts_with("new keep 0.00:")
+}
