@@ -1,7 +1,7 @@
 // Puts each account in one category, and says what removing it could save.
 import time { Date }
 import ./accounts { Account, Cost, Kind }
-import ./directory { Directory, PersonId, is_last_day_of, works_here }
+import ./directory { Directory, NameKey, PersonId, has_key, is_last_day_of, is_leaver, works_here }
 import ./linking { points_to }
 import ./ownership { Ownership }
 
@@ -39,6 +39,7 @@ fn Finding.employee(self) -> PersonId? {
 spec fn is_sound(finding: Finding, staff: Directory, policy: Policy) -> Bool {
   never_drops_an_employee(finding, staff, policy.today)
     and never_drops_an_account_in_use(finding, policy)
+    and never_drops_a_holders_name(finding, staff, policy.today)
     and is_linked_by_number_or_address(finding, staff)
     and is_ownerless_only_if_sure(finding, staff)
     and saves_no_more_than_it_can(finding)
@@ -75,6 +76,22 @@ spec fn is_in_use_after(account: Account, last_day: Date, policy: Policy) -> Boo
     and account.last_used is some(used)
     and used > last_day
     and policy.today.day_number() - used.day_number() <= policy.idle_days
+}
+
+// No departed account shows both the name and the address of someone who hasn't left.
+spec fn never_drops_a_holders_name(finding: Finding, staff: Directory, today: Date) -> Bool {
+  finding.category is not :departed or not bears_a_holders_name(finding.account, staff, today)
+}
+
+// The name and the address may be in different records of one person.
+spec fn bears_a_holders_name(account: Account, staff: Directory, today: Date) -> Bool {
+  name = NameKey.read(account.name) else return false
+  address = account.clues.address else return false
+  any holder in staff.records {
+    has_key(holder, :address(address))
+      and not is_leaver(holder.person, staff.records, today)
+      and any named in staff.records { named.person == holder.person and named.name_key == name }
+  }
 }
 
 spec fn is_linked_by_number_or_address(finding: Finding, staff: Directory) -> Bool {

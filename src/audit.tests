@@ -124,6 +124,7 @@ type Career =
   | back_with_new_number
   | new_number_before_leaving
   | back_as_a_stranger
+  | renamed_at_old_address
 
 type Hint = number | address | both
 data Login { hint: Hint, idle_years: Few }
@@ -147,17 +148,24 @@ fn records_of(at: Int, worker: Worker) -> List<Record> {
       record("N{at}", name, ["new{at}@x"], ["{2013 + 2 * worker.hired}-06-29.."]),
     ]
     :back_as_a_stranger => [past, record("N{at}", "Married {at}", ["new{at}@x"], [second])]
+    :renamed_at_old_address => [past, record("N{at}", "Married {at}", [email], [second])]
   }
 }
 
 // Each is made in the worker's first year, and its id begins with the worker's position.
 fn accounts_of(at: Int, worker: Worker) -> List<Account> {
   created = day("{2010 + 2 * worker.hired}-03-01")
+  name = if worker.career is :renamed_at_old_address {
+    "Married {at}"
+  } else {
+    "Name {worker.name}"
+  }
+
   List.filled_by(worker.logins.size, n => {
     login = worker.logins[n]
     number = if login.hint is :address { "" } else { "E{at}" }
     email = if login.hint is :number { "" } else { "{worker.address}@x" }
-    base = account("{at}/{n}", number, email, "Name {worker.name}")
+    base = account("{at}/{n}", number, email, name)
     Account {
       ..base,
       clues: linking.Clues { ..base.clues, since: created },
@@ -189,10 +197,13 @@ test "no verdict is wrong about who really owns the account" (workers: List<Work
     own = accounts_of(at, worker).map(one => found.get(one.id) else panic("it's in the list"))
     if worker.career is :leaves {
       expect own.all(category => category is :departed | :needs_review)
-    } else if worker.career is :new_number_before_leaving | :back_as_a_stranger {
-      // The directory can't show that they're back, so only their use of an account protects it.
+    } else if worker.career is :new_number_before_leaving | :back_as_a_stranger
+        | :renamed_at_old_address {
+      // The directory can't show that they're back, so only the account itself can.
       for n, login in worker.logins {
-        expect own[n] is :needs_review or (own[n] is :departed and login.idle_years > 0)
+        shows_them = worker.career is :renamed_at_old_address and login.hint is not :number
+        is_protected = login.idle_years == 0 or shows_them
+        expect own[n] is :needs_review or (own[n] is :departed and not is_protected)
       }
     } else {
       expect not own.has(:departed) and not own.has(:ownerless)

@@ -114,6 +114,16 @@ pub spec fn works_here(record: Record, today: Date) -> Bool {
   any job in record.employments { job.end is none or (job.end is some(end) and end >= today) }
 }
 
+// Each of the person's records has employments, and each of those began and is over.
+pub spec fn is_leaver(person: PersonId, records: [Record], today: Date) -> Bool {
+  every record in records {
+    if record.person == person {
+      record.employments.size > 0
+        and every job in record.employments { job.end is some(end) and job.start <= end < today }
+    }
+  }
+}
+
 // Whether this is the day that one of the person's employments ended.
 pub spec fn is_last_day_of(person: PersonId, day: Date, records: [Record]) -> Bool {
   any record in records {
