@@ -12,7 +12,7 @@
 ## Rules that must always hold
 1. Every account is in the review list once, in exactly one category.
 2. Nobody with current employment is listed as departed.
-3. A shared name alone never links an account to a person.
+3. A name may hold an account back for review, but never links it to anyone.
 4. If the directory was only partly read, no account is declared ownerless. None is declared
    departed either, since the unread part may hold a rehire.
 5. Nobody is told to remove all of a person's accounts as duplicates.
@@ -39,6 +39,8 @@
 - It also needs review if a namesake who hasn't left shares an address with the leaver, started on or
   after their last day, or has no usable dates. That doesn't link it to the namesake.
 - A last use that's dated after the report's date counts as still in use.
+- An account bears someone's name if any record with their number has it, even one that doesn't have
+  the address. A blank name matches nobody. Someone whose dates are missing or backward hasn't left.
 - The directory is incomplete if it's empty, has an unreadable record, repeats an id or changes its
   total while it's read. Current employees' accounts are still judged by what was read.
 - If the account list is cut short, the accounts that came are reported. An unreadable account needs

@@ -43,6 +43,8 @@ The data can't always tell a rehire from a newcomer. So a person's account that 
 `departed` is `needs_review` if:
 - **It's still in use.** It isn't suspended, and its last use is after the leaver's last day and no
   more than `--idle-days` before the report's date.
+- **It bears the name of someone who hasn't left and who has had its address.** That doesn't link it
+  to them, or make any account of theirs a duplicate.
 
 ## What the services have to provide
 
@@ -74,7 +76,8 @@ Proved, for any accounts and directory records once they're decoded (src/audit.s
 - An account is departed only if the person it's linked to has no current or future employment in
   any record, and nor has anyone with its employee number. If a current employee has had its
   address, it hasn't been used since the leaver's last day.
-- An account that's still in use after its person's last day is never departed.
+- An account that's still in use after its person's last day is never departed. Nor is one that
+  bears the name of someone who hasn't left and has had its address.
 - An account is only linked to someone who has its employee number or has had its address, so never
   by a name alone. For a robot, those are its sponsor's.
 - With an incomplete directory, nothing is departed, ownerless or an unsponsored robot.

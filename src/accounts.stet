@@ -22,3 +22,5 @@ pub data Account {
   is_suspended: Bool,
   monthly_cost: Cost,
 }
+
+pub fn Account.is_closed(self) -> Bool { @is_suspended and @monthly_cost == 0 }

@@ -1,7 +1,9 @@
 // Puts each account in one category, and says what removing it could save.
 import time { Date }
 import ./accounts { Account, Cost, Kind }
-import ./directory { Directory, NameKey, PersonId, has_key, is_last_day_of, is_leaver, works_here }
+import ./directory {
+  Directory, NameKey, PersonId, Record, has_key, is_last_day_of, is_leaver, works_here,
+}
 import ./linking { points_to }
 import ./ownership { Ownership }
 
@@ -186,9 +188,8 @@ fn assess(account: Account, staff: Directory, policy: Policy) -> Finding {
   claim is_sound(result, staff, policy)
 
   owned = ownership_of(account, staff, policy)
-  is_paid = account.monthly_cost > 0
-  is_wasted = is_paid and is_idle(account, owned, policy)
-  category = if account.is_suspended and not is_paid {
+  is_wasted = account.monthly_cost > 0 and is_idle(account, owned, policy)
+  category = if account.is_closed() {
     Category.closed
   } else {
     category_of(account.kind, owned, is_wasted)
@@ -209,7 +210,7 @@ fn assess(account: Account, staff: Directory, policy: Policy) -> Finding {
 fn ownership_of(account: Account, staff: Directory, policy: Policy) -> Ownership {
   owned = ownership.judge(staff, account.clues, account.last_used, policy.today)
   :left(leaver, last_day) = owned else return owned
-  if account.kind is :robot { return owned }
+  if account.kind is :robot or account.is_closed() { return owned }
 
   if not account.is_suspended
       and account.last_used is some(used)
@@ -218,7 +219,23 @@ fn ownership_of(account: Account, staff: Directory, policy: Policy) -> Ownership
     return :in_doubt(:may_not_have_left(leaver, last_day, :still_in_use(used)))
   }
 
-  owned
+  holder = holder_with_its_name(account, staff, policy.today) else return owned
+  :in_doubt(:may_not_have_left(leaver, last_day, :named_for_holder(holder)))
+}
+
+// Looks for someone who hasn't left and has had the account's address, and returns their record
+// that has its name.
+fn holder_with_its_name(account: Account, staff: Directory, today: Date) -> Record? {
+  claim if result is none { not bears_a_holders_name(account, staff, today) }
+
+  name = try NameKey.read(account.name)
+  for holder in linking.holders(staff, account.clues.address) {
+    records = staff.find(:person(holder.person))
+    named = records.first_where(record => record.name_key == name) else continue
+    if staff.standing(holder.person, today) is not :left(_) { return named }
+  }
+
+  none
 }
 
 table category_of(kind: Kind, owned: Ownership, is_wasted: Bool) -> Category {

@@ -111,6 +111,62 @@ test "robots, closed accounts and a leaver's accounts aren't duplicates" {
   expect outcomes(left_behind) == ["departed 10.00", "departed 10.00"]
 }
 
+// ## A leaver's account that bears another name
+
+// It was Bo's, at bo@x, and hasn't been used since he left.
+fn bos(name: Str) -> Account { last_used(account("a", "E2", "bo@x", name), "2020-06-30") }
+
+fn finding_beside(others: [Record], one: Account) -> Finding {
+  audit([one], complete(staff().records + others), Policy { today: today(), idle_days: 90 })[0]
+}
+
+fn di(email: Str = "bo@x", jobs: [Str] = ["2024-01-01.."]) -> Record {
+  record("E9", "Dí Roy", [email], jobs)
+}
+
+test "anyone who hasn't left and has had the address holds back an account with their name" {
+  others: List<Record> = each(
+    [di()],
+    [di("bo@x 2025-01-01")],
+    [di(jobs: ["2010-01-01..2027-03-01"])],
+    [di(jobs: ["2027-06-01.."])],
+    [di(jobs: [])],
+    [di(jobs: ["2024-01-01..2022-01-01"])],
+    [di("di@x"), record("E9", "Di Old", ["bo@x"], ["2021-01-01..2022-01-01"])],
+    [di("di@x", ["2021-01-01..2022-01-01"]), record("E9", "Di New", ["bo@x"], ["2024-01-01.."])],
+    [record("E8", "Dí Roy", ["bo@x"], ["2021-01-01..2022-01-01"]), di()],
+  )
+  named = Account { ..bos(each("Dí Roy", " DI\u{301} ROY ")), is_suspended: each(false, true) }
+  found = finding_beside(others, named)
+  expect found.category is :needs_review and found.saving == 0
+  expect found.ownership is :in_doubt(:may_not_have_left(leaver, _, :named_for_holder(holder)))
+    and leaver.id == numbered("E2")
+    and (holder.person, holder.name) == (numbered("E9"), "Dí Roy")
+}
+
+test "a name holds nothing back unless one person has it, has had the address and hasn't left" {
+  (others, one): (List<Record>, Account) = each(
+    ([di()], bos("Di Roy")),
+    ([di("di@x")], bos("Dí Roy")),
+    ([di("di@x"), record("E8", "Ed", ["bo@x"], ["2024-01-01.."])], bos("Dí Roy")),
+    ([di(jobs: ["2024-01-01..2027-02-28"])], bos("Dí Roy")),
+    ([di()], last_used(account("a", "E2", name: "Dí Roy"), "2020-06-30")),
+    ([record("E9", " ", ["bo@x"], ["2024-01-01.."])], bos(" ")),
+  )
+  found = finding_beside(others, one)
+  expect found.category is :departed and found.saving == 10
+}
+
+test "a name changes nothing for a robot, a closed account or one that's already in doubt" {
+  one = each(
+    Account { ..bos(""), kind: :robot },
+    Account { ..bos(""), is_suspended: true, monthly_cost: 0 },
+    last_used(bos(""), "2027-02-28"),
+  )
+  named = finding_beside([di()], Account { ..one, name: "Dí Roy" })
+  expect Finding { ..named, account: one } == finding_beside([di()], one)
+}
+
 // ## Generated companies
 // These know who really owns each account. Names and addresses are few, so they're often shared.
 
@@ -222,8 +278,17 @@ test "no verdict is wrong about who really owns the account" (workers: List<Work
   }
 }
 
-test "neither order nor accounts' names change a category" (workers: List<Worker>) {
+test "order doesn't change a category" (workers: List<Worker>) {
   (records, listed) = company(workers)
-  renamed = listed.reversed().map(one => Account { ..one, name: "Name 0" })
-  expect categories(records.reversed(), renamed) == categories(records, listed)
+  expect categories(records.reversed(), listed.reversed()) == categories(records, listed)
+}
+
+test "an account's name can only hold it back from departed" (workers: List<Worker>, name: Few) {
+  (records, listed) = company(workers)
+  unnamed = categories(records, listed.map(one => Account { ..one, name: "" }))
+  renamed = listed.map(one => Account { ..one, name: "Name {name}" })
+  for id, category in categories(records, each(listed, renamed)) {
+    expect unnamed.get(id) == category
+      or (unnamed.get(id) == :departed and category is :needs_review)
+  }
 }

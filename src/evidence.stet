@@ -106,6 +106,8 @@ fn about_sign(sign: Sign, since: Date) -> Text {
     :possible_rehire(namesake) =>
       "But {label(namesake.name, namesake.person)} may be the same person, rehired."
     :still_in_use(last_used) => "But it was used on {last_used}, so find out who is using it."
+    :named_for_holder(holder) =>
+      "But it bears the name of {label(holder.name, holder.person)}, who has had its address too."
   }
 }
 

@@ -38,6 +38,14 @@ test "a leaver's account says who else has had its address" {
     .ends_with("never used. Its address has also belonged to Col (E4).")
 }
 
+test "a leaver's account that bears another holder's name gives both people" {
+  expect evidence_for([Account { ..account("a", email: "c@x", name: "Col"), last_used: none }])
+    == "Linked to Cy (E3) by the address c@x and their employment dates. "
+      + "Their last day was 2020-06-30. "
+      + "But it bears the name of Col (E4), who has had its address too. "
+      + "Made 2016-01-01, never used."
+}
+
 test "a duplicate names the account to keep" {
   expect evidence_for([account("a", "E1"), account("b", "E1")])
     .ends_with("They also have account a (last used 2027-02-28).")

@@ -23,6 +23,7 @@ pub type Sign =
   | used_by_successor(Record)
   | possible_rehire(Record)
   | still_in_use(last_used: Date)
+  | named_for_holder(Record)
 
 pub fn judge(staff: Directory, clues: Clues, last_used: Date?, today: Date) -> Ownership {
   claim if result is :left(_, _) | :nobody { staff.is_complete }
