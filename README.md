@@ -78,6 +78,9 @@ Proved, for any accounts and directory records once they're decoded (src/audit.s
   address, it hasn't been used since the leaver's last day.
 - An account that's still in use after its person's last day is never departed. Nor is one that
   bears the name of someone who hasn't left and has had its address.
+- Once the directory has been judged to show that a person has left, each account of theirs that
+  isn't closed or a robot needs review if one of those two rules applies. Otherwise it's departed,
+  and its cost is the saving.
 - An account is only linked to someone who has its employee number or has had its address, so never
   by a name alone. For a robot, those are its sponsor's.
 - With an incomplete directory, nothing is departed, ownerless or an unsponsored robot.
@@ -88,8 +91,10 @@ It's also proved that the directory only counts as complete if no page finally f
 was reached, the count matched its total, and every record could be decoded.
 
 Only tested: that leavers, duplicates and unused places are in fact found, which holder of a reused
-address is chosen, spotting a rehire who has a new number, decoding, today's date, token renewal,
-that the services are only read, passing the data from one stage to the next, and the printed report.
+address is chosen, that a leaver's last day is the latest of their end dates, spotting a rehire who
+has a new number from the directory alone, how names are compared, decoding, today's date, token
+renewal, that the services are only read, passing the data from one stage to the next, and the
+printed report.
 The tests include fake services that fail at any point, and 100,000 accounts over real sockets,
 which take about 3 seconds and 300 MB.
 

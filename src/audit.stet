@@ -42,6 +42,7 @@ spec fn is_sound(finding: Finding, staff: Directory, policy: Policy) -> Bool {
   never_drops_an_employee(finding, staff, policy.today)
     and never_drops_an_account_in_use(finding, policy)
     and never_drops_a_holders_name(finding, staff, policy.today)
+    and lists_a_leaver_unless_held_back(finding, staff, policy)
     and is_linked_by_number_or_address(finding, staff)
     and is_ownerless_only_if_sure(finding, staff)
     and saves_no_more_than_it_can(finding)
@@ -94,6 +95,25 @@ spec fn bears_a_holders_name(account: Account, staff: Directory, today: Date) ->
       and not is_leaver(holder.person, staff.records, today)
       and any named in staff.records { named.person == holder.person and named.name_key == name }
   }
+}
+
+// Once the directory shows that a person has left, only those two things keep their open account
+// from being departed, with its whole cost as the saving.
+spec fn lists_a_leaver_unless_held_back(
+  finding: Finding,
+  staff: Directory,
+  policy: Policy,
+) -> Bool {
+  account = finding.account
+  if account.kind is :robot or (account.is_suspended and account.monthly_cost == 0) { return true }
+  :left(_, last_day) =
+    ownership.judge(staff, account.clues, account.last_used, policy.today) else return true
+  if is_in_use_after(account, last_day, policy)
+      or bears_a_holders_name(account, staff, policy.today) {
+    return finding.category is :needs_review
+  }
+
+  finding.category is :departed and finding.saving == account.monthly_cost
 }
 
 spec fn is_linked_by_number_or_address(finding: Finding, staff: Directory) -> Bool {
@@ -226,7 +246,7 @@ fn ownership_of(account: Account, staff: Directory, policy: Policy) -> Ownership
 // Looks for someone who hasn't left and has had the account's address, and returns their record
 // that has its name.
 fn holder_with_its_name(account: Account, staff: Directory, today: Date) -> Record? {
-  claim if result is none { not bears_a_holders_name(account, staff, today) }
+  claim (result is not none) == bears_a_holders_name(account, staff, today)
 
   name = try NameKey.read(account.name)
   for holder in linking.holders(staff, account.clues.address) {

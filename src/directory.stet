@@ -139,7 +139,9 @@ pub fn Directory.standing(self, person: PersonId, today: Date) -> Standing {
   claim (result is :employed(_))
     == any record in @records { record.person == person and works_here(record, today) }
   claim if result is :left(last_day) { is_last_day_of(person, last_day, @records) }
-  claim if result is :left(_) { is_leaver(person, @records, today) }
+  claim if any record in @records { record.person == person } {
+    (result is :left(_)) == is_leaver(person, @records, today)
+  }
 
   records = @find(:person(person))
   jobs = records.flat_map(record => record.employments)
