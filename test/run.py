@@ -46,3 +46,12 @@ assert audit(people, accounts, page_size=COUNT) == rows
 assert len({row["account"] for row in rows}) == COUNT
 counts = collections.Counter(row["category"] for row in rows)
 assert counts == {"needs_review": 1000, "departed": 24_750, "keep": 74_250}, counts
+
+# With numbers, the shared address's accounts are linked, and each of its 250 leavers' bears the name
+# of a colleague who has had it too. Another 250 leavers' accounts are still in use.
+for n in range(1000):
+    accounts[n]["employee_number"] = f"E{n}"
+    accounts[1000 + n]["last_used"] = services.ago(2)
+
+counts = collections.Counter(row["category"] for row in audit(people, accounts, page_size=1000))
+assert counts == {"needs_review": 500, "departed": 24_500, "keep": 75_000}, counts
