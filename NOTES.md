@@ -1,17 +1,12 @@
 # Notes
 
 ## Open questions
-- **Which services?** SPEC.md names no directory and no application, so the program defines a small
-  JSON API for each, with OAuth client credentials. A real product needs an adapter in front of it.
-- **Is an employee number ever given to a second person?** I assume not. Records that share a number
-  are one person, which is how a rehire with a new record is recognized.
-- **Can a rehire come back with a new record, a new number and a new name?** Nothing would then tell
-  them from a newcomer who inherited the address. Their old account is listed as the old record's,
-  and so as departed, unless it has been used since they left and they hold its address again.
+None.
 
 ## Rules that must always hold
 1. Every account is in the review list once, in exactly one category.
-2. Nobody with current employment is listed as departed.
+2. Nobody with current employment is listed as departed. README.md gives the one limit, for a rehire
+   with a new number whom no rule spots.
 3. A name may hold an account back for review, but never links it to anyone.
 4. If the directory was only partly read, no account is declared ownerless. None is declared
    departed either, since the unread part may hold a rehire.
@@ -21,6 +16,7 @@
 7. The audit changes nothing in either service, and each secret and token goes only to its own
    service.
 8. An account that's still in use after its person's last day is never listed as departed.
+9. A leaver's account that no rule holds back is listed as departed, with its saving.
 
 ## Other rules
 - Today is the date in the last time zone to reach it (UTC-12), so the report's date can be a day

@@ -34,7 +34,7 @@ exits with 3 if it printed a report but couldn't read everything, and says why o
 | `duplicate` | Its person works here, and has another account to keep | Its cost |
 | `unused` | Paid for, but suspended or idle for more than `--idle-days` (90) | Its cost |
 | `unsponsored_robot` | A robot whose sponsor has left or isn't in the directory | Its cost, if unused |
-| `needs_review` | The evidence conflicts, is incomplete or suggests a rehire | |
+| `needs_review` | The evidence conflicts, is incomplete or suggests a rehire or another user | |
 | `sponsored_robot` | A robot whose sponsor works here | |
 | `keep` | Its person works here | |
 | `closed` | Suspended and free, whoever's it was | |
@@ -45,6 +45,9 @@ The data can't always tell a rehire from a newcomer. So a person's account that 
   more than `--idle-days` before the report's date.
 - **It bears the name of someone who hasn't left and who has had its address.** That doesn't link it
   to them, or make any account of theirs a duplicate.
+
+One limit is left: a rehire with a new number whom no rule spots can still have an old account
+that's not in use listed as departed.
 
 ## What the services have to provide
 
@@ -61,6 +64,7 @@ stable: with plain offsets, a removal and an addition between two pages can hide
      "employments": [{"start": "2016-01-04", "end": "2021-05-31"}, {"start": "2024-02-01"}]}
 
 The directory has to include former staff. `employee_number`, `until` and `end` are optional.
+An employee number is never given to a second person, so records that share one are one person.
 
     {"id": "a9", "name": "Backups", "email": "backup@example.com", "employee_number": null,
      "kind": "robot", "sponsor": {"employee_number": "E7", "email": null, "since": "2024-03-01"},
