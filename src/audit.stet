@@ -117,7 +117,9 @@ spec fn lists_a_leaver_unless_held_back(
 }
 
 spec fn is_linked_by_number_or_address(finding: Finding, staff: Directory) -> Bool {
-  if finding.ownership is :employed(owner, _) | :left(owner, _) {
+  if finding.ownership is :employed(owner, _)
+      | :left(owner, _)
+      | :in_doubt(:may_not_have_left(owner, _, _)) {
     any record in staff.records {
       record.person == owner.id and points_to(finding.account.clues, record)
     }

@@ -27,7 +27,9 @@ pub type Sign =
 
 pub fn judge(staff: Directory, clues: Clues, last_used: Date?, today: Date) -> Ownership {
   claim if result is :left(_, _) | :nobody { staff.is_complete }
-  claim if result is :employed(owner, _) | :left(owner, _) {
+  claim if result is :employed(owner, _)
+      | :left(owner, _)
+      | :in_doubt(:may_not_have_left(owner, _, _)) {
     any record in staff.records { record.person == owner.id and points_to(clues, record) }
   }
 
