@@ -110,8 +110,12 @@ pub fn Directory.find(self, key: Key) -> List<Record> {
 }
 
 // Current employment, as the claims define it: one with no last day, or whose last day isn't past.
+pub spec fn is_current(job: Employment, today: Date) -> Bool {
+  job.end is none or (job.end is some(end) and end >= today)
+}
+
 pub spec fn works_here(record: Record, today: Date) -> Bool {
-  any job in record.employments { job.end is none or (job.end is some(end) and end >= today) }
+  any job in record.employments { is_current(job, today) }
 }
 
 // Each of the person's records has employments, and each of those began and is over.
@@ -124,11 +128,29 @@ pub spec fn is_leaver(person: PersonId, records: [Record], today: Date) -> Bool 
   }
 }
 
-// Whether this is the day that one of the person's employments ended.
+// One of the person's employments ended on this day, and none ended later.
 pub spec fn is_last_day_of(person: PersonId, day: Date, records: [Record]) -> Bool {
-  any record in records {
+  (any record in records {
     record.person == person and any job in record.employments { job.end == day }
-  }
+  })
+    and every record in records {
+      if record.person == person {
+        every job in record.employments { not (job.end is some(end) and end > day) }
+      }
+    }
+}
+
+// One of the person's current employments starts on this day, and none of those starts earlier.
+pub spec fn is_employed_since(person: PersonId, day: Date, records: [Record], today: Date) -> Bool {
+  (any record in records {
+    record.person == person
+      and any job in record.employments { is_current(job, today) and job.start == day }
+  })
+    and every record in records {
+      if record.person == person {
+        every job in record.employments { not (is_current(job, today) and job.start < day) }
+      }
+    }
 }
 
 // `:employed` has the start of the open employment, and `:left` has the last day of work.
@@ -138,6 +160,7 @@ pub type Standing = employed(since: Date) | left(last_day: Date) | unknown
 pub fn Directory.standing(self, person: PersonId, today: Date) -> Standing {
   claim (result is :employed(_))
     == any record in @records { record.person == person and works_here(record, today) }
+  claim if result is :employed(since) { is_employed_since(person, since, @records, today) }
   claim if result is :left(last_day) { is_last_day_of(person, last_day, @records) }
   claim if any record in @records { record.person == person } {
     (result is :left(_)) == is_leaver(person, @records, today)
@@ -145,12 +168,28 @@ pub fn Directory.standing(self, person: PersonId, today: Date) -> Standing {
 
   records = @find(:person(person))
   jobs = records.flat_map(record => record.employments)
+
+  // These are just the person's employments. Saying so keeps the proofs quick.
+  prove every job in jobs {
+    any record in @records { record.person == person and record.employments.has(job) }
+  }
+
+  prove every record in @records {
+    if record.person == person {
+      every job in record.employments { jobs.has(job) }
+    }
+  }
+
   if jobs.filter(job => job.is_open(today)).map(job => job.start).min() is some(since) {
+    prove any job in jobs { is_current(job, today) and job.start == since }
+    prove every job in jobs { not (is_current(job, today) and job.start < since) }
     return :employed(since)
   }
 
   if records.all(record => record.has_left(today))
       and jobs.filter_map(job => job.end).max() is some(last_day) {
+    prove any job in jobs { job.end == last_day }
+    prove every job in jobs { not (job.end is some(end) and end > last_day) }
     return :left(last_day)
   }
 

@@ -20,6 +20,18 @@ test "someone who left twice has the later last day" {
     == :left(day("2023-01-01"))
 }
 
+test "the last day and the start are taken from all of a person's records, in any order" {
+  (jobs, expected): (List<Str>, Standing) = each(
+    (["2015-01-01..2023-01-01", "2018-01-01..2020-01-01"], :left(day("2023-01-01"))),
+    (
+      ["2015-01-01..2023-01-01", "2025-01-01..", "2024-01-01..2027-03-01"],
+      :employed(day("2024-01-01")),
+    ),
+  )
+  records = jobs.map(job => record("E1", "Ann", [], [job]))
+  expect complete(each(records, records.reversed())).standing(numbered("E1"), today()) == expected
+}
+
 test "missing or backward dates don't make a leaver" {
   expect standing_of([]) == :unknown
   expect standing_of(["2024-01-01..2020-01-01"]) == :unknown
