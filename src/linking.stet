@@ -33,8 +33,57 @@ pub spec fn points_to(clues: Clues, record: Record) -> Bool {
     or any email in record.emails { clues.address == email.address }
 }
 
+pub spec fn has_had(record: Record, address: Address?) -> Bool {
+  any email in record.emails { address == email.address }
+}
+
+// Whether the clues settle on this person. A number does, unless the address has only ever been
+// someone else's. Without a number, they have to be the only holder of the address whose dates fit.
+pub spec fn belongs_to(clues: Clues, person: PersonId, records: [Record]) -> Bool {
+  match (clues.number, clues.address) {
+    (some(number), address) => person == :numbered(number) and number_fits(person, address, records)
+    (none, some(address)) => is_only_fit(person, address, clues.since, records)
+    (none, none) => false
+  }
+}
+
+spec fn number_fits(person: PersonId, address: Address?, records: [Record]) -> Bool {
+  (any record in records { record.person == person })
+    and ((every record in records { not has_had(record, address) })
+      or any record in records { record.person == person and has_had(record, address) })
+}
+
+spec fn is_only_fit(person: PersonId, address: Address, since: Date, records: [Record]) -> Bool {
+  (any holder in records {
+    holder.person == person and dates_fit(holder, address, since, records)
+  })
+    and every holder in records {
+      holder.person == person or not dates_fit(holder, address, since, records)
+    }
+}
+
+// On that day, this holder hadn't yet given up the address, and may have worked here.
+spec fn dates_fit(holder: Record, address: Address, day: Date, records: [Record]) -> Bool {
+  (any email in holder.emails {
+    email.address == address and not (email.until is some(until) and until < day)
+  }) and any record in records { record.person == holder.person and not was_away(record, day) }
+}
+
+// The record has usable dates, and each employment was over by this day or more than 30 days off.
+spec fn was_away(record: Record, day: Date) -> Bool {
+  record.employments.size > 0 and every job in record.employments {
+    not (job.end is some(end) and end < job.start)
+      and ((job.end is some(end) and end < day) or job.start.day_number() - day.day_number() > 30)
+  }
+}
+
 // Returns the records that have, or once had, this address.
 pub fn holders(staff: Directory, address: Address?) -> List<Record> {
+  claim every record in result { staff.records.has(record) and has_had(record, address) }
+  claim every record in staff.records {
+    if has_had(record, address) { result.has(record) }
+  }
+
   if address is some(known) { staff.find(:address(known)) } else { [] }
 }
 
@@ -49,6 +98,12 @@ pub fn link(staff: Directory, clues: Clues) -> Link {
 
   claim (result is :no_match) == every record in staff.records { not points_to(clues, record) }
 
+  // It links an account just when the clues settle on someone, and to that person.
+  claim if result is :owner(owner) { belongs_to(clues, owner.id, staff.records) }
+  claim every person: PersonId {
+    if belongs_to(clues, person, staff.records) { result is :owner(owner) and owner.id == person }
+  }
+
   by_address = holders(staff, clues.address)
   if clues.number is some(number) { return link_by_number(staff, number, by_address) }
 
@@ -56,6 +111,16 @@ pub fn link(staff: Directory, clues: Clues) -> Link {
   if by_address.is_empty() { return :no_match }
 
   fitting = by_address.filter(record => could_own(staff, record, address, clues.since))
+  prove every holder in fitting {
+    staff.records.has(holder) and dates_fit(holder, address, clues.since, staff.records)
+  }
+
+  prove every holder in staff.records {
+    if dates_fit(holder, address, clues.since, staff.records) {
+      by_address.has(holder) and fitting.has(holder)
+    }
+  }
+
   chosen = fitting.last() else return :unclear(:dates_fit_nobody, Candidates.of(by_address))
   if fitting.any(record => record.person != chosen.person) {
     return :unclear(:dates_fit_several, Candidates.of(fitting))
@@ -85,12 +150,16 @@ fn link_by_number(staff: Directory, number: EmployeeNumber, by_address: [Record]
 // Whether this person worked here on the day that the account became someone's, and hadn't yet
 // given up its address. When they got the address doesn't matter, since an account can be renamed.
 fn could_own(staff: Directory, holder: Record, address: Address, since: Date) -> Bool {
+  claim result == dates_fit(holder, address, since, staff.records)
+
   holder.emails.any(email => email.address == address and email.lasts_to(since))
     and staff.find(:person(holder.person)).any(record => may_have_worked_on(record, since))
 }
 
 // A record whose dates are missing or backward rules nobody out.
 fn may_have_worked_on(record: Record, day: Date) -> Bool {
+  claim result == not was_away(record, day)
+
   record.employments.is_empty() or record.employments.any(job => {
     job.is_backward() or (time.days_between(day, job.start) <= lead_days and job.is_open(day))
   })
