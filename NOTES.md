@@ -33,7 +33,8 @@ None.
 - A leaver's account needs review if it became theirs after they left, or if it has been used since
   and someone who hasn't left has had its address.
 - It also needs review if a namesake who hasn't left shares an address with the leaver, started on or
-  after their last day, or has no usable dates. That doesn't link it to the namesake.
+  after their last day, or has no usable dates. That doesn't link it to the namesake. The shared name
+  and address may be in any of either person's records.
 - A last use that's dated after the report's date counts as still in use.
 - An account bears someone's name if any record with their number has it, even one that doesn't have
   the address. A blank name matches nobody. Someone whose dates are missing or backward hasn't left.

@@ -109,6 +109,12 @@ pub fn Directory.find(self, key: Key) -> List<Record> {
   found.map(at => @records[at])
 }
 
+// Like `find(key).any(passes)`, but copies no records.
+pub fn Directory.has_record(self, key: Key, passes: fn(Record) -> Bool) -> Bool {
+  found = @positions.get(key) else return false
+  found.any(at => passes(@records[at]))
+}
+
 // Current employment, as the claims define it: one with no last day, or whose last day isn't past.
 pub spec fn is_current(job: Employment, today: Date) -> Bool {
   job.end is none or (job.end is some(end) and end >= today)

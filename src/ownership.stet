@@ -1,7 +1,7 @@
 // Decides whether an account's person is still here. Wrongly saying that they aren't gets a working
 // account removed, so anything short of sure is a doubt for a person to review.
 import time { Date }
-import ./directory { Directory, Record, has_key, is_last_day_of, works_here }
+import ./directory { Directory, PersonId, Record, has_key, is_last_day_of, works_here }
 import ./linking { Candidates, Clues, Conflict, Owner, points_to }
 
 pub type Ownership =
@@ -96,11 +96,12 @@ fn sign_against(
 // one back for review. A namesake who was already working here, at another address, is someone
 // else.
 fn possible_rehire(staff: Directory, leaver: Owner, last_day: Date, today: Date) -> Record? {
-  for record in staff.find(:person(leaver.id)) {
+  records = staff.find(:person(leaver.id))
+  for record in records {
     name = record.name_key else continue
     for namesake in staff.find(:name(name)) {
       may_be_them = match staff.standing(namesake.person, today) {
-        :employed(since) => since >= last_day or share_an_address(record, namesake)
+        :employed(since) => since >= last_day or shares_an_address(staff, namesake.person, records)
         :unknown => true
         :left(_) => false
       }
@@ -112,6 +113,9 @@ fn possible_rehire(staff: Directory, leaver: Owner, last_day: Date, today: Date)
   none
 }
 
-fn share_an_address(one: Record, other: Record) -> Bool {
-  one.emails.any(mine => other.emails.any(theirs => mine.address == theirs.address))
+// Whether the person has had an address that one of these records has had.
+fn shares_an_address(staff: Directory, person: PersonId, others: [Record]) -> Bool {
+  staff.has_record(:person(person), one => others.any(other => {
+    one.emails.any(mine => other.emails.any(theirs => mine.address == theirs.address))
+  }))
 }

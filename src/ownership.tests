@@ -35,6 +35,15 @@ test "a namesake who may be a rehire with a new number holds the account back" {
   expect sign(judged(complete([john(), namesake]))) == :possible_rehire(namesake)
 }
 
+test "a namesake shares an address with the leaver, whichever of their records have it" {
+  namesake = record("E2", "John Smith", ["john@x"], ["2020-06-01.."])
+  other_record = each(
+    record("E1", "Jack Smith", ["john@x"], ["2010-01-01..2012-01-01"]),
+    record("E2", "Jack Smith", ["js@x"], ["2024-01-01.."]),
+  )
+  expect sign(judged(complete([john(), namesake, other_record]))) == :possible_rehire(namesake)
+}
+
 test "a namesake who worked beside the leaver, or has left too, changes nothing" {
   namesake =
     record("E2", "John Smith", ["john@x"], [each("2020-06-29..", "2022-01-01..2023-01-01")])
