@@ -10,7 +10,7 @@ pub type Address = distinct Text
 pub type NameKey = distinct Text
 
 pub fn EmployeeNumber.read(text: Str) -> EmployeeNumber? {
-  EmployeeNumber((try nonblank(text)).upper_ascii())
+  EmployeeNumber(unicode.upper(unicode.name_key(try nonblank(text))))
 }
 
 pub fn Address.read(text: Str) -> Address? { Address(unicode.name_key(try nonblank(text))) }

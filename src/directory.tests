@@ -46,6 +46,20 @@ test "records that share a number are one person" {
   expect undated.standing(numbered("E1"), today()) == :unknown
 }
 
+test "a number's case doesn't count, in any alphabet" {
+  (first, second) = each(("Ö12", "ö12"), ("тн-7", "ТН-7"), ("É1", "e\u{301}1"))
+  rehired = complete([
+    record(first, "Ann Old", [], ["2015-01-01..2020-01-01"]),
+    record(second, "Ann New", [], ["2024-01-01.."]),
+  ])
+  expect rehired.standing(numbered(first), today()) == :employed(day("2024-01-01"))
+}
+
+test "leading zeros, accents and tags count" {
+  expect numbered("007") != numbered("7") and numbered("Ö12") != numbered("O12")
+  expect address(each("ann+app@x", "a.nn@x", "ánn@x")) != address("ann@x")
+}
+
 test "an address finds each record that has had it, once" {
   john = record("E1", "John", ["JS@x 2018-01-01", "js@x 2020-01-01"], [])
   jane = record("E2", "Jane", ["js@x"], [])
