@@ -1,8 +1,11 @@
 // Decides whether an account's person is still here. Wrongly saying that they aren't gets a working
 // account removed, so anything short of sure is a doubt for a person to review.
 import time { Date }
-import ./directory { Directory, PersonId, Record, has_key, is_last_day_of, works_here }
-import ./linking { Candidates, Clues, Conflict, Owner, points_to }
+import ./directory {
+  Directory, PersonId, Record, has_key, is_current, is_employed_since, is_last_day_of, is_leaver,
+  works_here,
+}
+import ./linking { Candidates, Clues, Conflict, Owner, belongs_to, has_had, points_to }
 
 pub type Ownership =
   | employed(Owner, since: Date)
@@ -25,6 +28,90 @@ pub type Sign =
   | still_in_use(last_used: Date)
   | named_for_holder(Record)
 
+// Whether the directory shows that the account is this person's, and that they left on this day,
+// and shows nothing to suggest that they're back or that someone else has it now.
+pub spec fn shows_a_leaver(
+  staff: Directory,
+  person: PersonId,
+  last_day: Date,
+  clues: Clues,
+  last_used: Date?,
+  today: Date,
+) -> Bool {
+  staff.is_complete
+    and belongs_to(clues, person, staff.records)
+    and is_leaver(person, staff.records, today)
+    and is_last_day_of(person, last_day, staff.records)
+    and clues.since <= last_day
+    and not (last_used is some(used)
+      and used > last_day
+      and has_a_successor(clues, staff.records, today))
+    and not may_be_rehired(person, last_day, staff.records, today)
+}
+
+// Whether the directory shows that the account is this person's, and that they work here.
+pub spec fn shows_an_employee(
+  staff: Directory,
+  person: PersonId,
+  clues: Clues,
+  today: Date,
+) -> Bool {
+  belongs_to(clues, person, staff.records)
+    and any record in staff.records { record.person == person and works_here(record, today) }
+}
+
+// Someone who hasn't left has had the address.
+spec fn has_a_successor(clues: Clues, records: [Record], today: Date) -> Bool {
+  any holder in records {
+    has_had(holder, clues.address) and not is_leaver(holder.person, records, today)
+  }
+}
+
+// Someone with one of the leaver's names could be them, under a new number.
+spec fn may_be_rehired(leaver: PersonId, last_day: Date, records: [Record], today: Date) -> Bool {
+  any record in records {
+    record.person == leaver and has_a_likely_namesake(record, last_day, records, today)
+  }
+}
+
+spec fn has_a_likely_namesake(
+  record: Record,
+  last_day: Date,
+  records: [Record],
+  today: Date,
+) -> Bool {
+  record.name_key is some(name) and any namesake in records {
+    has_key(namesake, :name(name))
+      and could_be(namesake.person, record.person, last_day, records, today)
+  }
+}
+
+// They haven't left, and they share an address with the leaver or weren't yet in their present job.
+spec fn could_be(
+  person: PersonId,
+  leaver: PersonId,
+  last_day: Date,
+  records: [Record],
+  today: Date,
+) -> Bool {
+  opaque
+  was_a_colleague = any record in records {
+    record.person == person
+      and any job in record.employments { is_current(job, today) and job.start < last_day }
+  }
+
+  not is_leaver(person, records, today)
+    and (not was_a_colleague or have_shared_an_address(person, leaver, records))
+}
+
+spec fn have_shared_an_address(one: PersonId, other: PersonId, records: [Record]) -> Bool {
+  any mine in records {
+    mine.person == one and any theirs in records {
+      theirs.person == other and any email in mine.emails { has_had(theirs, email.address) }
+    }
+  }
+}
+
 pub fn judge(staff: Directory, clues: Clues, last_used: Date?, today: Date) -> Ownership {
   claim if result is :left(_, _) | :nobody { staff.is_complete }
   claim if result is :employed(owner, _)
@@ -43,6 +130,30 @@ pub fn judge(staff: Directory, clues: Clues, last_used: Date?, today: Date) -> O
           and not (clues.number is some(number) and record.person == :numbered(number))
           and not (points_to(clues, record) and last_used is some(used) and used > last_day)
       }
+    }
+  }
+
+  // It finds every leaver and employee that the directory shows, and no others.
+  claim if result is :left(owner, last_day) {
+    shows_a_leaver(staff, owner.id, last_day, clues, last_used, today)
+  }
+
+  claim every person: PersonId {
+    every day: Date {
+      if shows_a_leaver(staff, person, day, clues, last_used, today) {
+        result is :left(owner, last_day) and owner.id == person and last_day == day
+      }
+    }
+  }
+
+  claim if result is :employed(owner, since) {
+    shows_an_employee(staff, owner.id, clues, today)
+      and is_employed_since(owner.id, since, staff.records, today)
+  }
+
+  claim every person: PersonId {
+    if shows_an_employee(staff, person, clues, today) {
+      result is :employed(owner, _) and owner.id == person
     }
   }
 
@@ -79,6 +190,14 @@ fn sign_against(
     }
   }
 
+  claim (result is none)
+    == (staff.is_complete
+      and clues.since <= last_day
+      and not (last_used is some(used)
+        and used > last_day
+        and has_a_successor(clues, staff.records, today))
+      and not may_be_rehired(leaver.id, last_day, staff.records, today))
+
   if not staff.is_complete { return :directory_partly_read }
   if clues.since > last_day { return :given_after_leaving }
 
@@ -96,16 +215,28 @@ fn sign_against(
 // one back for review. A namesake who was already working here, at another address, is someone
 // else.
 fn possible_rehire(staff: Directory, leaver: Owner, last_day: Date, today: Date) -> Record? {
+  claim (result is not none) == may_be_rehired(leaver.id, last_day, staff.records, today)
+
   records = staff.find(:person(leaver.id))
-  for record in records {
+  for at, record in records {
+    invariant every earlier in records[..at] {
+      not has_a_likely_namesake(earlier, last_day, staff.records, today)
+    }
+
     name = record.name_key else continue
-    for namesake in staff.find(:name(name)) {
+    namesakes = staff.find(:name(name))
+    for n, namesake in namesakes {
+      invariant every earlier in namesakes[..n] {
+        not could_be(earlier.person, leaver.id, last_day, staff.records, today)
+      }
+
       may_be_them = match staff.standing(namesake.person, today) {
         :employed(since) => since >= last_day or shares_an_address(staff, namesake.person, records)
         :unknown => true
         :left(_) => false
       }
 
+      prove may_be_them == could_be(namesake.person, leaver.id, last_day, staff.records, today)
       if may_be_them { return namesake }
     }
   }
@@ -115,6 +246,12 @@ fn possible_rehire(staff: Directory, leaver: Owner, last_day: Date, today: Date)
 
 // Whether the person has had an address that one of these records has had.
 fn shares_an_address(staff: Directory, person: PersonId, others: [Record]) -> Bool {
+  claim result == any mine in staff.records {
+    mine.person == person and any theirs in others {
+      any email in mine.emails { has_had(theirs, email.address) }
+    }
+  }
+
   staff.has_record(:person(person), one => others.any(other => {
     one.emails.any(mine => other.emails.any(theirs => mine.address == theirs.address))
   }))
