@@ -5,7 +5,7 @@ import ./directory {
   Directory, NameKey, PersonId, Record, has_key, is_last_day_of, is_leaver, works_here,
 }
 import ./linking { points_to }
-import ./ownership { Ownership }
+import ./ownership { Ownership, shows_a_leaver }
 
 // In the order of the report.
 pub type Category =
@@ -43,6 +43,10 @@ spec fn is_sound(finding: Finding, staff: Directory, policy: Policy) -> Bool {
     and never_drops_an_account_in_use(finding, policy)
     and never_drops_a_holders_name(finding, staff, policy.today)
     and lists_a_leaver_unless_held_back(finding, staff, policy)
+    and is_departed_only_if_shown(finding, staff, policy.today)
+    and finds_an_unsponsored_robot(finding, staff, policy.today)
+    and finds_an_ownerless_account(finding, staff)
+    and (finding.category is :closed) == is_suspended_and_free(finding.account)
     and is_linked_by_number_or_address(finding, staff)
     and is_ownerless_only_if_sure(finding, staff)
     and saves_no_more_than_it_can(finding)
@@ -105,15 +109,63 @@ spec fn lists_a_leaver_unless_held_back(
   policy: Policy,
 ) -> Bool {
   account = finding.account
-  if account.kind is :robot or (account.is_suspended and account.monthly_cost == 0) { return true }
-  :left(_, last_day) =
-    ownership.judge(staff, account.clues, account.last_used, policy.today) else return true
-  if is_in_use_after(account, last_day, policy)
-      or bears_a_holders_name(account, staff, policy.today) {
-    return finding.category is :needs_review
+  if account.kind is :robot or is_suspended_and_free(account) { return true }
+  every person: PersonId {
+    every last_day: Date {
+      if shows_a_leaver(staff, person, last_day, account.clues, account.last_used, policy.today) {
+        if is_in_use_after(account, last_day, policy)
+            or bears_a_holders_name(account, staff, policy.today) {
+          finding.category is :needs_review
+        } else {
+          finding.category is :departed and finding.saving == account.monthly_cost
+        }
+      }
+    }
+  }
+}
+
+// No other account is departed.
+spec fn is_departed_only_if_shown(finding: Finding, staff: Directory, today: Date) -> Bool {
+  if finding.category is not :departed { return true }
+  account = finding.account
+  account.kind is :person
+    and finding.ownership is :left(leaver, last_day)
+    and shows_a_leaver(staff, leaver.id, last_day, account.clues, account.last_used, today)
+}
+
+// A robot is unsponsored just when it's open, and its sponsor has left or is nobody.
+spec fn finds_an_unsponsored_robot(finding: Finding, staff: Directory, today: Date) -> Bool {
+  account = finding.account
+  sponsor_has_left = any person: PersonId {
+    any last_day: Date {
+      shows_a_leaver(staff, person, last_day, account.clues, account.last_used, today)
+    }
   }
 
-  finding.category is :departed and finding.saving == account.monthly_cost
+  (finding.category is :unsponsored_robot)
+    == (account.kind is :robot
+      and not is_suspended_and_free(account)
+      and (sponsor_has_left or matches_nobody(account, staff)))
+}
+
+// A person's open account that matches nobody is ownerless, with its whole cost as the saving.
+spec fn finds_an_ownerless_account(finding: Finding, staff: Directory) -> Bool {
+  account = finding.account
+  if account.kind is :person
+      and not is_suspended_and_free(account)
+      and matches_nobody(account, staff) {
+    finding.category is :ownerless and finding.saving == account.monthly_cost
+  } else {
+    finding.category is not :ownerless
+  }
+}
+
+spec fn matches_nobody(account: Account, staff: Directory) -> Bool {
+  staff.is_complete and every record in staff.records { not points_to(account.clues, record) }
+}
+
+spec fn is_suspended_and_free(account: Account) -> Bool {
+  account.is_suspended and account.monthly_cost == 0
 }
 
 spec fn is_linked_by_number_or_address(finding: Finding, staff: Directory) -> Bool {

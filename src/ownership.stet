@@ -38,6 +38,7 @@ pub spec fn shows_a_leaver(
   last_used: Date?,
   today: Date,
 ) -> Bool {
+  opaque
   staff.is_complete
     and belongs_to(clues, person, staff.records)
     and is_leaver(person, staff.records, today)
