@@ -2,10 +2,11 @@
 import time { Date }
 import ./accounts { Account, Cost, Kind }
 import ./directory {
-  Directory, NameKey, PersonId, Record, has_key, is_last_day_of, is_leaver, works_here,
+  Directory, NameKey, PersonId, Record, has_key, is_employed_since, is_last_day_of, is_leaver,
+  works_here,
 }
 import ./linking { points_to }
-import ./ownership { Ownership, shows_a_leaver }
+import ./ownership { Ownership, shows_a_leaver, shows_an_employee }
 
 // In the order of the report.
 pub type Category =
@@ -49,7 +50,11 @@ spec fn is_sound(finding: Finding, staff: Directory, policy: Policy) -> Bool {
     and (finding.category is :closed) == is_suspended_and_free(finding.account)
     and is_linked_by_number_or_address(finding, staff)
     and is_ownerless_only_if_sure(finding, staff)
+    and finds_an_employee(finding, staff, policy.today)
+    and finds_an_unused_place(finding, policy)
     and saves_no_more_than_it_can(finding)
+    and saves_what_it_should(finding, policy)
+    and spares_a_working_account(finding, policy)
 }
 
 // The person who's listed as departed has no current employment in any of their records, and nor
@@ -82,7 +87,7 @@ spec fn is_in_use_after(account: Account, last_day: Date, policy: Policy) -> Boo
   not account.is_suspended
     and account.last_used is some(used)
     and used > last_day
-    and policy.today.day_number() - used.day_number() <= policy.idle_days
+    and is_recent(used, policy)
 }
 
 // No departed account shows both the name and the address of someone who hasn't left.
@@ -185,6 +190,68 @@ spec fn is_ownerless_only_if_sure(finding: Finding, staff: Directory) -> Bool {
   if finding.category is not :ownerless { return true }
   staff.is_complete
     and every record in staff.records { not points_to(finding.account.clues, record) }
+}
+
+// An account is an employee's just when the directory shows that. The rules on unused places and
+// duplicates rest on this one.
+spec fn finds_an_employee(finding: Finding, staff: Directory, today: Date) -> Bool {
+  clues = finding.account.clues
+  if finding.ownership is :employed(owner, since) {
+    shows_an_employee(staff, owner.id, clues, today)
+      and is_employed_since(owner.id, since, staff.records, today)
+  } else {
+    every person: PersonId { not shows_an_employee(staff, person, clues, today) }
+  }
+}
+
+// Unless it's closed or a duplicate, an employee's account or robot is unused if it's wasted, and
+// otherwise it stays. Nobody else's is in these categories.
+spec fn finds_an_unused_place(finding: Finding, policy: Policy) -> Bool {
+  if finding.ownership is not :employed(_, _) {
+    return finding.category is not :unused | :keep | :sponsored_robot | :duplicate
+  }
+
+  match finding.category {
+    :closed => true
+    :duplicate => finding.account.kind is :person
+    :unused => is_wasted_place(finding, policy)
+    :keep => finding.account.kind is :person and not is_wasted_place(finding, policy)
+    :sponsored_robot => finding.account.kind is :robot and not is_wasted_place(finding, policy)
+    :departed | :ownerless | :unsponsored_robot | :needs_review => false
+  }
+}
+
+// It's paid for. It's also suspended, or else it wasn't made or used lately, and its person didn't
+// start lately.
+spec fn is_wasted_place(finding: Finding, policy: Policy) -> Bool {
+  account = finding.account
+  is_active = is_recent(account.created, policy)
+    or (account.last_used is some(used) and is_recent(used, policy))
+    or (account.kind is :person
+      and finding.ownership is :employed(_, since)
+      and is_recent(since, policy))
+  account.monthly_cost > 0 and (account.is_suspended or not is_active)
+}
+
+spec fn is_recent(day: Date, policy: Policy) -> Bool {
+  policy.today.day_number() - day.day_number() <= policy.idle_days
+}
+
+// An account to remove saves its whole cost. An unsponsored robot is only one if it's wasted.
+spec fn saves_what_it_should(finding: Finding, policy: Policy) -> Bool {
+  can_go = finding.category is :departed | :ownerless | :duplicate | :unused
+    or (finding.category is :unsponsored_robot and is_wasted_place(finding, policy))
+  if can_go { finding.saving == finding.account.monthly_cost } else { finding.saving == 0 }
+}
+
+// Whatever the directory says, an account that's being used isn't called unused, and nobody is
+// offered a saving for removing a robot that's working.
+spec fn spares_a_working_account(finding: Finding, policy: Policy) -> Bool {
+  account = finding.account
+  is_working =
+    not account.is_suspended and account.last_used is some(used) and is_recent(used, policy)
+  if not is_working { return true }
+  finding.category is not :unused and (account.kind is :person or finding.saving == 0)
 }
 
 spec fn saves_no_more_than_it_can(finding: Finding) -> Bool {
