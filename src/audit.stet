@@ -275,11 +275,54 @@ spec fn leaves_an_account(finding: Finding, findings: [Finding]) -> Bool {
     and keeper.id == owner.id
 }
 
+// Both are open accounts of one employee's own.
+spec fn are_one_persons(one: Finding, other: Finding) -> Bool {
+  one.account.kind is :person
+    and other.account.kind is :person
+    and one.category is not :closed
+    and other.category is not :closed
+    and one.ownership is :employed(owner, _)
+    and other.ownership is :employed(other_owner, _)
+    and owner.id == other_owner.id
+}
+
+// The one to keep is a paid one in use, then one that isn't suspended, then the one used last, or
+// made last if neither was used, and then the lowest id.
+spec fn is_as_good_to_keep(kept: Finding, other: Finding, policy: Policy) -> Bool {
+  mine = kept.account
+  theirs = other.account
+  is_in_use = mine.monthly_cost > 0 and not is_wasted_place(kept, policy)
+  if is_in_use != (theirs.monthly_cost > 0 and not is_wasted_place(other, policy)) {
+    return is_in_use
+  }
+
+  if mine.is_suspended != theirs.is_suspended { return theirs.is_suspended }
+  days_later = match (mine.last_used, theirs.last_used) {
+    (some(used), some(other_used)) => used.day_number() - other_used.day_number()
+    (some(_), none) => return true
+    (none, some(_)) => return false
+    (none, none) => mine.created.day_number() - theirs.created.day_number()
+  }
+
+  days_later > 0 or (days_later == 0 and mine.id <= theirs.id)
+}
+
 pub fn audit(accounts: [Account], staff: Directory, policy: Policy) -> List<Finding> {
   claim result.size == accounts.size
   claim every at, finding in result { finding.account == accounts[at] }
   claim every finding in result { is_sound(finding, staff, policy) }
   claim every finding in result { leaves_an_account(finding, result) }
+
+  // Beside the account that an employee keeps, each of their others is a duplicate, and no better.
+  claim every at, kept in result {
+    every other_at, other in result {
+      if at != other_at and are_one_persons(kept, other) and kept.category is not :duplicate {
+        other.category is :duplicate
+          and other.kept == at
+          and is_as_good_to_keep(kept, other, policy)
+      }
+    }
+  }
 
   findings = accounts.map(account => assess(account, staff, policy))
   keepers = choose_keepers(findings)
@@ -296,6 +339,13 @@ fn mark_if_duplicate(finding: Finding, at: Size, keepers: Map<PersonId, Size>) -
 // Returns the position of the one account that each employee should keep.
 fn choose_keepers(findings: [Finding]) -> Map<PersonId, Size> {
   claim every person, at in result { at < findings.size and findings[at].employee() == person }
+  claim every finding in findings {
+    if finding.employee() is some(person) {
+      result.get(person) is some(kept)
+        and kept < findings.size
+        and not is_better_to_keep(finding, findings[kept])
+    }
+  }
 
   var keepers = Map<PersonId, Size>()
   for at, finding in findings {
