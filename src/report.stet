@@ -66,6 +66,10 @@ table advice(category: Category) -> Str {
 
 // The largest savings come first.
 fn Report.rows_in(self, category: Category) -> List<Row> {
+  claim every row: Row {
+    result.count_of(row) == if row.category == category { @rows.count_of(row) } else { 0 }
+  }
+
   var found = @rows.filter(row => row.category == category)
   found.sort_by(row => (-row.saving.units, row.id[..]))
   found
@@ -103,24 +107,59 @@ fn Row.text(self) -> Text {
   "  {printf.replace_control_chars(heading)}\n    {printf.replace_control_chars(@evidence)}\n"
 }
 
-pub fn Report.csv(self) -> Text {
-  var out = csv.Writer.for_people(',', [:general, :words, :words])
-  out.write_row([
-    "category", "account", "name", "email", "monthly_cost", "possible_saving", "evidence",
-  ])
-  for category in Category.all {
-    for row in @rows_in(category) {
-      cost: Text = if row.cost is some(known) { "{known}" } else { "" }
-      out.write_row([
-        category.name,
-        row.id,
-        row.name,
-        row.email,
-        cost,
-        "{row.saving}",
-        row.evidence,
-      ])
+// Every row, in the order that it's printed.
+fn Report.in_order(self) -> List<Row> {
+  claim is_permutation(result, @rows)
+
+  var listed = List<Row>()
+  for at, category in Category.all {
+    invariant every row: Row {
+      listed.count_of(row) == if Int(row.category) < at { @rows.count_of(row) } else { 0 }
     }
+
+    listed.append(@rows_in(category))
+  }
+
+  listed
+}
+
+const csv_header: List<Text> = [
+  "category", "account", "name", "email", "monthly_cost", "possible_saving", "evidence",
+]
+
+fn Row.cells(self) -> List<Text> {
+  // What an administrator acts on is under the right heading.
+  claim result.size == csv_header.size
+  claim csv_header[0] == "category" and result[0] == @category.name
+  claim csv_header[1] == "account" and result[1] == @id
+  claim csv_header[5] == "possible_saving" and result[5] == "{@saving}"
+
+  cost: Text = if @cost is some(known) { "{known}" } else { "" }
+  [@category.name, @id, @name, @email, cost, "{@saving}", @evidence]
+}
+
+pub fn Report.csv(self) -> Text {
+  // It reads back as the header, and then a line for each row.
+  claim result.starts_with("\u{feff}")
+    and csv.is_written_table(
+      result.bytes[3..],
+      [csv_header] + @in_order().map(row => row.cells()),
+      ',',
+      true,
+    )
+
+  listed = @in_order()
+  spec lines = [csv_header] + listed.map(row => row.cells())
+  var out = csv.Writer.for_people(',', [:general, :words, :words])
+  out.write_row(csv_header)
+  proof csv.written_table_grows(out.pending_text(), [], lines, 0, out)
+  for at, row in listed {
+    invariant out.escapes_formulas() and out.separator_byte() == ','
+    invariant csv.is_written_table(out.pending_text(), lines[..at + 1], ',', true)
+
+    spec before = out.pending_text()
+    out.write_row(row.cells())
+    proof csv.written_table_grows(out.pending_text(), before, lines, at + 1, out)
   }
 
   // Without this mark, Excel garbles accented names.
