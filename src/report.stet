@@ -76,35 +76,104 @@ fn Report.rows_in(self, category: Category) -> List<Row> {
 }
 
 pub fn Report.text(self) -> Text {
+  // It's the warnings, the totals and the accounts, and nothing else. Each has its own claims.
+  claim result == @heading().bytes + ['\n'] + aligned(@summary()).bytes + @details().bytes
+
+  "{@heading()}\n{aligned(@summary())}{@details()}"
+}
+
+fn aligned(lines: [List<Text>]) -> Text { unicode.format_table(lines, [:left, :right, :right]) }
+
+fn Report.heading(self) -> Text {
+  claim result
+    == "Account audit as of {@today}\n".bytes
+      + @warnings.flat_map(warning => "INCOMPLETE: {printf.replace_control_chars(warning)}\n".bytes)
+
   var out = "Account audit as of {@today}\n"
   for warning in @warnings {
     out.add("INCOMPLETE: {printf.replace_control_chars(warning)}\n")
   }
 
-  var summary: List<List<Text>> = [["Category", "Accounts", "Possible saving a month"]]
-  var details = ""
-  for category in Category.all {
-    found = @rows_in(category)
-    summary.push(summary_line(category.name, found))
-    if found.is_empty() { continue }
-    details.add("\n{category.name}: {advice(category)}\n")
-    for row in found { details.add(row.text()) }
+  out
+}
+
+// The line gives the number of these rows, and the sum of their savings.
+spec fn adds_up(line: [Text], title: Str, counted: [Row]) -> Bool {
+  line.size == 3
+    and line[0] == title
+    and line[1] == signed_decimal(counted.size)
+    and any saving: Money {
+      saving.units == counted.sum(row => row.saving.units) and line[2] == amount(saving)
+    }
+}
+
+fn Report.summary(self) -> List<List<Text>> {
+  claim result.size == Category.all.size + 2
+  claim every at, category in Category.all {
+    adds_up(result[at + 1], category.name, @rows.filter(row => row.category == category))
   }
 
-  summary.push(summary_line("total", @rows))
-  "{out}\n{unicode.format_table(summary, [:left, :right, :right])}{details}"
+  claim adds_up(result[result.size - 1], "total", @rows)
+
+  var lines: List<List<Text>> = [["Category", "Accounts", "Possible saving a month"]]
+  for category in Category.all {
+    lines.push(summary_line(category.name, @rows.filter(row => row.category == category)))
+  }
+
+  lines.push(summary_line("total", @rows))
+  lines
 }
 
 fn summary_line(title: Str, counted: [Row]) -> List<Text> {
-  saving: Money = counted.sum(row => row.saving)
-  [title, "{counted.size}", saving.text().with_commas()]
+  claim adds_up(result, title, counted)
+
+  [title, "{counted.size}", amount(counted.sum(row => row.saving))]
+}
+
+fn amount(money: Money) -> Text { money.text().with_commas() }
+
+fn Report.details(self) -> Text {
+  claim result == Category.all.flat_map(category => section(category, @rows_in(category)).bytes)
+
+  var out = ""
+  for category in Category.all { out.add(section(category, @rows_in(category))) }
+  out
+}
+
+fn section(category: Category, listed: [Row]) -> Text {
+  claim if listed.is_empty() {
+    result == ""
+  } else {
+    result
+      == "\n{category.name}: {advice(category)}\n".bytes + listed.flat_map(row => row.text().bytes)
+  }
+
+  if listed.is_empty() { return "" }
+  var out = "\n{category.name}: {advice(category)}\n"
+  for row in listed { out.add(row.text()) }
+  out
 }
 
 fn Row.text(self) -> Text {
-  var parts: List<Text> = [@id, @name, @email]
-  if @saving > 0 { parts.push("could save {@saving} a month") }
-  heading = parts.filter(part => not part.is_empty()).join("  ")
-  "  {printf.replace_control_chars(heading)}\n    {printf.replace_control_chars(@evidence)}\n"
+  // Whatever the services sent, an account takes two lines, and so can't pass for several.
+  claim result.bytes.count_of('\n') == 2
+  claim result.starts_with("  {printf.replace_control_chars(@id)}")
+  claim if @saving > 0 {
+    result.ends_with(
+      "could save {@saving} a month\n    {printf.replace_control_chars(@evidence)}\n"
+    )
+  }
+
+  var heading = printf.replace_control_chars(@id)
+  add_part(edit heading, printf.replace_control_chars(@name))
+  add_part(edit heading, printf.replace_control_chars(@email))
+  if @saving > 0 { add_part(edit heading, "could save {@saving} a month") }
+  "  {heading}\n    {printf.replace_control_chars(@evidence)}\n"
+}
+
+fn add_part(edit line: Text, part: Str) {
+  if not line.is_empty() and not part.is_empty() { line.add("  ") }
+  line.add(part)
 }
 
 // Every row, in the order that it's printed.

@@ -60,3 +60,16 @@ test "both layouts have each account once" (kinds: List<Category>) {
     expect review.text().count("  id{at}  ") == 1
   }
 }
+
+test "an account's line has just the parts that it has" {
+  full = Row { ..row(:unused, "a", 1), email: "ann@x" }
+  expect full.text() == "  a  Ann  ann@x  could save 1.00 a month\n    Why.\n"
+  expect Row { ..full, id: "", name: "", saving: 0 }.text() == "  ann@x\n    Why.\n"
+}
+
+test "a total can be more than any one account may cost" {
+  dearest = Row { ..row(:unused, "a", 1_000_000_000), cost: 1_000_000_000 }
+  expect report_of([dearest, dearest, row(:departed, "c", 0.01)])
+    .text()
+    .contains("\ntotal                     3         2,000,000,000.01\n")
+}
