@@ -8,7 +8,7 @@ import settings
 import system
 import time
 import web
-import ./audit
+import ./audit { Policy }
 import ./formats { Unreadable }
 import ./listing { Listing }
 import ./report { Report }
@@ -55,9 +55,38 @@ fn review(take app: Session, take directory: Session, idle_days: Int) -> Report 
     fail Unreachable { message: "can't read the directory: {e.message()}" }
   }
 
+  report_on(listed, people, Policy { today, idle_days })
+}
+
+fn report_on(listed: Listing, people: Listing, policy: Policy) -> Report {
+  spec readable = formats.read_accounts(listed).0
+  spec directory = formats.read_directory(people).0
+  spec has_all_accounts = listed.gap is none and readable.size == listed.entries.size
+  spec has_all_people = people.gap is none and directory.records.size == people.entries.size > 0
+
+  // There's a warning just when something is missing or unreadable.
+  claim result.warnings.is_empty() == (has_all_accounts and has_all_people)
+  claim if not has_all_people {
+    every row in result.rows {
+      row.category is not :departed | :ownerless | :unsponsored_robot
+    }
+  }
+
+  // Each entry has one row, which gives the audit's verdict, or needs review if it's unreadable.
+  claim result.today == policy.today and result.rows.size == listed.entries.size
+  claim every at, finding in audit.audit(readable, directory, policy) {
+    result.rows[at].id == readable[at].id
+      and result.rows[at].category == finding.category
+      and result.rows[at].saving == finding.saving
+  }
+
+  claim every row in result.rows[readable.size..] {
+    row.category is :needs_review and row.saving == 0
+  }
+
   (accounts, bad_accounts) = formats.read_accounts(listed)
   (staff, bad_people) = formats.read_directory(people)
-  findings = audit.audit(accounts, staff, audit.Policy { today, idle_days })
+  findings = audit.audit(accounts, staff, policy)
 
   var warnings = warnings_about("the account list", listed, bad_accounts)
   warnings.append(warnings_about("the directory", people, bad_people))
@@ -66,7 +95,7 @@ fn review(take app: Session, take directory: Session, idle_days: Int) -> Report 
     warnings.push("without the whole directory, no account is called departed or ownerless")
   }
 
-  Report { today, rows: report.rows(findings, bad_accounts, staff), warnings }
+  Report { today: policy.today, rows: report.rows(findings, bad_accounts, staff), warnings }
 }
 
 fn warnings_about(source: Str, read: Listing, unreadable: [Unreadable]) -> List<Text> {

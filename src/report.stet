@@ -31,6 +31,8 @@ pub fn rows(findings: [Finding], unreadable: [Unreadable], staff: Directory) -> 
       and result[at].saving == finding.saving
   }
 
+  claim every row in result[findings.size..] { row.category is :needs_review and row.saving == 0 }
+
   judged = findings.map(finding => Row {
     category: finding.category,
     id: finding.account.id,
