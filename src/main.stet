@@ -23,6 +23,9 @@ data Options is cli.Cli {
 
 type IdleDays = Int where it >= 1
 
+const accounts_path: Url = "/accounts"
+const people_path: Url = "/people"
+
 const exit_no_report: u8 = 1
 const exit_bad_setting: u8 = 2
 const exit_incomplete: u8 = 3
@@ -42,16 +45,31 @@ fn connect(url: Literal, token_url: Literal, client_id: Literal, secret: Literal
 data Unreachable { message: Text }
 
 fn review(take app: Session, take directory: Session, idle_days: Int) -> Report {
+  // The report is on just what the two reads gave. Each list is read once, the accounts first.
+  claim if succeeds {
+    listing.read_all.calls.size == 2 and any listing.read_all(_, first_path) returned listed {
+      first_path == accounts_path
+        and last listing.read_all(_, last_path) returned people
+        and last_path == people_path
+        and any report_on(of_accounts, of_people, policy) returned made {
+          of_accounts == listed
+            and of_people == people
+            and policy.idle_days == idle_days
+            and made == result
+        }
+    }
+  }
+
   // The date in the last time zone to reach it, so that nobody is a leaver during their last day.
   today = time.date(Clock.now() - 12h)
 
   // Accounts come first. Otherwise someone who's hired between the two reads would have an account
   // and no record.
-  listed = listing.read_all(edit app, "/accounts") catch e {
+  listed = listing.read_all(edit app, accounts_path) catch e {
     fail Unreachable { message: "can't read the accounts: {e.message()}" }
   }
 
-  people = listing.read_all(edit directory, "/people") catch e {
+  people = listing.read_all(edit directory, people_path) catch e {
     fail Unreachable { message: "can't read the directory: {e.message()}" }
   }
 
@@ -112,7 +130,32 @@ fn warnings_about(source: Str, read: Listing, unreadable: [Unreadable]) -> List<
   warnings
 }
 
+fn warn(warning: Str) {
+  claim Log.line called
+
+  Log.line("account-audit: {system.unquoted_line(warning)}")
+}
+
 fn main() -> u8 {
+  // Once it has a report, it prints just that and logs each warning. It exits with 3 if there are
+  // any. If it can't get the report or print it, it exits with 1.
+  claim not review returned _
+    or io.write_stdout failed _
+    or (last review(_, _, idle_days) returned made
+      and result == (if made.warnings.is_empty() { 0 } else { 3 })
+      and warn.calls.size == made.warnings.size
+      and any cli.read<Options>(_, _, _, _, _) returned options {
+        idle_days == options.idle_days
+          and io.printed() == (if options.csv { made.csv() } else { made.text() }).bytes
+      })
+
+  claim before warn(warning) {
+    last review returned made and made.warnings.get(warn.calls.size) == warning
+  }
+
+  claim if review failed _ or io.write_stdout failed _ { result == 1 }
+  claim if cli.read<Options> returned _ and review never called { result == 2 }
+
   options = cli.read<Options>("account-audit") catch e { return cli.report(e) }
   (app, directory) = (
     connect("APP_URL", "APP_TOKEN_URL", "APP_CLIENT_ID", "APP_CLIENT_SECRET"),
@@ -134,6 +177,6 @@ fn main() -> u8 {
     return io.report(exit_no_report, "account-audit: can't write the report: {e}")
   }
 
-  for warning in result.warnings { Log.line("account-audit: {system.unquoted_line(warning)}") }
+  for warning in result.warnings { warn(warning) }
   if result.warnings.is_empty() { 0 } else { exit_incomplete }
 }
