@@ -24,6 +24,24 @@ pub fn Gap.message(self) -> Text {
 // `entries` has each id once. `total` is what the first page said.
 pub data Listing { entries: List<Entry>, total: Size, gap: Gap? }
 
+spec fn has_each_id_once(entries: [Entry]) -> Bool {
+  every at, entry in entries {
+    entry.id is none or every earlier in 0..at { entries[earlier].id != entry.id }
+  }
+}
+
+spec fn has_ids(ids: Set<Text>, entries: [Entry]) -> Bool {
+  every entry in entries {
+    if entry.id is some(id) { ids.has(id) }
+  }
+}
+
+spec fn has_items(entries: [Entry], items: [RawJson]) -> Bool {
+  every item in items {
+    any entry in entries { identical(entry.value, item) }
+  }
+}
+
 // Fails only if there's no first page. After that it returns what it has, with the gap.
 pub fn read_all(edit service: Session, path: Url) -> Listing {
   claim if succeeds and result.gap is none {
@@ -32,10 +50,26 @@ pub fn read_all(edit service: Session, path: Url) -> Listing {
       and (last fetch returned page and page.next is none)
   }
 
+  claim if fails { fetch.calls.size == 1 and fetch failed _ }
+  claim if succeeds { has_each_id_once(result.entries) }
+
+  // With no gap, every page gave the same total, and none of its items was dropped.
+  claim if succeeds and result.gap is none {
+    every fetch(_, _, _) returned page {
+      page.total == result.total and has_items(result.entries, page.items)
+    }
+  }
+
   var page = fetch(edit service, path, none)
   var listing = Listing { entries: [], total: page.total, gap: none }
   var ids = Set<Text>()
   loop {
+    invariant has_each_id_once(listing.entries) and has_ids(ids, listing.entries)
+    invariant listing.gap is not none or every fetch(_, _, _) returned read {
+      identical(read, page)
+        or (read.total == listing.total and has_items(listing.entries, read.items))
+    }
+
     had = listing.entries.size
     listing.add(page, edit ids)
     cursor = page.next else break
@@ -64,6 +98,13 @@ fn fetch(edit service: Session, path: Url, cursor: Str?) -> Page {
 
 // A new total or a repeated id means that entries moved between pages, so one may have been missed.
 fn Listing.add(edit self, page: Page, edit ids: Set<Text>) {
+  proved require has_each_id_once(@entries) and has_ids(ids, @entries)
+  claim has_each_id_once(@entries) and has_ids(ids, @entries)
+  claim (old @entries).is_prefix_of(@entries) and @total == old @total
+  claim if @gap is none {
+    old @gap is none and page.total == @total and has_items(@entries, page.items)
+  }
+
   if page.total != @total { @gap = :list_changed }
   for value in page.items {
     id = json.try_decode<Identified>(value.text()).map(entry => entry.id)
