@@ -23,6 +23,9 @@ data Options is cli.Cli {
 
 type IdleDays = Int where it >= 1
 
+// Every call goes through the one function that's claimed only to read.
+claim never uses network except [Session.get]
+
 const accounts_path: Url = "/accounts"
 const people_path: Url = "/people"
 

@@ -22,6 +22,8 @@ data Grant is Json { access_token: Text, expires_in: Size? }
 const max_tokens_per_call = 3
 
 pub fn Session.new(endpoints: Endpoints) -> Session {
+  claim if succeeds { identical(result.issuer.site, web.site(endpoints.token_url)) }
+
   retry = web.Retry {
     max_attempts: 5,
     statuses: [429, 500, 502, 503, 504],
@@ -53,6 +55,14 @@ pub fn Failure.message(self) -> Text {
 }
 
 pub fn Session.get<T: Json + Owned>(edit self, path: Url) -> T {
+  // It changes nothing in the service. Its only call that isn't a GET is to the token endpoint.
+  claim never uses network except [web.Client.request, web.Client.post]
+  claim before web.Client.request(client, to, sent) {  // `post` calls this too.
+    sent.method == "GET" or (identical(client, old @issuer) and to == "/")
+  }
+
+  claim identical(@issuer, old @issuer)
+
   // The service chooses how large its pages are, and may send a whole list in one.
   call = web.Request {
     headers: [("accept", "application/json")],

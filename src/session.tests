@@ -58,3 +58,31 @@ test "nothing is asked of the service without a usable token" {
 
   expect http.sent.size == 1
 }
+
+test "a call is tried five times" {
+  failures = each(4, 5)
+  busy = List.filled(failures, web.reply(each(429, 500, 502, 503, 504)))
+  var http = web.FakeHttp { replies: [grant("a")] + busy + [web.reply(200, "1")] }
+  with Http = edit http {
+    var service = session()
+    if failures == 4 {
+      expect service.get<Int>("/n") == 1
+    } else {
+      expect service.get<Int>("/n") fails Failure.no_answer(_)
+    }
+  }
+
+  expect http.sent.size == 6
+}
+
+test "a redirect doesn't take a secret or a token elsewhere" {
+  moved = web.reply(each(302, 307), headers: [("location", "https://other.example/")])
+  replies: List<web.SendResult> = each([moved], [grant("a"), moved])
+  var http = web.FakeHttp { replies: replies + [grant("b")] }
+  with Http = edit http {
+    var service = session()
+    expect service.get<Int>("/n") fails Failure.no_token(_) | Failure.no_answer(_)
+  }
+
+  expect http.sent.size == replies.size
+}
