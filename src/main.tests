@@ -116,6 +116,15 @@ test "it audits every account, renewing tokens before they expire" {
   })
 }
 
+test "each of an account's details is in its own column" {
+  with_services(() => {
+    cells = csv.rows(run_command("--csv").stdout, ',')
+    expect cells[0].join("|") == "category|account|name|email|monthly_cost|possible_saving|evidence"
+    expect cells[2][..6].join("|") == "ownerless|who|Ann|who@x|10.00|10.00"
+    expect cells[3][..6].join("|") == "keep|ann||ann@x|10.00|0.00"
+  })
+}
+
 test "it carries on when tokens expire sooner than they said" {
   Peers.stated_lifetime = Int.max_value() >> 8
   with_services(() => {
@@ -194,6 +203,7 @@ test "a bad option or setting is refused before any call" {
         "APP_URL=ftp://x",
         "DIRECTORY_CLIENT_SECRET=",
         "APP_CLIENT_ID=",
+        "APP_TOKEN_URL=",
       )
     )
     expect run.exit_code == 2 and Peers.tokens.is_empty()
@@ -343,4 +353,94 @@ test "an old account that was renamed for a rehire is held back, and isn't her d
 test "an old account that still bears the leaver's name is departed" {
   rows = audited(two_anns(), old_and_new_accounts("Ann Lee"))
   expect rows[0].starts_with("old departed 10.00:") and rows[1].starts_with("new keep 0.00:")
+}
+
+// ## From the services' lists to what's printed
+
+type Flaw = unreadable_entry | repeated_entry | broken_page
+data Seat { holder: Holder, cents: u16 }
+type Holder = leaver | stranger | employee
+type Seats = List<Seat> where 3 <= it.size <= 8
+
+fn seat_entry(at: Int, seat: Seat) -> Text {
+  number = match seat.holder {
+    :employee => "E1"
+    :leaver => "E2"
+    :stranger => "E0"
+  }
+
+  json.object()
+    .put("id", "seat{at}")
+    .put("employee_number", number)
+    .put("created", "2016-01-01")
+    .raw("monthly_cost", as_amount(seat.cents))
+    .finish()
+}
+
+fn as_amount(cents: Int) -> Text { "{cents / 100}.{(cents % 100).zero_pad(2)}" }
+
+// No seat has been used, so each saves its cost. The employee keeps the first of theirs.
+fn category_for(at: Int, seats: [Seat]) -> Text {
+  match seats[at].holder {
+    :leaver => "departed"
+    :stranger => "ownerless"
+    :employee if seats[..at].any(seat => seat.holder is :employee) => "duplicate"
+    :employee => if seats[at].cents > 0 { "unused" } else { "keep" }
+  }
+}
+
+test "both layouts print each account once, and the totals add up" (seats: Seats) {
+  Peers.accounts = List.filled_by(seats.size, at => seat_entry(at, seats[at]))
+  with_services(() => {
+    cells = csv.rows(run_command("--csv").stdout, ',')[1..]
+    lines = run_command("").stdout.lines().map(line => line.words().list().join(" "))
+    expect cells.size == seats.size and lines.count(line => line.starts_with("seat")) == seats.size
+
+    var totals = Map<Text, (Int, Int)>()
+    for at, seat in seats {
+      (category, saving) = (category_for(at, seats), as_amount(seat.cents))
+      expect cells.any(
+        row => "{row[0]} {row[1]} {row[4]} {row[5]}" == "{category} seat{at} {saving} {saving}"
+      )
+      expect lines.has(
+        "seat{at}" + if seat.cents > 0 { " could save {saving} a month" } else { "" }
+      )
+      for title in [category, "total"] {
+        edit total = totals.get_or_insert(title, (0, 0))
+        total = (total.0 + 1, total.1 + seat.cents)
+      }
+    }
+
+    for title, (count, cents) in totals {
+      expect lines.has("{title} {count} {as_amount(cents).with_commas()}")
+    }
+  })
+}
+
+test "each flaw in either list gives a warning, in the report and the log, and exit 3" {
+  (service, source) = each(("app", "the account list"), ("directory", "the directory"))
+  var entries = if service == "app" { accounts_json } else { people_json }
+  problem = match each(Flaw.all) {
+    :unreadable_entry => {
+      entries.push(`{"id": "odd"}`)
+      "has 1 unreadable entry, starting with odd"
+    }
+    :repeated_entry => {
+      entries.push(entries[0])
+      "gave 5 of 6 entries: it changed while it was being read"
+    }
+    :broken_page => {
+      Peers.broken = (service, 4)
+      "gave 4 of 5 entries: a page failed"
+    }
+  }
+
+  if service == "app" { Peers.accounts = entries } else { Peers.people = entries }
+  with_services(() => {
+    (text, sheet) = (run_command(""), run_command("--csv"))
+    expect text.exit_code == 3 and text.stderr.starts_with("account-audit: {source} {problem}")
+    expect sheet.exit_code == 3 and sheet.stderr == text.stderr
+    expect text.stdout.contains("\nINCOMPLETE: {source} {problem}")
+    expect verdicts(sheet).contains("departed") == (service == "app")
+  })
 }
