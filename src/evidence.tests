@@ -67,3 +67,24 @@ test "a doubt names the people involved" {
   expect evidence_for([account("a", email: "desk@x")], desk)
     .contains("fit 2016-01-01: Di (D0), Di (D1), Di (D2) and 2 more.")
 }
+
+test "every other reason for review is explained" {
+  records = staff() + [
+    record("E5", "Di", ["di@x"], []),
+    record("E6", "Ed", ["ed@x"], ["2010-01-01..2012-01-01"]),
+    record("E7", "Bo", ["bo2@x"], ["2024-01-01.."]),
+  ]
+  (number, email, reason) = each(
+    ("E5", "", "Linked to Di (E5) by employee number. Their employment dates are missing"),
+    ("E9", "ann@x", "That number wasn't found, but the address was: Ann (E1)."),
+    ("", "ed@x", "The dates of those who have had it don't fit 2016-01-01: Ed (E6)."),
+    ("E6", "", "Their last day was 2012-01-01. But it became theirs on 2016-01-01"),
+    ("E2", "", "But Bo (E7) may be the same person, rehired."),
+  )
+  expect evidence_for([account("a", number, email)], records).contains(reason)
+}
+
+test "an account with nothing to link it by says so" {
+  expect evidence_for([account("a", name: each("", "Nobody"))])
+    .starts_with("There's no employee number or address to link it by. Made")
+}

@@ -40,6 +40,50 @@ fn account_with(fields: Str) -> (List<Account>, List<Unreadable>) {
   read_accounts(listing_of(["\{\"id\": \"a\", \"created\": \"2020-01-01\", {fields}}"]))
 }
 
+test "each of an account's fields is read, and its name is no clue" {
+  fields = `"name": "bo@x", "email": " Ann@X", "employee_number": "e1 ", "monthly_cost": 0.07, `
+    + `"last_used": "2026-05-01", "suspended": true, "sponsor": {"employee_number": "E2"}`
+  expect account_with(fields).0 == [
+    Account {
+      id: "a",
+      name: "bo@x",
+      email: " Ann@X",
+      kind: :person,
+      clues: Clues {
+        number: EmployeeNumber.read("E1"),
+        address: address("ann@x"),
+        since: day("2020-01-01"),
+      },
+      created: day("2020-01-01"),
+      last_used: day("2026-05-01"),
+      is_suspended: true,
+      monthly_cost: 0.07,
+    },
+  ]
+
+  bare = account_with(`"name": "bo@x", "monthly_cost": 1`).0[0]
+  expect bare.clues == Clues { number: none, address: none, since: day("2020-01-01") }
+  expect bare.last_used is none and not bare.is_suspended
+}
+
+// Taking any of these as missing could turn an account that's needed into a saving.
+test "an optional field that's there has to be readable" {
+  field = each(
+    `"last_used": "yesterday"`,
+    `"last_used": ""`,
+    `"employee_number": 7`,
+    `"suspended": "no"`,
+    `"kind": "robot", "sponsor": "E1"`,
+  )
+  (read, unreadable) = account_with(`"monthly_cost": 1, ` + field)
+  expect read.is_empty() and unreadable.size == 1
+}
+
+test "a cost can be up to a billion, in whole cents" {
+  expect account_with(`"monthly_cost": 1000000000`).0[0].monthly_cost == 1_000_000_000
+  expect account_with(`"monthly_cost": ` + each("1000000000.01", "-0.01", "1.005")).1.size == 1
+}
+
 test "a robot is linked by its sponsor, and not by its own address or number" {
   own = `"monthly_cost": 0, "kind": "robot", "email": "bot@x", "employee_number": "E1"`
   expect account_with(own).0[0].clues
