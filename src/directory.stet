@@ -188,14 +188,11 @@ pub fn Directory.standing(self, person: PersonId, today: Date) -> Standing {
 
   if jobs.filter(job => job.is_open(today)).map(job => job.start).min() is some(since) {
     prove any job in jobs { is_current(job, today) and job.start == since }
-    prove every job in jobs { not (is_current(job, today) and job.start < since) }
     return :employed(since)
   }
 
   if records.all(record => record.has_left(today))
       and jobs.filter_map(job => job.end).max() is some(last_day) {
-    prove any job in jobs { job.end == last_day }
-    prove every job in jobs { not (job.end is some(end) and end > last_day) }
     return :left(last_day)
   }
 

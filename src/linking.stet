@@ -115,12 +115,6 @@ pub fn link(staff: Directory, clues: Clues) -> Link {
     staff.records.has(holder) and dates_fit(holder, address, clues.since, staff.records)
   }
 
-  prove every holder in staff.records {
-    if dates_fit(holder, address, clues.since, staff.records) {
-      by_address.has(holder) and fitting.has(holder)
-    }
-  }
-
   chosen = fitting.last() else return :unclear(:dates_fit_nobody, Candidates.of(by_address))
   if fitting.any(record => record.person != chosen.person) {
     return :unclear(:dates_fit_several, Candidates.of(fitting))

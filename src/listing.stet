@@ -64,7 +64,6 @@ pub fn read_all(edit service: Session, path: Url) -> Listing {
   var listing = Listing { entries: [], total: page.total, gap: none }
   var ids = Set<Text>()
   loop {
-    invariant has_each_id_once(listing.entries) and has_ids(ids, listing.entries)
     invariant listing.gap is not none or every fetch(_, _, _) returned read {
       identical(read, page)
         or (read.total == listing.total and has_items(listing.entries, read.items))

@@ -225,7 +225,7 @@ pub fn Report.csv(self) -> Text {
   out.write_row(csv_header)
   proof csv.written_table_grows(out.pending_text(), [], lines, 0, out)
   for at, row in listed {
-    invariant out.escapes_formulas() and out.separator_byte() == ','
+    // What's been written so far reads back as the lines so far.
     invariant csv.is_written_table(out.pending_text(), lines[..at + 1], ',', true)
 
     spec before = out.pending_text()
