@@ -17,6 +17,9 @@ None.
    service.
 8. An account that's still in use after its person's last day is never listed as departed.
 9. A leaver's account that no rule holds back is listed as departed, with its saving.
+10. An account that's being used is never called unused, and a working robot is never a saving.
+11. Each printed total is the sum of the savings that are listed under it.
+12. A report that's missing anything comes with a warning, and the command exits with 3.
 
 ## Other rules
 - Today is the date in the last time zone to reach it (UTC-12), so the report's date can be a day

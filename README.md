@@ -75,30 +75,51 @@ with no `last_used` was never used. Costs are in one currency, with at most two 
 
 ## What's proved, and what's only tested
 
-Proved, for any accounts and directory records once they're decoded (src/audit.stet):
+**The verdicts** are proved for any accounts and directory records, once they're decoded
+(src/audit.stet, which builds on src/ownership.stet and src/linking.stet). NOTES.md has the details
+of each rule.
 - Each account gets exactly one category.
-- An account is departed only if the person it's linked to has no current or future employment in
-  any record, and nor has anyone with its employee number. If a current employee has had its
-  address, it hasn't been used since the leaver's last day.
-- An account that's still in use after its person's last day is never departed. Nor is one that
-  bears the name of someone who hasn't left and has had its address.
-- Once the directory has been judged to show that a person has left, each account of theirs that
-  isn't closed or a robot needs review if one of those two rules applies. Otherwise it's departed,
-  and its cost is the saving.
 - An account is only linked to someone who has its employee number or has had its address, so never
-  by a name alone. For a robot, those are its sponsor's.
-- With an incomplete directory, nothing is departed, ownerless or an unsponsored robot.
-- A person with a duplicate has another account that's neither a duplicate nor closed.
-- No saving is more than the account's cost, and the last four categories have none.
+  by a name alone. For a robot, those are its sponsor's. A known number links it unless the address
+  has only ever been someone else's. With no number, it's linked just when one holder's dates fit.
+- An account is departed only if the person it's linked to has no current or future employment in
+  any record, and nor has anyone with its employee number. Their last day is their latest end date.
+- A leaver's account that isn't closed or a robot needs review if the directory is incomplete, it
+  became theirs after they left, it's still in use, or a namesake may be them with a new number. So
+  does one whose address has been held by someone who hasn't left, if it bears that person's name or
+  has been used since the last day. Otherwise it's departed.
+- An account that isn't closed is ownerless just when it's a person's and a complete directory has
+  neither its number nor its address. It's an unsponsored robot just when that's so of its sponsor,
+  or the directory shows that they've left and raises no doubt.
+- An employee keeps exactly one of their own accounts that aren't closed, the best by the order in
+  NOTES.md, and the others are duplicates.
+- An account that's not a duplicate is unused just when it's an employee's or their robot, it's paid
+  for, and it's suspended or idle. One is closed just when it's suspended and free.
+- Each saving is as the table above gives it, so a robot that's working never has one.
 
-It's also proved that the directory only counts as complete if no page finally failed, the last page
-was reached, the count matched its total, and every record could be decoded.
+**From the reads to the output,** it's proved (src/listing.stet, src/main.stet, src/report.stet) that:
+- A list has each id once. It only counts as whole if no page finally failed, the last page was
+  reached, no item was dropped, and the count matched every page's total.
+- The report is on what the two reads gave. It has a row for each account that came, with the audit's
+  category and saving, or as needing review if it's unreadable.
+- It has a warning just when a list isn't whole, an entry is unreadable or the directory is empty. If
+  the fault is the directory's, no row is departed, ownerless or an unsponsored robot.
+- The text has each warning, and each row once, under its category, with its id and any saving. Each
+  count and total is that of the rows.
+- The CSV reads back as a header and a line for each row, with its category, id and saving.
+- Once there's a report, the command prints just that and logs a line for each warning. It exits with
+  3 if there were any, and otherwise with 0. If it can't make or print the report, it exits with 1.
 
-Only tested: that leavers, duplicates and unused places are in fact found, which holder of a reused
-address is chosen, that a leaver's last day is the latest of their end dates, spotting a rehire who
-has a new number from the directory alone, how names are compared, decoding, today's date, token
-renewal, that the services are only read, passing the data from one stage to the next, and the
-printed report.
+It's also proved that every request is a GET, apart from those to a token endpoint
+(src/session.stet).
+
+**Only tested:**
+- Before the verdicts: the settings and options, which service is asked for which list, tokens and
+  retries, following cursors, that a sound list does count as whole, decoding each field, today's
+  date, and which spellings of a number, an address or a name count as the same.
+- After them: the evidence, the name, email and cost that are shown, the order of rows, how totals
+  are formatted and lined up, and the wording of warnings and log lines.
+
 The tests include fake services that fail at any point, and 100,000 accounts over real sockets,
 which take about 3 seconds and 300 MB.
 
