@@ -167,6 +167,37 @@ test "a name changes nothing for a robot, a closed account or one that's already
   expect Finding { ..named, account: one } == finding_beside([di()], one)
 }
 
+// ## An address that passed from one employee to another
+
+// John still works here, and gave up js@x before Jane started.
+fn smiths() -> List<Record> {
+  [
+    record("E7", "John Smith", ["js@x 2022-12-31", "john@x"], ["2015-01-01.."]),
+    record("E8", "Jane Smith", ["js@x"], ["2023-02-01.."]),
+  ]
+}
+
+// Both accounts were made before Jane's time, and John last used his on 2027-02-27.
+fn smiths_outcomes(old_one: Account) -> List<Text> {
+  johns = last_used(account("john", "E7", "john@x"), "2027-02-27")
+  audit([old_one, johns], complete(smiths()), Policy { today: today(), idle_days: 90 })
+    .map(finding => "{finding.category.name} {finding.saving}")
+}
+
+test "an account that may have passed on with its address isn't compared with its first owner's" {
+  inherited =
+    last_used(account("js", email: "js@x"), each("2027-02-28", "2027-02-26", "2023-02-01"))
+  expect smiths_outcomes(inherited) == ["needs_review 0.00", "keep 0.00"]
+}
+
+test "it's still their duplicate if it has their number, or wasn't used in the next holder's time" {
+  old_one = each(
+    last_used(account("js", email: "js@x"), each("2023-01-01", "never")),
+    last_used(account("js", "E7", "js@x"), "2027-02-26"),
+  )
+  expect smiths_outcomes(old_one) == ["duplicate 10.00", "keep 0.00"]
+}
+
 // ## Generated companies
 // These know who really owns each account. Names and addresses are few, so they're often shared.
 
