@@ -2,8 +2,8 @@
 import time { Date }
 import ./accounts { Account, Cost, Kind }
 import ./directory {
-  Directory, NameKey, PersonId, Record, has_key, is_employed_since, is_last_day_of, is_leaver,
-  works_here,
+  Directory, NameKey, PersonId, Record, has_key, is_current, is_employed_since, is_last_day_of,
+  is_leaver, works_here,
 }
 import ./linking { points_to }
 import ./ownership { Ownership, shows_a_leaver, shows_an_employee }
@@ -51,6 +51,7 @@ spec fn is_sound(finding: Finding, staff: Directory, policy: Policy) -> Bool {
     and is_linked_by_number_or_address(finding, staff)
     and is_ownerless_only_if_sure(finding, staff)
     and finds_an_employee(finding, staff, policy.today)
+    and never_takes_a_colleagues_account(finding, staff)
     and finds_an_unused_place(finding, policy)
     and saves_no_more_than_it_can(finding)
     and saves_what_it_should(finding, policy)
@@ -201,6 +202,23 @@ spec fn finds_an_employee(finding: Finding, staff: Directory, today: Date) -> Bo
       and is_employed_since(owner.id, since, staff.records, today)
   } else {
     every person: PersonId { not shows_an_employee(staff, person, clues, today) }
+  }
+}
+
+// An account with no number isn't counted as one person's if it was last used on a day when someone
+// else worked here and had its address. So it's neither their duplicate nor kept in place of
+// theirs.
+spec fn never_takes_a_colleagues_account(finding: Finding, staff: Directory) -> Bool {
+  account = finding.account
+  if account.kind is :robot or account.clues.number is not none { return true }
+  if finding.category is not :keep | :unused | :duplicate { return true }
+  used = account.last_used else return true
+  finding.ownership is :employed(owner, _) and every record in staff.records {
+    record.person == owner.id
+      or not (any job in record.employments { job.start <= used and is_current(job, used) })
+      or every email in record.emails {
+        account.clues.address != email.address or (email.until is some(until) and until < used)
+      }
   }
 }
 
