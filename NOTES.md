@@ -31,6 +31,8 @@ None.
 - With no number, an address links an account to the one person who hadn't yet given it up, and was
   employed or due to start within 30 days, when the account was made. For a robot that day is its
   sponsor's `since`, if there is one. If no holder fits, or several do, it needs review.
+- An employee's own account that has no number needs review if another holder of its address fits
+  the day of its last use in the same way, since it may have passed on with the address.
 - Someone whose employment dates are missing, or end before they start, isn't a leaver. Their
   accounts need review, unless they have another employment that's open.
 - A leaver's account needs review if it became theirs after they left, or if it has been used since

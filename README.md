@@ -91,8 +91,11 @@ of each rule.
 - An account that isn't closed is ownerless just when it's a person's and a complete directory has
   neither its number nor its address. It's an unsponsored robot just when that's so of its sponsor,
   or the directory shows that they've left and raises no doubt.
-- An employee keeps exactly one of their own accounts that aren't closed, the best by the order in
-  NOTES.md, and the others are duplicates.
+- An employee's own account that isn't closed needs review just when it has no number and another
+  holder of its address fits its last use. So with no number, one that was last used while a
+  colleague worked here and had its address is neither their duplicate nor the one that they keep.
+- An employee keeps exactly one of their own accounts that aren't closed or in doubt, the best by
+  the order in NOTES.md, and the others are duplicates.
 - An account that's not a duplicate is unused just when it's an employee's or their robot, it's paid
   for, and it's suspended or idle. One is closed just when it's suspended and free.
 - Each saving is as the table above gives it, so a robot that's working never has one.

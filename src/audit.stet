@@ -5,7 +5,7 @@ import ./directory {
   Directory, NameKey, PersonId, Record, has_key, is_current, is_employed_since, is_last_day_of,
   is_leaver, works_here,
 }
-import ./linking { points_to }
+import ./linking { may_have_changed_hands, points_to }
 import ./ownership { Ownership, shows_a_leaver, shows_an_employee }
 
 // In the order of the report.
@@ -177,7 +177,7 @@ spec fn is_suspended_and_free(account: Account) -> Bool {
 spec fn is_linked_by_number_or_address(finding: Finding, staff: Directory) -> Bool {
   if finding.ownership is :employed(owner, _)
       | :left(owner, _)
-      | :in_doubt(:may_not_have_left(owner, _, _)) {
+      | :in_doubt(:may_not_have_left(owner, _, _) | :may_have_passed_on(owner, _)) {
     any record in staff.records {
       record.person == owner.id and points_to(finding.account.clues, record)
     }
@@ -193,16 +193,27 @@ spec fn is_ownerless_only_if_sure(finding: Finding, staff: Directory) -> Bool {
     and every record in staff.records { not points_to(finding.account.clues, record) }
 }
 
-// An account is an employee's just when the directory shows that. The rules on unused places and
-// duplicates rest on this one.
+// An account is an employee's just when the directory shows that, unless it may have passed on with
+// its address. The rules on unused places and duplicates rest on this one.
 spec fn finds_an_employee(finding: Finding, staff: Directory, today: Date) -> Bool {
   clues = finding.account.clues
   if finding.ownership is :employed(owner, since) {
     shows_an_employee(staff, owner.id, clues, today)
       and is_employed_since(owner.id, since, staff.records, today)
+      and not is_contested(finding.account, owner.id, staff)
   } else {
-    every person: PersonId { not shows_an_employee(staff, person, clues, today) }
+    every person: PersonId {
+      if shows_an_employee(staff, person, clues, today) {
+        is_contested(finding.account, person, staff) and finding.category is :needs_review
+      }
+    }
   }
+}
+
+spec fn is_contested(account: Account, owner: PersonId, staff: Directory) -> Bool {
+  account.kind is :person
+    and not is_suspended_and_free(account)
+    and may_have_changed_hands(account.clues, owner, account.last_used, staff.records)
 }
 
 // An account with no number isn't counted as one person's if it was last used on a day when someone
@@ -414,13 +425,18 @@ fn assess(account: Account, staff: Directory, policy: Policy) -> Finding {
   Finding { account, ownership: owned, category, saving }
 }
 
-// The directory can't always tell a rehire from a newcomer, so a leaver's own account is also held
-// back by what it shows itself.
+// The directory can't always tell a rehire from a newcomer, or show that an account changed hands.
+// So a person's open account is also held back by what it shows itself.
 fn ownership_of(account: Account, staff: Directory, policy: Policy) -> Ownership {
   owned = ownership.judge(staff, account.clues, account.last_used, policy.today)
-  :left(leaver, last_day) = owned else return owned
   if account.kind is :robot or account.is_closed() { return owned }
 
+  if owned is :employed(owner, _)
+      and linking.later_holder(staff, account.clues, owner.id, account.last_used) is some(holder) {
+    return :in_doubt(:may_have_passed_on(owner, holder))
+  }
+
+  :left(leaver, last_day) = owned else return owned
   if not account.is_suspended
       and account.last_used is some(used)
       and used > last_day

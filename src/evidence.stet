@@ -85,6 +85,7 @@ fn about_doubt(doubt: Doubt, clues: Clues) -> Text {
       "{linked(owner, clues)} Their employment dates are missing or backward."
     :may_not_have_left(owner, last_day, sign) =>
       "{left(owner, clues, last_day)} {about_sign(sign, clues.since)}"
+    :may_have_passed_on(owner, holder) => "{linked(owner, clues)} But {label(holder.name, holder.person)} may have had its address when it was last used."
   }
 }
 

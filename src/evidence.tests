@@ -84,6 +84,14 @@ test "every other reason for review is explained" {
   expect evidence_for([account("a", number, email)], records).contains(reason)
 }
 
+test "an employee's account that may have passed on names both people" {
+  heir = record("E5", "Al", ["ann@x"], ["2024-01-01.."])
+  expect evidence_for([account("a", email: "ann@x")], staff() + [heir])
+    == "Linked to Ann (E1) by the address ann@x and their employment dates. "
+      + "But Al (E5) may have had its address when it was last used. "
+      + "Made 2016-01-01, last used 2027-02-28."
+}
+
 test "an account with nothing to link it by says so" {
   expect evidence_for([account("a", name: each("", "Nobody"))])
     .starts_with("There's no employee number or address to link it by. Made")

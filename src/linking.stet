@@ -141,13 +141,40 @@ fn link_by_number(staff: Directory, number: EmployeeNumber, by_address: [Record]
   :owner(Owner { id: chosen.person, name: chosen.name, basis: :number })
 }
 
-// Whether this person worked here on the day that the account became someone's, and hadn't yet
-// given up its address. When they got the address doesn't matter, since an account can be renamed.
-fn could_own(staff: Directory, holder: Record, address: Address, since: Date) -> Bool {
-  claim result == dates_fit(holder, address, since, staff.records)
+// The account has no number, and the dates of another holder of its address fit its last use.
+pub spec fn may_have_changed_hands(
+  clues: Clues,
+  owner: PersonId,
+  last_used: Date?,
+  records: [Record],
+) -> Bool {
+  clues.number is none
+    and clues.address is some(address)
+    and last_used is some(used)
+    and any holder in records {
+      holder.person != owner and dates_fit(holder, address, used, records)
+    }
+}
 
-  holder.emails.any(email => email.address == address and email.lasts_to(since))
-    and staff.find(:person(holder.person)).any(record => may_have_worked_on(record, since))
+// An address only shows whose account it was when it was made. This looks for someone else who may
+// have been the last to use it.
+pub fn later_holder(staff: Directory, clues: Clues, owner: PersonId, last_used: Date?) -> Record? {
+  claim (result is not none) == may_have_changed_hands(clues, owner, last_used, staff.records)
+
+  if clues.number is not none { return none }
+  address = try clues.address
+  used = try last_used
+  holders(staff, address)
+    .first_where(holder => holder.person != owner and could_own(staff, holder, address, used))
+}
+
+// Whether this person worked here on that day, and hadn't yet given up the account's address. When
+// they got the address doesn't matter, since an account can be renamed.
+fn could_own(staff: Directory, holder: Record, address: Address, day: Date) -> Bool {
+  claim result == dates_fit(holder, address, day, staff.records)
+
+  holder.emails.any(email => email.address == address and email.lasts_to(day))
+    and staff.find(:person(holder.person)).any(record => may_have_worked_on(record, day))
 }
 
 // A record whose dates are missing or backward rules nobody out.

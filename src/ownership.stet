@@ -18,6 +18,7 @@ pub type Doubt =
   | no_match_so_far
   | unusable_dates(Owner)
   | may_not_have_left(Owner, last_day: Date, Sign)
+  | may_have_passed_on(Owner, to: Record)
 
 // Why an account may be a current employee's, though it links to a leaver.
 pub type Sign =
