@@ -198,6 +198,16 @@ test "it's still their duplicate if it has their number, or wasn't used in the n
   expect smiths_outcomes(old_one) == ["duplicate 10.00", "keep 0.00"]
 }
 
+// Ann's record was read. The rest may have a colleague who has had ann@x too.
+test "with part of the directory, only numbers show that two accounts are one person's" {
+  (first, second) = (account("a", "E1"), account("b", "E1"))
+  by_address = account(each("0", "c"), email: "ann@x")
+  expect outcomes([first, second, by_address], is_complete: false)
+    == ["keep 0.00", "duplicate 10.00", "keep 0.00"]
+  expect outcomes([account("a", email: "ann@x"), by_address], is_complete: false)
+    == ["keep 0.00", "keep 0.00"]
+}
+
 // ## Generated companies
 // These know who really owns each account. Names and addresses are few, so they're often shared.
 
