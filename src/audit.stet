@@ -304,6 +304,16 @@ spec fn leaves_an_account(finding: Finding, findings: [Finding]) -> Bool {
     and keeper.id == owner.id
 }
 
+// The unread part of a directory may give any address to someone else. So without all of it, a
+// duplicate and the account that's kept in its place have the same employee number.
+spec fn is_duplicate_only_if_sure(finding: Finding, findings: [Finding], staff: Directory) -> Bool {
+  if finding.category is not :duplicate or staff.is_complete { return true }
+  finding.account.clues.number is some(number)
+    and finding.kept is some(at)
+    and at < findings.size
+    and findings[at].account.clues.number == number
+}
+
 // Both are open accounts of one employee's own.
 spec fn are_one_persons(one: Finding, other: Finding) -> Bool {
   one.account.kind is :person
@@ -341,6 +351,7 @@ pub fn audit(accounts: [Account], staff: Directory, policy: Policy) -> List<Find
   claim every at, finding in result { finding.account == accounts[at] }
   claim every finding in result { is_sound(finding, staff, policy) }
   claim every finding in result { leaves_an_account(finding, result) }
+  claim every finding in result { is_duplicate_only_if_sure(finding, result, staff) }
 
   // Beside the account that an employee keeps, each of their others is a duplicate, and no better.
   claim every at, kept in result {
