@@ -95,7 +95,8 @@ of each rule.
   holder of its address fits its last use. So with no number, one that was last used while a
   colleague worked here and had its address is neither their duplicate nor the one that they keep.
 - An employee keeps exactly one of their own accounts that aren't closed or in doubt, the best by
-  the order in NOTES.md, and the others are duplicates.
+  the order in NOTES.md, and the others are duplicates. If the directory is incomplete, only
+  accounts with a number are compared.
 - An account that's not a duplicate is unused just when it's an employee's or their robot, it's paid
   for, and it's suspended or idle. One is closed just when it's suspended and free.
 - Each saving is as the table above gives it, so a robot that's working never has one.

@@ -32,9 +32,11 @@ pub data Finding {
   kept: Size? = none,
 }
 
-// Returns the current employee whose own open account this is, if it's one.
-fn Finding.employee(self) -> PersonId? {
+// Returns the current employee whose own open account this surely is, if it's one. An address is
+// only sure with the whole directory, since the rest may give it to someone else too.
+fn Finding.employee(self, staff: Directory) -> PersonId? {
   if @account.kind is :robot or @category is :closed { return none }
+  if not staff.is_complete and @account.clues.number is none { return none }
   if @ownership is :employed(owner, _) { owner.id } else { none }
 }
 
@@ -314,9 +316,11 @@ spec fn is_duplicate_only_if_sure(finding: Finding, findings: [Finding], staff: 
     and findings[at].account.clues.number == number
 }
 
-// Both are open accounts of one employee's own.
-spec fn are_one_persons(one: Finding, other: Finding) -> Bool {
-  one.account.kind is :person
+// Both are open accounts of one employee's own, as the whole directory or their numbers show.
+spec fn are_one_persons(one: Finding, other: Finding, staff: Directory) -> Bool {
+  (staff.is_complete
+      or (one.account.clues.number is not none and other.account.clues.number is not none))
+    and one.account.kind is :person
     and other.account.kind is :person
     and one.category is not :closed
     and other.category is not :closed
@@ -356,7 +360,9 @@ pub fn audit(accounts: [Account], staff: Directory, policy: Policy) -> List<Find
   // Beside the account that an employee keeps, each of their others is a duplicate, and no better.
   claim every at, kept in result {
     every other_at, other in result {
-      if at != other_at and are_one_persons(kept, other) and kept.category is not :duplicate {
+      if at != other_at
+          and are_one_persons(kept, other, staff)
+          and kept.category is not :duplicate {
         other.category is :duplicate
           and other.kept == at
           and is_as_good_to_keep(kept, other, policy)
@@ -365,22 +371,30 @@ pub fn audit(accounts: [Account], staff: Directory, policy: Policy) -> List<Find
   }
 
   findings = accounts.map(account => assess(account, staff, policy))
-  keepers = choose_keepers(findings)
-  List.filled_by(findings.size, at => mark_if_duplicate(findings[at], at, keepers))
+  keepers = choose_keepers(findings, staff)
+  List.filled_by(findings.size, at => mark_if_duplicate(findings[at], at, keepers, staff))
 }
 
-fn mark_if_duplicate(finding: Finding, at: Size, keepers: Map<PersonId, Size>) -> Finding {
-  person = finding.employee() else return finding
+fn mark_if_duplicate(
+  finding: Finding,
+  at: Size,
+  keepers: Map<PersonId, Size>,
+  staff: Directory,
+) -> Finding {
+  person = finding.employee(staff) else return finding
   kept = keepers.get(person) else panic("each employee keeps an account")
   if kept == at { return finding }
   Finding { ..finding, category: :duplicate, saving: finding.account.monthly_cost, kept }
 }
 
 // Returns the position of the one account that each employee should keep.
-fn choose_keepers(findings: [Finding]) -> Map<PersonId, Size> {
-  claim every person, at in result { at < findings.size and findings[at].employee() == person }
+fn choose_keepers(findings: [Finding], staff: Directory) -> Map<PersonId, Size> {
+  claim every person, at in result {
+    at < findings.size and findings[at].employee(staff) == person
+  }
+
   claim every finding in findings {
-    if finding.employee() is some(person) {
+    if finding.employee(staff) is some(person) {
       result.get(person) is some(kept)
         and kept < findings.size
         and not is_better_to_keep(finding, findings[kept])
@@ -389,7 +403,7 @@ fn choose_keepers(findings: [Finding]) -> Map<PersonId, Size> {
 
   var keepers = Map<PersonId, Size>()
   for at, finding in findings {
-    person = finding.employee() else continue
+    person = finding.employee(staff) else continue
     edit kept = keepers.get_or_insert(person, at)
     if is_better_to_keep(finding, findings[kept]) { kept = at }
   }

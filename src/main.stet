@@ -113,7 +113,9 @@ fn report_on(listed: Listing, people: Listing, policy: Policy) -> Report {
   warnings.append(warnings_about("the directory", people, bad_people))
   if people.entries.is_empty() { warnings.push("the directory lists nobody") }
   if not staff.is_complete {
-    warnings.push("without the whole directory, no account is called departed or ownerless")
+    warnings.push(
+      "without the whole directory, no account is called departed or ownerless, or a duplicate by its address"
+    )
   }
 
   Report { today: policy.today, rows: report.rows(findings, bad_accounts, staff), warnings }
