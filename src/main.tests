@@ -31,6 +31,7 @@ const accounts_json: List<Text> = [
 const whole_audit = "departed bo, ownerless who, keep ann, keep cy, keep di"
 
 // `tokens` has each token's service and expiry. `broken` is a service and a cursor that it refuses.
+// `hiccups` are the statuses of the next tries for a page, where 200 is a try that works.
 shared type Services {
   people: List<Text> = people_json,
   accounts: List<Text> = accounts_json,
@@ -38,6 +39,8 @@ shared type Services {
   stated_lifetime: Int = 30,
   refusals: Int = 0,
   broken: (Text, Int)? = none,
+  hiccups: List<u16> = [],
+  page_ms: Int = 20_000,
 }
 
 Services is Peers {
@@ -56,7 +59,9 @@ Services is Peers {
 
     start = (request.query.get("cursor") else "0").to_int() else panic("a made-up cursor")
     if @broken == (request.peer, start) { return FakeResponse { status: 503 } }
-    page(if request.peer == "app" { @accounts } else { @people }, start)
+    status = if @hiccups.is_empty() { 200 } else { @hiccups.remove(0) }
+    if status != 200 { return FakeResponse { status } }
+    page(if request.peer == "app" { @accounts } else { @people }, start, @page_ms)
   }
 }
 
@@ -71,15 +76,15 @@ fn Services.grant(edit self, service: Str, request: PeerRequest) -> FakeResponse
   }
 }
 
-// A page has two entries and takes 20 s, so a token doesn't last for a whole list.
-fn page(entries: [Text], start: Int) -> FakeResponse {
+// A page has two entries and usually takes 20 s, so a token doesn't last for a whole list.
+fn page(entries: [Text], start: Int, delay_ms: Int) -> FakeResponse {
   end = min(start + 2, entries.size)
   next: Text = if end < entries.size { "{end}" } else { "" }
   body = json.object()
     .raw_list("items", entries[start..end])
     .put("next", next)
     .put("total", entries.size)
-  FakeResponse { body: body.finish(), delay_ms: 20_000 }
+  FakeResponse { body: body.finish(), delay_ms }
 }
 
 with Peers = Services {}
@@ -443,4 +448,23 @@ test "each flaw in either list gives a warning, in the report and the log, and e
     expect text.stdout.contains("\nINCOMPLETE: {source} {problem}")
     expect verdicts(sheet).contains("departed") == (service == "app")
   })
+}
+
+// ## A busy service
+
+// The application has a quick page for each list of statuses, and gives those before the page.
+fn expect_whole_audit_despite(hiccups: [List<u16>]) {
+  Peers.page_ms = 10
+  Peers.hiccups = hiccups.flat_map(statuses => statuses + [200])
+  Peers.accounts =
+    List.filled_by(2 * hiccups.size, at => seat_entry(at, Seat { holder: :leaver, cents: 1 }))
+  with_services(() => {
+    run = run_command("--csv")
+    expect run.stderr == "" and run.exit_code == 0
+    expect verdicts(run).count("departed") == 2 * hiccups.size
+  })
+}
+
+test "a long list is read whole from a service that refuses every other call as too soon" {
+  expect_whole_audit_despite(List.filled(100, [429]))
 }
