@@ -468,3 +468,22 @@ fn expect_whole_audit_despite(hiccups: [List<u16>]) {
 test "a long list is read whole from a service that refuses every other call as too soon" {
   expect_whole_audit_despite(List.filled(100, [429]))
 }
+
+table Hiccup      | status: u16 {
+  too_soon        | 429
+  fault           | 500
+  bad_gateway     | 502
+  unavailable     | 503
+  gateway_timeout | 504
+}
+
+type Hiccups = List<Hiccup> where it.size <= 4
+type Pattern = List<Hiccups> where 1 <= it.size <= 3
+
+test "however long a service stays busy, each page that comes within five tries is read" (
+  pattern: Pattern,
+) {
+  expect_whole_audit_despite(
+    List.filled_by(60, at => pattern[at % pattern.size].map(one => one.status))
+  )
+}
