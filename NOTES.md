@@ -52,5 +52,5 @@ None.
   the start of its person's current employment.
 - Of a person's accounts, the one to keep is a paid one in use, then one that isn't suspended, then
   the one used last (or made last, if none was used), then the lowest id. It may itself be unused.
-- A call is tried five times, for 30 seconds each and five minutes in all, with up to three tokens.
-  A page can be up to 1 GiB.
+- A call is tried with up to three tokens. With each it's tried five times, for 30 seconds each and
+  five minutes in all, however many earlier calls were retried. A page can be up to 1 GiB.

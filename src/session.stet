@@ -29,6 +29,8 @@ pub fn Session.new(endpoints: Endpoints) -> Session {
     statuses: [429, 500, 502, 503, 504],
     first_delay: 500ms,
     time_limit: 5m,
+    // The calls come one at a time, and giving up on one loses the rest of its list.
+    budget: false,
   }
 
   Session {
