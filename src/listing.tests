@@ -58,3 +58,14 @@ test "pages that never end are given up on" {
   nameless = web.reply(200, `{"items": [7], "next": "x", "total": 1}`)
   expect outcome([nameless, nameless, nameless]) == ("? ?", :wrong_count)
 }
+
+test "a list whose total keeps ahead of its pages is given up on" {
+  endless = List.filled_by(50, n => page("id{n}", "x{n}", n + 2))
+  expect outcome(endless) == ("id0 id1 id2", :list_changed)
+}
+
+test "a list that grows or shrinks a little is read to its end" {
+  expect outcome([page("a b", "x", 2), page("c", "", 3)]) == ("a b c", :list_changed)
+  expect outcome([page("a b", "x", 5), page("c d", "y", 3), page("e", "", 3)])
+    == ("a b c d e", :list_changed)
+}
