@@ -53,6 +53,13 @@ pub fn read_all(edit service: Session, path: Url) -> Listing {
   claim if fails { fetch.calls.size == 1 and fetch failed _ }
   claim if succeeds { has_each_id_once(result.entries) }
 
+  // Whatever the later pages say, the first one limits how many are asked for.
+  claim before fetch(_, _, _) {
+    fetch.calls.size == 0 or any fetch(_, _, cursor) returned first {
+      cursor is none and fetch.calls.size <= first.total
+    }
+  }
+
   // With no gap, every page gave the same total, and none of its items was dropped.
   claim if succeeds and result.gap is none {
     every fetch(_, _, _) returned page {
