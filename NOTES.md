@@ -46,6 +46,7 @@ None.
 - The directory is incomplete if it's empty, has an unreadable record, repeats an id or changes its
   total while it's read. Current employees' accounts are still judged by what was read, but only
   those with a number are compared as duplicates.
+- A list is given up on once it has more entries than its first page said, and still goes on.
 - If the account list is cut short, the accounts that came are reported. An unreadable account needs
   review, and so does one that costs less than 0 or more than a billion.
 - Idle days count from the latest of an account's last use, its creation and, unless it's a robot,

@@ -104,6 +104,7 @@ of each rule.
 **From the reads to the output,** it's proved (src/listing.stet, src/main.stet, src/report.stet) that:
 - A list has each id once. It only counts as whole if no page finally failed, the last page was
   reached, no item was dropped, and the count matched every page's total.
+- Whatever later pages say, no more of them are asked for than the first page's total.
 - The report is on what the two reads gave. It has a row for each account that came, with the audit's
   category and saving, or as needing review if it's unreadable.
 - It has a warning just when a list isn't whole, an entry is unreadable or the directory is empty. If

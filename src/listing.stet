@@ -76,13 +76,18 @@ pub fn read_all(edit service: Session, path: Url) -> Listing {
         or (read.total == listing.total and has_items(listing.entries, read.items))
     }
 
+    invariant fetch.calls.size <= listing.entries.size + 1
+    invariant any fetch(_, _, at) returned first { at is none and first.total == listing.total }
+
     had = listing.entries.size
     listing.add(page, edit ids)
     cursor = page.next else break
 
-    // Without these, a service whose cursors go in a circle would be read forever.
+    // Without these, a service whose cursors go in a circle or never end would be read forever.
     if listing.entries.size == had { return Listing { ..listing, gap: :no_progress } }
-    if listing.entries.size > page.total { return Listing { ..listing, gap: :wrong_count } }
+    if listing.entries.size > listing.total {
+      return Listing { ..listing, gap: listing.gap else :wrong_count }
+    }
 
     page = fetch(edit service, path, cursor) catch e {
       return Listing { ..listing, gap: :page_failed(e.message()) }
