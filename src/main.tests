@@ -206,6 +206,7 @@ test "a bad option or setting is refused before any call" {
         "--idle-days 0",
         "DIRECTORY_URL=",
         "APP_URL=ftp://x",
+        "DIRECTORY_URL=http://directory.example",
         "DIRECTORY_CLIENT_SECRET=",
         "APP_CLIENT_ID=",
         "APP_TOKEN_URL=",
