@@ -216,6 +216,23 @@ test "a bad option or setting is refused before any call" {
   })
 }
 
+test "any URL that can't be used is refused by its name, before any call" {
+  name = each("APP", "DIRECTORY") + each("_URL", "_TOKEN_URL")
+  url = each(
+    "http://api.example",
+    "http://localhost.example",
+    "ws://api.example",
+    "https://api.example/v1/../v2",
+    "https://me@api.example",
+    "https://api.example/#top",
+    "api.example",
+  )
+  with_services(() => {
+    run = run_command("{name}={url}")
+    expect run.exit_code == 2 and run.stderr.contains(name) and Peers.tokens.is_empty()
+  })
+}
+
 test "whatever fails, the audit is right or says that it's incomplete" {
   with_services(() => {
     set_peer("directory", :flaky(each(0, 70)), optional: true)
