@@ -33,9 +33,21 @@ const exit_no_report: u8 = 1
 const exit_bad_setting: u8 = 2
 const exit_incomplete: u8 = 3
 
+fn service_url(name: Literal) -> Url {
+  url = settings.url(name) else fail settings.invalid(name, "isn't set")
+  if not session.can_call(url) {
+    fail settings.invalid(
+      name,
+      "has to be https, unless it's on this machine, and have no . or .. in its path",
+    )
+  }
+
+  url
+}
+
 fn connect(url: Literal, token_url: Literal, client_id: Literal, secret: Literal) -> Session {
-  api_url = settings.url(url) else fail settings.invalid(url, "isn't set")
-  issuer = settings.url(token_url) else fail settings.invalid(token_url, "isn't set")
+  api_url = service_url(url)
+  issuer = service_url(token_url)
   id = settings.text(client_id) else fail settings.invalid(client_id, "isn't set")
   Session.new(Endpoints {
     api_url,

@@ -21,6 +21,13 @@ data Grant is Json { access_token: Text, expires_in: Size? }
 // A token can be revoked early, and its replacement can expire while a busy service makes us wait.
 const max_tokens_per_call = 3
 
+// Whether the client accepts this as a site, and would send a credential to it.
+pub fn can_call(url: Url) -> Bool {
+  _ = web.site(url) catch _ { return false }
+  _ = web.bearer_from_secret("placeholder", url) catch _ { return false }
+  true
+}
+
 pub fn Session.new(endpoints: Endpoints) -> Session {
   claim if succeeds { identical(result.issuer.site, web.site(endpoints.token_url)) }
 
