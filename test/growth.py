@@ -1,15 +1,17 @@
 #!/usr/bin/env python3
 # Checks that what records have in common doesn't slow the audit. Each company is timed against one
 # of the same size in which nothing is shared, so the speed of the machine doesn't matter.
+import math
 import os
 import resource
+import subprocess
 import sys
 
 sys.path.insert(0, os.path.join(os.path.dirname(os.path.abspath(__file__)), "..", "demo"))
 import services
 from services import account, person
 
-COUNT = 10_000
+COUNT = 6000
 
 
 def cpu_seconds(people, accounts):
@@ -18,7 +20,11 @@ def cpu_seconds(people, accounts):
         return usage.ru_utime + usage.ru_stime
 
     before = used()
-    done = services.run([os.environ["PROGRAM"]], people, accounts, COUNT, capture_output=True, timeout=60)
+    command = [os.environ["PROGRAM"]]
+    try:
+        done = services.run(command, people, accounts, COUNT, capture_output=True, timeout=30)
+    except subprocess.TimeoutExpired:
+        return math.inf
     assert (done.returncode, done.stderr) == (0, b""), (done.returncode, done.stderr)
     return used() - before
 
@@ -36,9 +42,25 @@ accounts = [own_account(n) for n in everyone]
 usual = cpu_seconds([leaver(n, f"Name {n}") for n in everyone], accounts)
 
 
-def check(title, people, accounts):
-    seconds = cpu_seconds(people, accounts)
-    assert seconds < 5 * usual + 1, f"{title}: {seconds:.1f} s, against {usual:.1f} s"
+def stints(*last_ones):
+    """One person, with a record for each two days of work."""
+    jobs = [(3 * n + 501, 3 * n + 500) for n in everyone] + list(last_ones)
+    return [person("E0", "Name 0", ["user0"], job) for job in jobs]
 
 
-check("leavers whose names were erased", [leaver(n, "Former employee") for n in everyone], accounts)
+erased = [leaver(n, "Former employee") for n in everyone]
+strangers = [account(f"a{n}", "Former employee", f"other{n}", 1990, 510) for n in everyone]
+companies = {
+    "leavers with one name": (erased, accounts),
+    "and one of them is back": (erased + [person("N1", "Former employee", [], (9, None))], accounts),
+    "ownerless accounts with that name": (erased, strangers),
+    "one leaver with many records": (stints(), accounts),
+    "one employee with many records": (stints((9, None)), accounts),
+    "one employee with many accounts": (
+        [person("E0", "Name 0", ["user0"], (2000, None))],
+        [{**own_account(0), "id": f"a{n}"} for n in everyone],
+    ),
+}
+
+times = {title: round(cpu_seconds(*company), 1) for title, company in companies.items()}
+assert max(times.values()) < 5 * usual + 1 < math.inf, f"{times}, against {usual:.1f} s"
