@@ -2,8 +2,8 @@
 import time { Date }
 import ./accounts { Account, Cost, Kind }
 import ./directory {
-  Directory, NameKey, PersonId, Record, has_key, is_current, is_employed_since, is_last_day_of,
-  is_leaver, works_here,
+  Directory, NameKey, PersonId, Record, are_stayers, has_key, is_current, is_employed_since,
+  is_last_day_of, is_leaver, works_here,
 }
 import ./linking { may_have_changed_hands, points_to }
 import ./ownership { Ownership, shows_a_leaver, shows_an_employee }
@@ -370,7 +370,7 @@ pub fn audit(accounts: [Account], staff: Directory, policy: Policy) -> List<Find
     }
   }
 
-  findings = accounts.map(account => assess(account, staff, policy))
+  findings = assess_each(accounts, staff, policy)
   keepers = choose_keepers(findings, staff)
   List.filled_by(findings.size, at => mark_if_duplicate(findings[at], at, keepers, staff))
 }
@@ -428,11 +428,26 @@ fn merit(finding: Finding) -> (Bool, Bool, Bool, Int) {
   )
 }
 
-fn assess(account: Account, staff: Directory, policy: Policy) -> Finding {
+fn assess_each(accounts: [Account], staff: Directory, policy: Policy) -> List<Finding> {
+  claim result.size == accounts.size
+  claim every at, finding in result {
+    finding.account == accounts[at]
+      and finding.category is not :duplicate
+      and is_sound(finding, staff, policy)
+  }
+
+  stayers = staff.without_leavers(policy.today)
+  var findings = List<Finding>()
+  for account in accounts { findings.push(assess(account, staff, stayers, policy)) }
+  findings
+}
+
+fn assess(account: Account, staff: Directory, stayers: Directory, policy: Policy) -> Finding {
+  proved require are_stayers(stayers, staff, policy.today)
   claim result.account == account and result.category is not :duplicate
   claim is_sound(result, staff, policy)
 
-  owned = ownership_of(account, staff, policy)
+  owned = ownership_of(account, staff, stayers, policy)
   is_wasted = account.monthly_cost > 0 and is_idle(account, owned, policy)
   category = if account.is_closed() {
     Category.closed
@@ -452,8 +467,15 @@ fn assess(account: Account, staff: Directory, policy: Policy) -> Finding {
 
 // The directory can't always tell a rehire from a newcomer, or show that an account changed hands.
 // So a person's open account is also held back by what it shows itself.
-fn ownership_of(account: Account, staff: Directory, policy: Policy) -> Ownership {
-  owned = ownership.judge(staff, account.clues, account.last_used, policy.today)
+fn ownership_of(
+  account: Account,
+  staff: Directory,
+  stayers: Directory,
+  policy: Policy,
+) -> Ownership {
+  proved require are_stayers(stayers, staff, policy.today)
+
+  owned = ownership.judge(staff, stayers, account.clues, account.last_used, policy.today)
   if account.kind is :robot or account.is_closed() { return owned }
 
   if owned is :employed(owner, _)
@@ -469,20 +491,25 @@ fn ownership_of(account: Account, staff: Directory, policy: Policy) -> Ownership
     return :in_doubt(:may_not_have_left(leaver, last_day, :still_in_use(used)))
   }
 
-  holder = holder_with_its_name(account, staff, policy.today) else return owned
+  holder = holder_with_its_name(account, staff, stayers, policy.today) else return owned
   :in_doubt(:may_not_have_left(leaver, last_day, :named_for_holder(holder)))
 }
 
 // Looks for someone who hasn't left and has had the account's address, and returns their record
 // that has its name.
-fn holder_with_its_name(account: Account, staff: Directory, today: Date) -> Record? {
+fn holder_with_its_name(
+  account: Account,
+  staff: Directory,
+  stayers: Directory,
+  today: Date,
+) -> Record? {
+  proved require are_stayers(stayers, staff, today)
   claim (result is not none) == bears_a_holders_name(account, staff, today)
 
   name = try NameKey.read(account.name)
-  for holder in linking.holders(staff, account.clues.address) {
+  for holder in linking.holders(stayers, account.clues.address) {
     records = staff.find(:person(holder.person))
-    named = records.first_where(record => record.name_key == name) else continue
-    if staff.standing(holder.person, today) is not :left(_) { return named }
+    if records.first_where(record => record.name_key == name) is some(named) { return named }
   }
 
   none

@@ -69,11 +69,11 @@ fn unmatched(clues: Clues, searched: Str) -> Text {
 
 fn namesakes(account: Account, staff: Directory) -> Text {
   name = NameKey.read(account.name) else return ""
-  found = staff.find(:name(name))
-  if found.is_empty() {
+  found = Candidates.named(name, staff)
+  if found.count == 0 {
     ""
   } else {
-    " Only the name matches {labels(Candidates.of(found))}, which isn't a link."
+    " Only the name matches {labels(found)}, which isn't a link."
   }
 }
 

@@ -1,6 +1,6 @@
 // Links an account to the person who answers for it.
 import time { Date }
-import ./directory { Address, Directory, EmployeeNumber, PersonId, Record }
+import ./directory { Address, Directory, EmployeeNumber, NameKey, PersonId, Record }
 
 // Accounts are often set up ahead of someone's first day.
 const lead_days = 30
@@ -22,8 +22,15 @@ pub type Conflict =
 // A shared mailbox can have thousands of holders, so only the first few are kept for the evidence.
 pub data Candidates { first: List<Record>, count: Size }
 
+const candidates_kept = 3
+
 pub fn Candidates.of(records: [Record]) -> Candidates {
-  Candidates { first: records.first_items(3), count: records.size }
+  Candidates { first: records.first_items(candidates_kept), count: records.size }
+}
+
+pub fn Candidates.named(name: NameKey, staff: Directory) -> Candidates {
+  (first, count) = staff.sample(:name(name), candidates_kept)
+  Candidates { first, count }
 }
 
 pub type Link = owner(Owner) | no_match | unclear(Conflict, Candidates)
@@ -174,7 +181,7 @@ fn could_own(staff: Directory, holder: Record, address: Address, day: Date) -> B
   claim result == dates_fit(holder, address, day, staff.records)
 
   holder.emails.any(email => email.address == address and email.lasts_to(day))
-    and staff.find(:person(holder.person)).any(record => may_have_worked_on(record, day))
+    and staff.has_record(:person(holder.person), record => may_have_worked_on(record, day))
 }
 
 // A record whose dates are missing or backward rules nobody out.

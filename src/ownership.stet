@@ -2,8 +2,8 @@
 // account removed, so anything short of sure is a doubt for a person to review.
 import time { Date }
 import ./directory {
-  Directory, PersonId, Record, has_key, is_current, is_employed_since, is_last_day_of, is_leaver,
-  works_here,
+  Directory, PersonId, Record, are_stayers, has_key, is_current, is_employed_since, is_last_day_of,
+  is_leaver, works_here,
 }
 import ./linking { Candidates, Clues, Conflict, Owner, belongs_to, has_had, points_to }
 
@@ -114,7 +114,14 @@ spec fn have_shared_an_address(one: PersonId, other: PersonId, records: [Record]
   }
 }
 
-pub fn judge(staff: Directory, clues: Clues, last_used: Date?, today: Date) -> Ownership {
+pub fn judge(
+  staff: Directory,
+  stayers: Directory,
+  clues: Clues,
+  last_used: Date?,
+  today: Date,
+) -> Ownership {
+  proved require are_stayers(stayers, staff, today)
   claim if result is :left(_, _) | :nobody { staff.is_complete }
   claim if result is :employed(owner, _)
       | :left(owner, _)
@@ -168,7 +175,9 @@ pub fn judge(staff: Directory, clues: Clues, last_used: Date?, today: Date) -> O
   match staff.standing(owner.id, today) {
     :employed(since) => :employed(owner, since)
     :unknown => :in_doubt(:unusable_dates(owner))
-    :left(last_day) => match sign_against(staff, owner, last_day, clues, last_used, today) {
+    :left(last_day) => match sign_against(
+      staff, stayers, owner, last_day, clues, last_used, today,
+    ) {
       some(sign) => :in_doubt(:may_not_have_left(owner, last_day, sign))
       none => :left(owner, last_day)
     }
@@ -177,12 +186,14 @@ pub fn judge(staff: Directory, clues: Clues, last_used: Date?, today: Date) -> O
 
 fn sign_against(
   staff: Directory,
+  stayers: Directory,
   leaver: Owner,
   last_day: Date,
   clues: Clues,
   last_used: Date?,
   today: Date,
 ) -> Sign? {
+  proved require are_stayers(stayers, staff, today)
   claim if result is none { staff.is_complete }
   claim if result is none and last_used is some(used) and used > last_day {
     every record in staff.records {
@@ -204,19 +215,26 @@ fn sign_against(
   if clues.since > last_day { return :given_after_leaving }
 
   // Whoever inherits an address can reset the password, and so inherit the account.
-  if last_used is some(used) and used > last_day {
-    for holder in linking.holders(staff, clues.address) {
-      if staff.standing(holder.person, today) is not :left(_) { return :used_by_successor(holder) }
-    }
+  if last_used is some(used)
+      and used > last_day
+      and linking.holders(stayers, clues.address).first() is some(holder) {
+    return :used_by_successor(holder)
   }
 
-  :possible_rehire(try possible_rehire(staff, leaver, last_day, today))
+  :possible_rehire(try possible_rehire(staff, stayers, leaver, last_day, today))
 }
 
 // Looks for the leaver under a new employee number. A name never links an account, but it can hold
 // one back for review. A namesake who was already working here, at another address, is someone
 // else.
-fn possible_rehire(staff: Directory, leaver: Owner, last_day: Date, today: Date) -> Record? {
+fn possible_rehire(
+  staff: Directory,
+  stayers: Directory,
+  leaver: Owner,
+  last_day: Date,
+  today: Date,
+) -> Record? {
+  proved require are_stayers(stayers, staff, today)
   claim (result is not none) == may_be_rehired(leaver.id, last_day, staff.records, today)
 
   records = staff.find(:person(leaver.id))
@@ -226,7 +244,7 @@ fn possible_rehire(staff: Directory, leaver: Owner, last_day: Date, today: Date)
     }
 
     name = record.name_key else continue
-    namesakes = staff.find(:name(name))
+    namesakes = stayers.find(:name(name))
     for n, namesake in namesakes {
       invariant every earlier in namesakes[..n] {
         not could_be(earlier.person, leaver.id, last_day, staff.records, today)
@@ -235,7 +253,7 @@ fn possible_rehire(staff: Directory, leaver: Owner, last_day: Date, today: Date)
       may_be_them = match staff.standing(namesake.person, today) {
         :employed(since) => since >= last_day or shares_an_address(staff, namesake.person, records)
         :unknown => true
-        :left(_) => false
+        :left(_) => panic("a stayer hasn't left")
       }
 
       prove may_be_them == could_be(namesake.person, leaver.id, last_day, staff.records, today)
