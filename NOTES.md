@@ -1,7 +1,18 @@
 # Notes
 
 ## Open questions
-None.
+1. **Should an ownerless account that's in use be a saving?** It is now, even if it has no number or
+   address to link it by, and bears an employee's name. It could need review, as a leaver's does.
+2. **Should a name or a later use hold back an employee's duplicate?** Say that John's old address is
+   now Jane's, and both work here. His old account is still his duplicate if it has been renamed for
+   her but she hasn't used it, or if it has his number, whoever used it last. Either could need
+   review, as it would if he had left. The cost is more to review where a mailbox is shared.
+3. **Can the directory page by plain offsets?** If so, a removal and an addition between two pages
+   hide a person, whose account is then ownerless in an audit that exits with 0. Reading the
+   directory twice and comparing would catch that, for twice the calls.
+4. **Can thousands of people share one address, or thousands of current staff one name?** README.md
+   gives the time that this takes. If they can, such an address could go straight to review, which
+   would change some verdicts, and names would need an index by start date.
 
 ## Rules that must always hold
 1. Every account is in the review list once, in exactly one category.
@@ -10,7 +21,7 @@ None.
 3. A name may hold an account back for review, but never links it to anyone.
 4. If the directory was only partly read, no account is declared ownerless. None is declared
    departed either, since the unread part may hold a rehire.
-5. Nobody is told to remove all of a person's accounts as duplicates.
+5. Nobody is told to remove all of a person's accounts as duplicates. Question 2 gives the limit.
 6. A possible saving is never more than the account costs, and is never counted for an account that
    should stay or is in doubt.
 7. The audit changes nothing in either service, and each secret and token goes only to its own
@@ -51,7 +62,8 @@ None.
   review, and so does one that costs less than 0 or more than a billion.
 - Idle days count from the latest of an account's last use, its creation and, unless it's a robot,
   the start of its person's current employment.
-- Of a person's accounts, the one to keep is a paid one in use, then one that isn't suspended, then
-  the one used last (or made last, if none was used), then the lowest id. It may itself be unused.
+- Of a person's accounts, the one to keep is a paid one that's neither idle nor suspended, then one
+  that isn't suspended, then the one used last (or made last, if none was used), then the lowest id.
+  It may itself be unused.
 - A call is tried with up to three tokens. With each it's tried five times, for 30 seconds each and
   five minutes in all, however many earlier calls were retried. A page can be up to 1 GiB.

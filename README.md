@@ -97,8 +97,8 @@ of each rule.
 - An employee keeps exactly one of their own accounts that aren't closed or in doubt, the best by
   the order in NOTES.md, and the others are duplicates. If the directory is incomplete, only
   accounts with a number are compared.
-- An account that's not a duplicate is unused just when it's an employee's or their robot, it's paid
-  for, and it's suspended or idle. One is closed just when it's suspended and free.
+- An account that's not a duplicate or in doubt is unused just when it's an employee's or their
+  robot, it's paid for, and it's suspended or idle. One is closed just when it's suspended and free.
 - Each saving is as the table above gives it, so a robot that's working never has one.
 
 **From the reads to the output,** it's proved (src/listing.stet, src/main.stet, src/report.stet) that:
@@ -111,7 +111,8 @@ of each rule.
   the fault is the directory's, no row is departed, ownerless or an unsponsored robot.
 - The text has each warning, and each row once, under its category, with its id and any saving. Each
   count and total is that of the rows.
-- The CSV reads back as a header and a line for each row, with its category, id and saving.
+- The CSV reads back as a header and a line for each row, with its category, id and saving. That's
+  once the `'` is taken off a cell that a spreadsheet would change, such as the id `007` or `-x`.
 - Once there's a report, the command prints just that and logs a line for each warning. It exits with
   3 if there were any, and otherwise with 0. If it can't make or print the report, it exits with 1.
 
@@ -126,7 +127,9 @@ It's also proved that every request is a GET, apart from those to a token endpoi
   are formatted and lined up, and the wording of warnings and log lines.
 
 The tests include fake services that fail at any point, and 100,000 accounts over real sockets,
-which take about 3 seconds and 300 MB.
+which take about 3 seconds and 300 MB. The time grows with the square of the number of people who
+share an address, or of current staff and leavers who share a name. If 4,000 accounts have an address
+that 4,000 people have had, it's about 6 seconds.
 
 Checked at run time: it connects only to the four URLs' hosts, and each client secret goes only to
 its own token endpoint's host.

@@ -329,8 +329,8 @@ spec fn are_one_persons(one: Finding, other: Finding, staff: Directory) -> Bool 
     and owner.id == other_owner.id
 }
 
-// The one to keep is a paid one in use, then one that isn't suspended, then the one used last, or
-// made last if neither was used, and then the lowest id.
+// The one to keep is a paid one that isn't wasted, then one that isn't suspended, then the one used
+// last, or made last if neither was used, and then the lowest id.
 spec fn is_as_good_to_keep(kept: Finding, other: Finding, policy: Policy) -> Bool {
   mine = kept.account
   theirs = other.account
