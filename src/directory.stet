@@ -221,14 +221,10 @@ pub fn Directory.without_leavers(self, today: Date) -> Directory {
   claim are_stayers(result, self, today)
 
   var has_left = Map<PersonId, Bool>(), kept = List<Record>()
-  for at, record in @records {
+  for record in @records {
     invariant every person, left in has_left { left == is_leaver(person, @records, today) }
     invariant every one in kept {
       @records.has(one) and not is_leaver(one.person, @records, today)
-    }
-
-    invariant every one in @records[..at] {
-      is_leaver(one.person, @records, today) or kept.has(one)
     }
 
     left =

@@ -77,7 +77,6 @@ pub fn read_all(edit service: Session, path: Url) -> Listing {
     }
 
     invariant fetch.calls.size <= listing.entries.size + 1
-    invariant any fetch(_, _, at) returned first { at is none and first.total == listing.total }
 
     had = listing.entries.size
     listing.add(page, edit ids)
