@@ -273,12 +273,12 @@ fn person_entry(number: Str, name: Str, address: Str, start: Int, end: Int? = no
 }
 
 // Each `put` on the result adds a field.
-fn account_entry(id: Str, address: Str, made: Int, used: Int, cost: Int = 10) -> json.Writer {
+fn account_entry(id: Str, address: Str, made: Int, used: Int?, cost: Int = 10) -> json.Writer {
   json.object()
     .put("id", id)
     .put("email", address)
     .put("created", ago(made))
-    .put("last_used", ago(used))
+    .put("last_used", used.map(days => ago(days)))
     .put("monthly_cost", cost)
 }
 
@@ -376,6 +376,39 @@ test "an old account that was renamed for a rehire is held back, and isn't her d
 test "an old account that still bears the leaver's name is departed" {
   rows = audited(two_anns(), old_and_new_accounts("Ann Lee"))
   expect rows[0].starts_with("old departed 10.00:") and rows[1].starts_with("new keep 0.00:")
+}
+
+// ## Accounts that match nobody
+
+fn only_ann() -> List<Text> { [person_entry("E1", "Ann Lee", "ann@example.com", 1000)] }
+fn anns_account() -> json.Writer { account_entry("ann", "ann@example.com", made: 900, used: 5) }
+
+test "an account that matches nobody isn't ownerless for --idle-days after its last use" {
+  (used, options, expected) = each(
+    (1, "", "a needs_review 0.00:"),
+    (90, "", "a needs_review 0.00:"),
+    (91, "", "a ownerless 10.00:"),
+    (90, "--idle-days 30", "a ownerless 10.00:"),
+  )
+  unmatched = account_entry("a", "ann.lee@mail.example", made: 900, used).put("name", "Ann Lee")
+  rows = audited(only_ann(), [unmatched, anns_account()], options)
+  expect rows[0].starts_with(expected) and rows[1].starts_with("ann keep 0.00:")
+}
+
+test "a newcomer's account isn't ownerless for --idle-days after it's made, unless it's suspended" {
+  (made, is_suspended, expected) = each(
+    (2, false, "a needs_review 0.00:"),
+    (90, false, "a needs_review 0.00:"),
+    (91, false, "a ownerless 10.00:"),
+    (2, true, "a ownerless 10.00:"),
+  )
+  fresh = account_entry("a", "new@example.com", made, used: none).put("suspended", is_suspended)
+  expect audited(only_ann(), [fresh])[0].starts_with(expected)
+}
+
+test "a working robot with no sponsor is unsponsored" {
+  robot = account_entry("a", "robot@example.com", made: 900, used: 1).put("kind", "robot")
+  expect audited(only_ann(), [robot])[0].starts_with("a unsponsored_robot 0.00:")
 }
 
 // ## From the services' lists to what's printed
