@@ -52,6 +52,7 @@ spec fn is_sound(finding: Finding, staff: Directory, policy: Policy) -> Bool {
     and (finding.category is :closed) == is_suspended_and_free(finding.account)
     and is_linked_by_number_or_address(finding, staff)
     and is_ownerless_only_if_sure(finding, staff)
+    and never_calls_a_live_account_ownerless(finding, policy)
     and finds_an_employee(finding, staff, policy.today)
     and never_takes_a_colleagues_account(finding, staff)
     and finds_an_unused_place(finding, policy)
@@ -193,6 +194,17 @@ spec fn is_ownerless_only_if_sure(finding: Finding, staff: Directory) -> Bool {
   if finding.category is not :ownerless { return true }
   staff.is_complete
     and every record in staff.records { not points_to(finding.account.clues, record) }
+}
+
+// Whatever the directory lacks, somebody is using a live account or is about to.
+spec fn never_calls_a_live_account_ownerless(finding: Finding, policy: Policy) -> Bool {
+  finding.category is not :ownerless or not is_live(finding.account, policy)
+}
+
+spec fn is_live(account: Account, policy: Policy) -> Bool {
+  not account.is_suspended
+    and (is_recent(account.created, policy)
+      or (account.last_used is some(used) and is_recent(used, policy)))
 }
 
 // An account is an employee's just when the directory shows that, unless it may have passed on with
