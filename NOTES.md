@@ -1,8 +1,6 @@
 # Notes
 
 ## Open questions
-1. **Should an ownerless account that's in use be a saving?** It is now, even if it has no number or
-   address to link it by, and bears an employee's name. It could need review, as a leaver's does.
 2. **Should a name or a later use hold back an employee's duplicate?** Say that John's old address is
    now Jane's, and both work here. His old account is still his duplicate if it has been renamed for
    her but she hasn't used it, or if it has his number, whoever used it last. Either could need
@@ -31,6 +29,9 @@
 10. An account that's being used is never called unused, and a working robot is never a saving.
 11. Each printed total is the sum of the savings that are listed under it.
 12. A report that's missing anything comes with a warning, and the command exits with 3.
+13. An account that isn't suspended, and was made or used lately, is never listed as ownerless. Any
+    other person's account that isn't closed and matches nobody in a whole directory is, with its
+    saving.
 
 ## Other rules
 - Today is the date in the last time zone to reach it (UTC-12), so the report's date can be a day

@@ -30,7 +30,7 @@ exits with 3 if it printed a report but couldn't read everything, and says why o
 | Category | Meaning | Possible saving |
 |-|-|-|
 | `departed` | Its person has left | Its cost |
-| `ownerless` | Nobody in the directory has had its number or its address | Its cost |
+| `ownerless` | Nobody in the directory has had its number or its address, and it's suspended or idle | Its cost |
 | `duplicate` | Its person works here, and has another account to keep | Its cost |
 | `unused` | Paid for, but suspended or idle for more than `--idle-days` (90) | Its cost |
 | `unsponsored_robot` | A robot whose sponsor has left or isn't in the directory | Its cost, if unused |
@@ -38,6 +38,10 @@ exits with 3 if it printed a report but couldn't read everything, and says why o
 | `sponsored_robot` | A robot whose sponsor works here | |
 | `keep` | Its person works here | |
 | `closed` | Suspended and free, whoever's it was | |
+
+The directory may lack someone's address, or a newcomer's record. So an account that would otherwise
+be `ownerless` is `needs_review` if it isn't suspended, and was made or last used lately: no more
+than `--idle-days` before the report's date, or after that date.
 
 The data can't always tell a rehire from a newcomer. So a person's account that would otherwise be
 `departed` is `needs_review` if:
@@ -88,9 +92,11 @@ of each rule.
   became theirs after they left, it's still in use, or a namesake may be them with a new number. So
   does one whose address has been held by someone who hasn't left, if it bears that person's name or
   has been used since the last day. Otherwise it's departed.
-- An account that isn't closed is ownerless just when it's a person's and a complete directory has
-  neither its number nor its address. It's an unsponsored robot just when that's so of its sponsor,
-  or the directory shows that they've left and raises no doubt.
+- If a complete directory has neither the number nor the address of a person's account that isn't
+  closed, it needs review if it isn't suspended and was made or used lately, and is otherwise
+  ownerless. No other account is ownerless.
+- A robot that isn't closed is unsponsored just when a complete directory has neither its sponsor's
+  number nor their address, or shows that they've left and raises no doubt.
 - An employee's own account that isn't closed needs review just when it has no number and another
   holder of its address fits its last use. So with no number, one that was last used while a
   colleague worked here and had its address is neither their duplicate nor the one that they keep.

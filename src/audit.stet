@@ -48,7 +48,7 @@ spec fn is_sound(finding: Finding, staff: Directory, policy: Policy) -> Bool {
     and lists_a_leaver_unless_held_back(finding, staff, policy)
     and is_departed_only_if_shown(finding, staff, policy.today)
     and finds_an_unsponsored_robot(finding, staff, policy.today)
-    and finds_an_ownerless_account(finding, staff)
+    and finds_an_ownerless_account(finding, staff, policy)
     and (finding.category is :closed) == is_suspended_and_free(finding.account)
     and is_linked_by_number_or_address(finding, staff)
     and is_ownerless_only_if_sure(finding, staff)
@@ -157,15 +157,20 @@ spec fn finds_an_unsponsored_robot(finding: Finding, staff: Directory, today: Da
       and (sponsor_has_left or matches_nobody(account, staff)))
 }
 
-// A person's open account that matches nobody is ownerless, with its whole cost as the saving.
-spec fn finds_an_ownerless_account(finding: Finding, staff: Directory) -> Bool {
+// A person's open account that matches nobody needs review if it's live. Otherwise it's ownerless,
+// with its whole cost as the saving.
+spec fn finds_an_ownerless_account(finding: Finding, staff: Directory, policy: Policy) -> Bool {
   account = finding.account
-  if account.kind is :person
-      and not is_suspended_and_free(account)
-      and matches_nobody(account, staff) {
-    finding.category is :ownerless and finding.saving == account.monthly_cost
+  if account.kind is :robot
+      or is_suspended_and_free(account)
+      or not matches_nobody(account, staff) {
+    return finding.category is not :ownerless
+  }
+
+  if is_live(account, policy) {
+    finding.category is :needs_review
   } else {
-    finding.category is not :ownerless
+    finding.category is :ownerless and finding.saving == account.monthly_cost
   }
 }
 
@@ -477,8 +482,9 @@ fn assess(account: Account, staff: Directory, stayers: Directory, policy: Policy
   Finding { account, ownership: owned, category, saving }
 }
 
-// The directory can't always tell a rehire from a newcomer, or show that an account changed hands.
-// So a person's open account is also held back by what it shows itself.
+// The directory may lack a person or an address, and can't always tell a rehire from a newcomer, or
+// show that an account changed hands. So a person's open account is also held back by what it shows
+// itself.
 fn ownership_of(
   account: Account,
   staff: Directory,
@@ -489,6 +495,9 @@ fn ownership_of(
 
   owned = ownership.judge(staff, stayers, account.clues, account.last_used, policy.today)
   if account.kind is :robot or account.is_closed() { return owned }
+  if owned is :nobody and not is_idle(account, owned, policy) {
+    return :in_doubt(:no_match_but_live)
+  }
 
   if owned is :employed(owner, _)
       and linking.later_holder(staff, account.clues, owner.id, account.last_used) is some(holder) {

@@ -25,7 +25,7 @@ test "each account gets its category and its saving" {
   listed = [
     account("a", "E1"),
     last_used(account("b", email: "bo@x"), "2020-06-30"),
-    account("c", email: "who@x"),
+    last_used(account("c", email: "who@x"), "2020-06-30"),
     account("d", "E2", "ann@x"),
   ]
   expect outcomes(listed) == ["keep 0.00", "departed 10.00", "ownerless 10.00", "needs_review 0.00"]
@@ -39,7 +39,17 @@ test "a leaver's account is in use even if its last use is dated today or later"
 }
 
 test "a name alone links nobody" {
-  expect outcomes([account("a", name: each("Ann Lee", "Bo Gone"))]) == ["ownerless 10.00"]
+  named = account("a", name: each("Ann Lee", "Bo Gone"))
+  expect outcomes([named]) == ["needs_review 0.00"]
+  expect outcomes([last_used(named, "2020-06-30")]) == ["ownerless 10.00"]
+}
+
+test "an unmatched account that's made or used lately or later needs review, whatever it costs" {
+  date = each("2026-12-01", "2027-03-01", "2027-03-02", "9999-12-31")
+  stale = last_used(account("a", email: "who@x"), "2020-06-30")
+  live = each(last_used(stale, date), Account { ..stale, created: day(date) })
+  expect outcomes([Account { ..live, monthly_cost: each(0, 10) }]) == ["needs_review 0.00"]
+  expect outcomes([Account { ..live, is_suspended: true }]) == ["ownerless 10.00"]
 }
 
 test "a paid place is unused after more than 90 idle days" {

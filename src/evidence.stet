@@ -41,8 +41,8 @@ fn about_owner(finding: Finding, staff: Directory) -> Text {
   match finding.ownership {
     :employed(owner, since) => "{linked(owner, clues)} Their employment runs from {since}."
     :left(owner, last_day) => left(owner, clues, last_day)
-    :nobody => unmatched(clues, "the directory") + namesakes(finding.account, staff)
-    :in_doubt(doubt) => about_doubt(doubt, clues)
+    :nobody => about_nobody(finding.account, staff)
+    :in_doubt(doubt) => about_doubt(doubt, finding.account, staff)
   }
 }
 
@@ -57,6 +57,10 @@ fn linked(owner: Owner, clues: Clues) -> Text {
 
 fn left(owner: Owner, clues: Clues, last_day: Date) -> Text {
   "{linked(owner, clues)} Their last day was {last_day}."
+}
+
+fn about_nobody(account: Account, staff: Directory) -> Text {
+  unmatched(account.clues, "the directory") + namesakes(account, staff)
 }
 
 fn unmatched(clues: Clues, searched: Str) -> Text {
@@ -77,10 +81,13 @@ fn namesakes(account: Account, staff: Directory) -> Text {
   }
 }
 
-fn about_doubt(doubt: Doubt, clues: Clues) -> Text {
+fn about_doubt(doubt: Doubt, account: Account, staff: Directory) -> Text {
+  clues = account.clues
   match doubt {
     :conflict(conflict, candidates) => "It has {identifiers(clues, "and")}. {about_conflict(conflict, clues.since)}: {labels(candidates)}."
     :no_match_so_far => "{unmatched(clues, "the part that was read")} The directory is incomplete."
+    :no_match_but_live =>
+      "{about_nobody(account, staff)} But it's new or in use, so find out whose account it is."
     :unusable_dates(owner) =>
       "{linked(owner, clues)} Their employment dates are missing or backward."
     :may_not_have_left(owner, last_day, sign) =>

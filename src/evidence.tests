@@ -52,10 +52,17 @@ test "a duplicate names the account to keep" {
 }
 
 test "an ownerless account says what was looked for, and mentions a namesake" {
-  expect evidence_for([account("a", "E9", "who@x", "ann")]).starts_with(
-    "Nobody in the directory has had the number E9 or the address who@x. "
-      + "Only the name matches Ann (E1), which isn't a link."
-  )
+  expect evidence_for([Account { ..account("a", "E9", "who@x", "ann"), last_used: none }])
+    == "Nobody in the directory has had the number E9 or the address who@x. "
+      + "Only the name matches Ann (E1), which isn't a link. Made 2016-01-01, never used."
+}
+
+test "if it's in use, it also says to find out whose it is" {
+  expect evidence_for([account("a", "E9", "who@x", "ann")])
+    == "Nobody in the directory has had the number E9 or the address who@x. "
+      + "Only the name matches Ann (E1), which isn't a link. "
+      + "But it's new or in use, so find out whose account it is. "
+      + "Made 2016-01-01, last used 2027-02-28."
 }
 
 test "a doubt names the people involved" {
@@ -93,6 +100,6 @@ test "an employee's account that may have passed on names both people" {
 }
 
 test "an account with nothing to link it by says so" {
-  expect evidence_for([account("a", name: each("", "Nobody"))])
+  expect evidence_for([Account { ..account("a", name: each("", "Nobody")), last_used: none }])
     .starts_with("There's no employee number or address to link it by. Made")
 }

@@ -16,6 +16,7 @@ pub type Ownership =
 pub type Doubt =
   | conflict(Conflict, Candidates)
   | no_match_so_far
+  | no_match_but_live
   | unusable_dates(Owner)
   | may_not_have_left(Owner, last_day: Date, Sign)
   | may_have_passed_on(Owner, to: Record)
