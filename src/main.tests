@@ -411,6 +411,53 @@ test "a working robot with no sponsor is unsponsored" {
   expect audited(only_ann(), [robot])[0].starts_with("a unsponsored_robot 0.00:")
 }
 
+// ## An address that passed to a colleague
+
+// John has had js@example.com, and Jane has it now.
+fn john_and_jane(johns_until: Int? = 300, janes_end: Int? = none) -> List<Text> {
+  past =
+    json.object().put("address", "js@example.com").put("until", johns_until.map(days => ago(days)))
+  john = json.object()
+    .put("id", "E1")
+    .put("employee_number", "E1")
+    .put("name", "John Smith")
+    .raw_list("emails", [past.finish(), `{"address": "john@example.com"}`])
+    .raw_list("employments", [json.object().put("start", ago(1000)).finish()])
+  [john.finish(), person_entry("E2", "Jane Stone", "js@example.com", 200, janes_end)]
+}
+
+fn johns_account(id: Str, address: Str, made: Int, used: Int) -> json.Writer {
+  account_entry(id, address, made, used).put("name", "John Smith").put("employee_number", "E1")
+}
+
+fn johns_old() -> json.Writer { johns_account("old", "js@example.com", made: 990, used: 1) }
+fn johns_new() -> json.Writer { johns_account("new", "john@example.com", made: 299, used: 2) }
+
+test "an account whose address has passed on needs review, whatever its number, name or last use" {
+  dormant = account_entry("old", "js@example.com", made: 990, used: 305)
+  old_one = each(johns_old(), dormant.put("name", "Jane Stone"), dormant.put("name", "John Smith"))
+  janes = account_entry("third", "js@example.com", made: 199, used: 3).put("employee_number", "E2")
+  rows = audited(john_and_jane(), [old_one, johns_new(), janes])
+  expect rows[0].starts_with("old needs_review 0.00:")
+  expect rows[0].contains("John Smith (E1)") and rows[0].contains("Jane Stone (E2)")
+  expect rows[1].starts_with("new keep 0.00:") and rows[2].starts_with("third keep 0.00:")
+}
+
+test "an address is given up on the day after its `until`" {
+  rows = audited(john_and_jane(johns_until: 1), [johns_old(), johns_new()])
+  expect rows[0].starts_with("old needs_review 0.00:") and rows[1].starts_with("new keep 0.00:")
+}
+
+test "an address hasn't passed on if its first holder still has it, or its next one has left" {
+  people = each(
+    john_and_jane(johns_until: 0),
+    john_and_jane(johns_until: none),
+    john_and_jane(janes_end: 100),
+  )
+  rows = audited(people, [johns_old(), johns_new()])
+  expect rows[0].starts_with("new duplicate 10.00:") and rows[1].starts_with("old keep 0.00:")
+}
+
 // ## From the services' lists to what's printed
 
 type Flaw = unreadable_entry | repeated_entry | broken_page
