@@ -5,7 +5,7 @@ import ./directory {
   Directory, NameKey, PersonId, Record, are_stayers, has_key, is_current, is_employed_since,
   is_last_day_of, is_leaver, works_here,
 }
-import ./linking { may_have_changed_hands, points_to }
+import ./linking { has_passed_on, may_have_changed_hands, points_to }
 import ./ownership { Ownership, shows_a_leaver, shows_an_employee }
 
 // In the order of the report.
@@ -55,6 +55,7 @@ spec fn is_sound(finding: Finding, staff: Directory, policy: Policy) -> Bool {
     and never_calls_a_live_account_ownerless(finding, policy)
     and finds_an_employee(finding, staff, policy.today)
     and never_takes_a_colleagues_account(finding, staff)
+    and never_saves_on_a_passed_address(finding, staff, policy.today)
     and finds_an_unused_place(finding, policy)
     and saves_no_more_than_it_can(finding)
     and saves_what_it_should(finding, policy)
@@ -252,6 +253,20 @@ spec fn never_takes_a_colleagues_account(finding: Finding, staff: Directory) -> 
   }
 }
 
+// Whatever its number, name or last use, the colleague who now has its address may depend on it.
+spec fn never_saves_on_a_passed_address(finding: Finding, staff: Directory, today: Date) -> Bool {
+  not is_at_a_passed_address(finding.account, staff, today)
+    or (finding.category is :needs_review and finding.saving == 0)
+}
+
+// It's an employee's own open account, and its address has passed to a colleague.
+spec fn is_at_a_passed_address(account: Account, staff: Directory, today: Date) -> Bool {
+  account.kind is :person and not is_suspended_and_free(account) and any person: PersonId {
+    shows_an_employee(staff, person, account.clues, today)
+      and has_passed_on(account.clues.address, person, staff.records, today)
+  }
+}
+
 // Unless it's closed or a duplicate, an employee's account or robot is unused if it's wasted, and
 // otherwise it stays. Nobody else's is in these categories.
 spec fn finds_an_unused_place(finding: Finding, policy: Policy) -> Bool {
@@ -373,6 +388,13 @@ pub fn audit(accounts: [Account], staff: Directory, policy: Policy) -> List<Find
   claim every finding in result { is_sound(finding, staff, policy) }
   claim every finding in result { leaves_an_account(finding, result) }
   claim every finding in result { is_duplicate_only_if_sure(finding, result, staff) }
+
+  // Nobody is told to give up an account for one whose address has passed to a colleague.
+  claim every finding in result {
+    if finding.category is :duplicate and finding.kept is some(at) {
+      at < accounts.size and not is_at_a_passed_address(accounts[at], staff, policy.today)
+    }
+  }
 
   // Beside the account that an employee keeps, each of their others is a duplicate, and no better.
   claim every at, kept in result {

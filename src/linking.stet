@@ -1,6 +1,6 @@
 // Links an account to the person who answers for it.
 import time { Date }
-import ./directory { Address, Directory, EmployeeNumber, NameKey, PersonId, Record }
+import ./directory { Address, Directory, EmployeeNumber, NameKey, PersonId, Record, is_leaver }
 
 // Accounts are often set up ahead of someone's first day.
 const lead_days = 30
@@ -146,6 +146,31 @@ fn link_by_number(staff: Directory, number: EmployeeNumber, by_address: [Record]
   }
 
   :owner(Owner { id: chosen.person, name: chosen.name, basis: :number })
+}
+
+// The person has given up the address, and someone else who hasn't left still has it.
+pub spec fn has_passed_on(
+  address: Address?,
+  person: PersonId,
+  records: [Record],
+  today: Date,
+) -> Bool {
+  (any record in records { record.person == person and has_had(record, address) })
+    and not (any record in records {
+      record.person == person and still_has(record, address, today)
+    })
+    and any holder in records {
+      holder.person != person
+        and still_has(holder, address, today)
+        and not is_leaver(holder.person, records, today)
+    }
+}
+
+spec fn still_has(record: Record, address: Address?, today: Date) -> Bool {
+  any email in record.emails {
+    address == email.address
+      and (email.until is none or (email.until is some(until) and until >= today))
+  }
 }
 
 // The account has no number, and the dates of another holder of its address fit its last use.
