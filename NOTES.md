@@ -1,10 +1,6 @@
 # Notes
 
 ## Open questions
-2. **Should a name or a later use hold back an employee's duplicate?** Say that John's old address is
-   now Jane's, and both work here. His old account is still his duplicate if it has been renamed for
-   her but she hasn't used it, or if it has his number, whoever used it last. Either could need
-   review, as it would if he had left. The cost is more to review where a mailbox is shared.
 3. **Can the directory page by plain offsets?** If so, a removal and an addition between two pages
    hide a person, whose account is then ownerless in an audit that exits with 0. Reading the
    directory twice and comparing would catch that, for twice the calls.
@@ -19,7 +15,8 @@
 3. A name may hold an account back for review, but never links it to anyone.
 4. If the directory was only partly read, no account is declared ownerless. None is declared
    departed either, since the unread part may hold a rehire.
-5. Nobody is told to remove all of a person's accounts as duplicates. Question 2 gives the limit.
+5. Nobody is told to remove all of a person's accounts as duplicates. README.md gives the limit, for
+   an address that the directory doesn't show as given up.
 6. A possible saving is never more than the account costs, and is never counted for an account that
    should stay or is in doubt.
 7. The audit changes nothing in either service, and each secret and token goes only to its own
@@ -32,6 +29,8 @@
 13. An account that isn't suspended, and was made or used lately, is never listed as ownerless. Any
     other person's account that isn't closed and matches nobody in a whole directory is, with its
     saving.
+14. An employee's account whose address has passed to a colleague is never a saving, and never makes
+    another account a duplicate.
 
 ## Other rules
 - Today is the date in the last time zone to reach it (UTC-12), so the report's date can be a day
@@ -43,6 +42,7 @@
 - With no number, an address links an account to the one person who hadn't yet given it up, and was
   employed or due to start within 30 days, when the account was made. For a robot that day is its
   sponsor's `since`, if there is one. If no holder fits, or several do, it needs review.
+- If an address has passed to several colleagues, the evidence names the first in the directory.
 - An employee's own account that has no number needs review if another holder of its address fits
   the day of its last use in the same way, since it may have passed on with the address.
 - Someone whose employment dates are missing, or end before they start, isn't a leaver. Their

@@ -53,6 +53,12 @@ The data can't always tell a rehire from a newcomer. So a person's account that 
 One limit is left: a rehire with a new number whom no rule spots can still have an old account
 that's not in use listed as departed.
 
+An employee's own account that isn't closed is `needs_review` if **its address has passed to a
+colleague**: they've given it up, and someone else who hasn't left still has it. It's then neither a
+duplicate nor the one that's kept, for either of them. Someone still has an address if any of their
+records gives it with no `until`, or with one on or after the report's date. So where the directory
+gives no `until`, an account that a colleague took over can still count as its first owner's.
+
 ## What the services have to provide
 
 Tokens come from OAuth's client credentials grant, with the id and the secret in the form. They're
@@ -97,9 +103,10 @@ of each rule.
   ownerless. No other account is ownerless.
 - A robot that isn't closed is unsponsored just when a complete directory has neither its sponsor's
   number nor their address, or shows that they've left and raises no doubt.
-- An employee's own account that isn't closed needs review just when it has no number and another
-  holder of its address fits its last use. So with no number, one that was last used while a
-  colleague worked here and had its address is neither their duplicate nor the one that they keep.
+- An employee's own account that isn't closed needs review just when its address has passed to a
+  colleague, or it has no number and another holder of its address fits its last use. It then has no
+  saving, and is neither a duplicate nor the one that's kept. That covers one with no number that
+  was last used while a colleague worked here and had its address.
 - An employee keeps exactly one of their own accounts that aren't closed or in doubt, the best by
   the order in NOTES.md, and the others are duplicates. If the directory is incomplete, only
   accounts with a number are compared.

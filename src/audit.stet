@@ -186,7 +186,9 @@ spec fn is_suspended_and_free(account: Account) -> Bool {
 spec fn is_linked_by_number_or_address(finding: Finding, staff: Directory) -> Bool {
   if finding.ownership is :employed(owner, _)
       | :left(owner, _)
-      | :in_doubt(:may_not_have_left(owner, _, _) | :may_have_passed_on(owner, _)) {
+      | :in_doubt(
+        :may_not_have_left(owner, _, _) | :passed_on(owner, _) | :may_have_passed_on(owner, _)
+      ) {
     any record in staff.records {
       record.person == owner.id and points_to(finding.account.clues, record)
     }
@@ -220,20 +222,21 @@ spec fn finds_an_employee(finding: Finding, staff: Directory, today: Date) -> Bo
   if finding.ownership is :employed(owner, since) {
     shows_an_employee(staff, owner.id, clues, today)
       and is_employed_since(owner.id, since, staff.records, today)
-      and not is_contested(finding.account, owner.id, staff)
+      and not is_contested(finding.account, owner.id, staff, today)
   } else {
     every person: PersonId {
       if shows_an_employee(staff, person, clues, today) {
-        is_contested(finding.account, person, staff) and finding.category is :needs_review
+        is_contested(finding.account, person, staff, today) and finding.category is :needs_review
       }
     }
   }
 }
 
-spec fn is_contested(account: Account, owner: PersonId, staff: Directory) -> Bool {
+spec fn is_contested(account: Account, owner: PersonId, staff: Directory, today: Date) -> Bool {
   account.kind is :person
     and not is_suspended_and_free(account)
-    and may_have_changed_hands(account.clues, owner, account.last_used, staff.records)
+    and (has_passed_on(account.clues.address, owner, staff.records, today)
+      or may_have_changed_hands(account.clues, owner, account.last_used, staff.records))
 }
 
 // An account with no number isn't counted as one person's if it was last used on a day when someone
@@ -519,6 +522,11 @@ fn ownership_of(
   if account.kind is :robot or account.is_closed() { return owned }
   if owned is :nobody and not is_idle(account, owned, policy) {
     return :in_doubt(:no_match_but_live)
+  }
+
+  if owned is :employed(owner, _)
+      and linking.heir(staff, stayers, account.clues, owner.id, policy.today) is some(heir) {
+    return :in_doubt(:passed_on(owner, heir))
   }
 
   if owned is :employed(owner, _)

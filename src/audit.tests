@@ -179,33 +179,76 @@ test "a name changes nothing for a robot, a closed account or one that's already
 
 // ## An address that passed from one employee to another
 
-// John still works here, and gave up js@x before Jane started.
-fn smiths() -> List<Record> {
-  [
-    record("E7", "John Smith", ["js@x 2022-12-31", "john@x"], ["2015-01-01.."]),
-    record("E8", "Jane Smith", ["js@x"], ["2023-02-01.."]),
-  ]
+fn john(emails: [Str]) -> Record { record("E7", "John Smith", emails, ["2015-01-01.."]) }
+
+fn jane(email: Str = "js@x", jobs: [Str] = ["2023-02-01.."]) -> Record {
+  record("E8", "Jane Smith", [email], jobs)
 }
 
+// John still works here, and gave up js@x before Jane started.
+fn smiths() -> List<Record> { [john(["js@x 2022-12-31", "john@x"]), jane()] }
+
 // Both accounts were made before Jane's time, and John last used his on 2027-02-27.
-fn smiths_outcomes(old_one: Account) -> List<Text> {
+fn smiths_outcomes(old_one: Account, people: Directory = complete(smiths())) -> List<Text> {
   johns = last_used(account("john", "E7", "john@x"), "2027-02-27")
-  audit([old_one, johns], complete(smiths()), Policy { today: today(), idle_days: 90 })
+  audit([old_one, johns], people, Policy { today: today(), idle_days: 90 })
     .map(finding => "{finding.category.name} {finding.saving}")
 }
 
 test "an account that may have passed on with its address isn't compared with its first owner's" {
-  inherited =
-    last_used(account("js", email: "js@x"), each("2027-02-28", "2027-02-26", "2023-02-01"))
-  expect smiths_outcomes(inherited) == ["needs_review 0.00", "keep 0.00"]
+  used = each("2027-02-28", "2027-02-26", "2023-02-01", "2023-01-01", "never")
+  inherited = Account {
+    ..last_used(account("js", each("", "E7"), "js@x"), used),
+    is_suspended: each(false, true),
+  }
+
+  people = Directory.new(smiths(), is_complete: each(true, false))
+  expect smiths_outcomes(inherited, people) == ["needs_review 0.00", "keep 0.00"]
 }
 
-test "it's still their duplicate if it has their number, or wasn't used in the next holder's time" {
-  old_one = each(
-    last_used(account("js", email: "js@x"), each("2023-01-01", "never")),
-    last_used(account("js", "E7", "js@x"), "2027-02-26"),
+fn johns_old() -> Account { last_used(account("js", "E7", "js@x"), "2027-02-26") }
+
+test "an address passes to anyone who hasn't left and still has it, in any of their records" {
+  others: List<Record> = each(
+    [jane("js@x 2027-03-01")],
+    [jane("js@x 9999-12-31")],
+    [jane(jobs: ["2023-02-01..2027-03-01"])],
+    [jane(jobs: ["2028-01-01.."])],
+    [jane(jobs: [])],
+    [jane(jobs: ["2024-01-01..2022-01-01"])],
+    [jane("js@x 2024-01-01"), jane()],
+    [jane(jobs: ["2023-02-01..2024-01-01"]), jane("jane@x")],
   )
-  expect smiths_outcomes(old_one) == ["duplicate 10.00", "keep 0.00"]
+  expect smiths_outcomes(johns_old(), complete([john(["js@x 2022-12-31"])] + others))
+    == ["needs_review 0.00", "keep 0.00"]
+}
+
+test "it's still their duplicate if they have the address in any record, or no colleague has it" {
+  gave_up = john(["js@x 2022-12-31"])
+  records: List<Record> = each(
+    [gave_up],
+    [gave_up, jane("js@x 2027-02-28")],
+    [gave_up, jane(jobs: ["2023-02-01..2027-02-28"])],
+    [gave_up, john(["js@x"]), jane()],
+    [john(["js@x 2022-12-31", "js@x"]), jane()],
+  )
+  old_one = each(johns_old(), last_used(account("js", email: "js@x"), each("2023-01-01", "never")))
+  expect smiths_outcomes(old_one, complete(records)) == ["duplicate 10.00", "keep 0.00"]
+}
+
+test "with no number, a use in another holder's time is enough for review" {
+  records: List<Record> =
+    each([john(["js@x"]), jane()], [john(["js@x 2022-12-31"]), jane("js@x 2027-02-28")])
+  inherited =
+    last_used(account("js", email: "js@x"), each("2027-02-28", "2027-02-26", "2023-02-01"))
+  expect smiths_outcomes(inherited, complete(records)) == ["needs_review 0.00", "keep 0.00"]
+}
+
+test "an address that has passed on changes nothing for a robot or a closed account" {
+  expect smiths_outcomes(Account { ..johns_old(), kind: :robot })
+    == ["sponsored_robot 0.00", "keep 0.00"]
+  expect smiths_outcomes(Account { ..johns_old(), is_suspended: true, monthly_cost: 0 })
+    == ["closed 0.00", "keep 0.00"]
 }
 
 // Ann's record was read. The rest may have a colleague who has had ann@x too.

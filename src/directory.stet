@@ -115,6 +115,12 @@ pub fn Directory.has_record(self, key: Key, passes: fn(Record) -> Bool) -> Bool 
   found.any(at => passes(@records[at]))
 }
 
+// Like `find(key).first_where(passes)`, but copies no other records.
+pub fn Directory.first_record(self, key: Key, passes: fn(Record) -> Bool) -> Record? {
+  found = try @positions.get(key)
+  @records[try found.first_where(at => passes(@records[at]))]
+}
+
 // Returns the first few records that have the key, and how many have it.
 pub fn Directory.sample(self, key: Key, limit: Size) -> (List<Record>, Size) {
   found = @positions.get(key) else return ([], 0)

@@ -99,6 +99,20 @@ test "an employee's account that may have passed on names both people" {
       + "Made 2016-01-01, last used 2027-02-28."
 }
 
+test "an account whose address has passed on names its owner and whoever has the address now" {
+  records = [
+    record("E1", "Ann", ["a@x 2020-01-01"], ["2015-01-01.."]),
+    record("E2", "Abe", ["a@x 2027-02-28"], ["2021-01-01.."]),
+    record("E3", "Ada", ["a@x"], ["2021-01-01..2022-01-01"]),
+    record("E4", "Al", ["a@x"], ["2024-01-01.."]),
+  ]
+  expect evidence_for([account("a", "E1", "a@x")], records)
+    == "Linked to Ann (E1) by employee number. "
+      + "But they've given up its address, and Al (E4) has it now. "
+      + "Made 2016-01-01, last used 2027-02-28."
+  expect evidence_for([account("a", email: "a@x")], records).contains("Al (E4) has it now.")
+}
+
 test "an account with nothing to link it by says so" {
   expect evidence_for([Account { ..account("a", name: each("", "Nobody")), last_used: none }])
     .starts_with("There's no employee number or address to link it by. Made")

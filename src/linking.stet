@@ -1,6 +1,8 @@
 // Links an account to the person who answers for it.
 import time { Date }
-import ./directory { Address, Directory, EmployeeNumber, NameKey, PersonId, Record, is_leaver }
+import ./directory {
+  Address, Directory, EmployeeNumber, NameKey, PersonId, Record, are_stayers, is_leaver,
+}
 
 // Accounts are often set up ahead of someone's first day.
 const lead_days = 30
@@ -173,6 +175,30 @@ spec fn still_has(record: Record, address: Address?, today: Date) -> Bool {
   }
 }
 
+// If the owner has given up the address, this looks for a colleague who has it now.
+pub fn heir(
+  staff: Directory,
+  stayers: Directory,
+  clues: Clues,
+  owner: PersonId,
+  today: Date,
+) -> Record? {
+  proved require are_stayers(stayers, staff, today)
+  claim (result is not none) == has_passed_on(clues.address, owner, staff.records, today)
+
+  address = try clues.address
+  has_given_it_up = staff.has_record(
+    :person(owner),
+    record => record.emails.any(email => email.address == address),
+  ) and not staff.has_record(:person(owner), record => has_on(record, address, today))
+  if not has_given_it_up { return none }
+  stayers.first_record(:address(address), holder => has_on(holder, address, today))
+}
+
+fn has_on(record: Record, address: Address, day: Date) -> Bool {
+  record.emails.any(email => email.address == address and email.lasts_to(day))
+}
+
 // The account has no number, and the dates of another holder of its address fit its last use.
 pub spec fn may_have_changed_hands(
   clues: Clues,
@@ -205,7 +231,7 @@ pub fn later_holder(staff: Directory, clues: Clues, owner: PersonId, last_used: 
 fn could_own(staff: Directory, holder: Record, address: Address, day: Date) -> Bool {
   claim result == dates_fit(holder, address, day, staff.records)
 
-  holder.emails.any(email => email.address == address and email.lasts_to(day))
+  has_on(holder, address, day)
     and staff.has_record(:person(holder.person), record => may_have_worked_on(record, day))
 }
 

@@ -19,6 +19,7 @@ pub type Doubt =
   | no_match_but_live
   | unusable_dates(Owner)
   | may_not_have_left(Owner, last_day: Date, Sign)
+  | passed_on(Owner, to: Record)
   | may_have_passed_on(Owner, to: Record)
 
 // Why an account may be a current employee's, though it links to a leaver.
