@@ -36,7 +36,7 @@ shared type Services {
   people: List<Text> = people_json,
   accounts: List<Text> = accounts_json,
   tokens: Map<Text, (Text, Moment)> = Map(),
-  stated_lifetime: Int = 30,
+  stated_lifetime: Text = "30",
   refusals: Int = 0,
   broken: (Text, Int)? = none,
   hiccups: List<u16> = [],
@@ -72,7 +72,7 @@ fn Services.grant(edit self, service: Str, request: PeerRequest) -> FakeResponse
   token = "token{@tokens.size}"
   @tokens["Bearer {token}"] = (service, request.at + 30s)
   FakeResponse {
-    body: json.object().put("access_token", token).put("expires_in", @stated_lifetime).finish(),
+    body: json.object().put("access_token", token).raw("expires_in", @stated_lifetime).finish(),
   }
 }
 
@@ -131,7 +131,7 @@ test "each of an account's details is in its own column" {
 }
 
 test "it carries on when tokens expire sooner than they said" {
-  Peers.stated_lifetime = Int.max_value() >> 8
+  Peers.stated_lifetime = "{Int.max_value() >> 8}"
   with_services(() => {
     run = run_command("--csv")
     expect run.exit_code == 0 and verdicts(run) == whole_audit and Peers.refusals == 2
@@ -456,6 +456,14 @@ test "an address hasn't passed on if its first holder still has it, or its next 
   )
   rows = audited(people, [johns_old(), johns_new()])
   expect rows[0].starts_with("new duplicate 10.00:") and rows[1].starts_with("old keep 0.00:")
+}
+
+// ## Services that bend the format
+
+test "a token's lifetime may be in quotes, a fraction or nonsense" {
+  Peers.stated_lifetime = each(`"3599"`, "3599.5", `"soon"`, "-1")
+  expect audited(only_ann(), [anns_account()])[0].starts_with("ann keep 0.00:")
+  expect Peers.tokens.values().map(token => token.0) == ["app", "directory"]
 }
 
 // ## From the services' lists to what's printed
