@@ -1,3 +1,4 @@
+import sim
 import tasks
 
 fn session() -> Session {
@@ -6,8 +7,8 @@ fn session() -> Session {
   Session.new(Endpoints { api_url: "https://api.example", token_url, client_id: "audit", secret })
 }
 
-fn grant(token: Str) -> web.SendResult {
-  web.reply(200, "\{\"access_token\": \"{token}\", \"expires_in\": 100}")
+fn grant(token: Str, expires_in: Str = "100") -> web.SendResult {
+  web.reply(200, "\{\"access_token\": \"{token}\", \"expires_in\": {expires_in}}")
 }
 
 fn tokens_sent(http: web.FakeHttp) -> List<Text> {
@@ -26,6 +27,63 @@ test "a token is reused, and then renewed before it expires" {
   }
 
   expect tokens_sent(http) == ["Bearer a", "Bearer a", "Bearer b"]
+}
+
+// Whether a token with this `expires_in` is replaced for a call that comes so long after it.
+fn is_renewed(expires_in: Str, wait: Duration) -> Bool {
+  // This reply does as a grant and as an answer, whichever is asked for.
+  var http = web.FakeHttp { replies: List.filled(4, grant("a", expires_in)) }
+  with Http = edit http {
+    var service = session()
+    _ = service.get<json.RawJson>("/n")
+    _ = tasks.sleep(wait)
+    _ = service.get<json.RawJson>("/n")
+  }
+
+  http.sent.count(call => call.method == "POST") == 2
+}
+
+test "a lifetime is its whole seconds, however it's written" (seconds: u16, fraction: u16) {
+  sim.set_max_delay(0ms)  // Otherwise each call takes 2 ms of the token's life.
+  due = Duration.from_ms(900 * Int(seconds))
+  for written in [
+    "{seconds}",
+    "\"{seconds}\"",
+    "\"00{seconds}\"",
+    "{seconds}.{fraction}",
+    "{seconds}e0",
+  ] {
+    expect is_renewed(written, due)
+    expect seconds == 0 or not is_renewed(written, due - 1ms)
+  }
+}
+
+test "no value of expires_in makes a token unusable" (value: json.Sample) {
+  var http = web.FakeHttp { replies: [grant("a", value.tree().json()), web.reply(200, "1")] }
+  with Http = edit http {
+    var service = session()
+    expect service.get<Int>("/n") == 1
+  }
+}
+
+test "a token whose lifetime is unusable isn't renewed ahead of time" {
+  written = each(
+    "null",
+    "-1",
+    "-0.5",
+    "1e400",
+    "true",
+    "[1]",
+    `{"seconds": 1}`,
+    `""`,
+    `"soon"`,
+    `"-1"`,
+    `" 1"`,
+    `"1.5"`,
+    `"NaN"`,
+    `"99999999999999999999"`,
+  )
+  expect not is_renewed(written, 1000h)
 }
 
 test "a token that's refused is replaced" {
