@@ -62,7 +62,9 @@ gives no `until`, an account that a colleague took over can still count as its f
 ## What the services have to provide
 
 Tokens come from OAuth's client credentials grant, with the id and the secret in the form. They're
-renewed shortly before `expires_in` runs out, and whenever one is refused with a 401.
+renewed shortly before `expires_in` runs out, and whenever one is refused with a 401. `expires_in`
+may be a number, which is rounded down, or a string of digits. Any other value, or a negative one,
+counts as left out, and the token is then used until it's refused.
 
 `GET /people` and `GET /accounts` return `{"items": […], "next": "…", "total": 120}`. `next` is sent
 back as `?cursor=`, and is null on the last page. Only the last page may be empty. Cursors should be

@@ -16,7 +16,18 @@ pub type Session {
   renew_at: MonotonicTime?,
 }
 
-data Grant is Json { access_token: Text, expires_in: Size? }
+data Grant is Json { access_token: Text, expires_in: json.RawJson? }
+
+// A refused token is replaced anyway, so a lifetime that makes no sense counts as left out.
+fn Grant.lifetime(self) -> Duration? {
+  written = (try @expires_in).text()
+  seconds = match json.unquote(written) {
+    some(digits) => digits.parse_digits(10)
+    none => (try written.to_float()).floor().to_int(low: 0)
+  }
+
+  Duration.from_seconds(try seconds)
+}
 
 // A token can be revoked early, and its replacement can expire while a busy service makes us wait.
 const max_tokens_per_call = 3
@@ -105,5 +116,5 @@ fn Session.renew(edit self) {
   @api.auth = web.bearer_from_secret(grant.access_token, @api_url)
 
   // The last tenth of its life is left for a request to get there.
-  @renew_at = grant.expires_in.map(seconds => asked_at + Duration.from_seconds(seconds) / 10 * 9)
+  @renew_at = grant.lifetime().map(lifetime => asked_at + lifetime / 10 * 9)
 }
