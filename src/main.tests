@@ -466,6 +466,20 @@ test "a token's lifetime may be in quotes, a fraction or nonsense" {
   expect Peers.tokens.values().map(token => token.0) == ["app", "directory"]
 }
 
+test "an account whose kind and suspended are null is a person's, and open" {
+  nulls = anns_account().raw("kind", "null").raw("suspended", "null")
+  expect audited(only_ann(), [nulls])[0].starts_with("ann keep 0.00:")
+}
+
+test "an account whose cost is null is unreadable" {
+  Peers.people = only_ann()
+  Peers.accounts = [anns_account().finish().replace(`"monthly_cost":10`, `"monthly_cost":null`)]
+  with_services(() => {
+    run = run_command("--csv")
+    expect run.exit_code == 3 and verdicts(run) == "needs_review ann"
+  })
+}
+
 // ## From the services' lists to what's printed
 
 type Flaw = unreadable_entry | repeated_entry | broken_page
