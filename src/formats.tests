@@ -66,6 +66,38 @@ test "each of an account's fields is read, and its name is no clue" {
   expect bare.last_used is none and not bare.is_suspended
 }
 
+// Returns the entry with each <field> left out, and with any choice of them null.
+fn left_out_and_null(template: Str) -> (Listing, Listing) {
+  var left_out = "", nulls = ""
+  for piece in template.split('>') {
+    (required, optional) = piece.cut('<')
+    left_out.add(required)
+    nulls.add(required)
+    if optional is some(field) and each(false, true) { nulls.add(", \"{field}\": null") }
+  }
+
+  (listing_of([left_out]), listing_of([nulls]))
+}
+
+test "in each of an account's optional fields, null counts as left out" {
+  optional = each(
+    "<name> <email> <employee_number> <kind> <sponsor> <last_used> <suspended>",
+    `, "kind": "robot", "sponsor": {"team": "IT" <employee_number> <email> <since>}`,
+  )
+  (left_out, nulls) =
+    left_out_and_null(`{"id": "a", "created": "2020-01-01", "monthly_cost": 1` + optional + "}")
+  expect read_accounts(nulls).0.size == 1 and read_accounts(nulls) == read_accounts(left_out)
+}
+
+test "in each of a person's optional fields, null counts as left out" {
+  (left_out, nulls) = left_out_and_null(
+    `{"id": "1", "name": "Ann" <employee_number>, "emails": [{"address": "ann@x" <until>}], `
+      + `"employments": [{"start": "2015-01-01" <end>}]}`
+  )
+  (staff, _) = read_directory(nulls)
+  expect staff.is_complete and staff.records == read_directory(left_out).0.records
+}
+
 // Taking any of these as missing could turn an account that's needed into a saving.
 test "an optional field that's there has to be readable" {
   field = each(
