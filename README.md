@@ -85,6 +85,8 @@ An employee number is never given to a second person, so records that share one 
 Only `id`, `created` and `monthly_cost` are required. `kind` is `person` by default, and an account
 with no `last_used` was never used. Costs are in one currency, with at most two decimal places.
 
+In any optional field, null counts as left out.
+
 ## What's proved, and what's only tested
 
 **The verdicts** are proved for any accounts and directory records, once they're decoded

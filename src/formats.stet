@@ -26,11 +26,11 @@ data AccountJson is Json {
   name: Text?,
   email: Text?,
   employee_number: Text?,
-  kind: Kind = :person,
+  kind: Kind?,
   sponsor: SponsorJson?,
   created: Date,
   last_used: Date?,
-  suspended: Bool = false,
+  suspended: Bool?,
   monthly_cost: Cost,
 }
 
@@ -87,12 +87,13 @@ fn record_of(person: PersonJson) -> Record {
 }
 
 fn account_of(account: AccountJson) -> Account {
+  kind = account.kind else :person
   Account {
     id: account.id,
     name: account.name else "",
     email: account.email else "",
-    kind: account.kind,
-    clues: match account.kind {
+    kind,
+    clues: match kind {
       :person => clues_of(account.employee_number, account.email, account.created)
       :robot => {
         sponsor = account.sponsor
@@ -102,7 +103,7 @@ fn account_of(account: AccountJson) -> Account {
     },
     created: account.created,
     last_used: account.last_used,
-    is_suspended: account.suspended,
+    is_suspended: account.suspended else false,
     monthly_cost: account.monthly_cost,
   }
 }
