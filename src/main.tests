@@ -32,6 +32,7 @@ const whole_audit = "departed bo, ownerless who, keep ann, keep cy, keep di"
 
 // `tokens` has each token's service and expiry. `broken` is a service and a cursor that it refuses.
 // `hiccups` are the statuses of the next tries for a page, where 200 is a try that works.
+// `canned` has pages by their service and cursor, and `asked` has each cursor that was sent.
 shared type Services {
   people: List<Text> = people_json,
   accounts: List<Text> = accounts_json,
@@ -40,6 +41,8 @@ shared type Services {
   refusals: Int = 0,
   broken: (Text, Int)? = none,
   hiccups: List<u16> = [],
+  canned: Map<(Text, Text), Text> = Map(),
+  asked: List<Text> = [],
   page_ms: Int = 20_000,
 }
 
@@ -57,7 +60,11 @@ Services is Peers {
       return FakeResponse { status: 401 }
     }
 
-    start = (request.query.get("cursor") else "0").to_int() else panic("a made-up cursor")
+    cursor: Text = request.query.get("cursor") else "0"
+    @asked.push(cursor)
+    if @canned.get((request.peer, cursor)) is some(body) { return FakeResponse { body } }
+
+    start = cursor.to_int() else panic("a made-up cursor")
     if @broken == (request.peer, start) { return FakeResponse { status: 503 } }
     status = if @hiccups.is_empty() { 200 } else { @hiccups.remove(0) }
     if status != 200 { return FakeResponse { status } }
@@ -477,6 +484,38 @@ test "an account whose cost is null is unreadable" {
   with_services(() => {
     run = run_command("--csv")
     expect run.exit_code == 3 and verdicts(run) == "needs_review ann"
+  })
+}
+
+// The service's first page leads to a second, which leads to itself.
+fn go_in_a_circle(service: Str, first: [Text], second: [Text]) {
+  for (cursor, items) in [("0", first), ("x", second)] {
+    Peers.canned[(service, cursor)] =
+      json.object().raw_list("items", items).put("next", "x").put("total", 6).finish()
+  }
+}
+
+const no_id = `{"email": "who@example.com", "created": "2020-01-01", "monthly_cost": 10}`
+
+test "an entry with no id is listed once, though the cursors go in a circle" {
+  Peers.people = only_ann()
+  go_in_a_circle("app", [anns_account().finish()], [no_id])
+  with_services(() => {
+    run = run_command("--csv")
+    expect run.exit_code == 3 and verdicts(run) == "needs_review entry 2, keep ann"
+    expect run.stderr.contains("the account list gave 2 of 6 entries: its cursors went in a circle")
+    expect Peers.asked.count(cursor => cursor == "x") == 1
+  })
+}
+
+test "a directory whose cursors go in a circle is incomplete" {
+  Peers.accounts = [anns_account().finish(), accounts_json[4]]
+  go_in_a_circle("directory", only_ann(), [no_id])
+  with_services(() => {
+    run = run_command("--csv")
+    expect run.exit_code == 3 and verdicts(run) == "needs_review who, keep ann"
+    expect run.stderr.contains("the directory gave 2 of 6 entries: its cursors went in a circle")
+    expect Peers.asked.count(cursor => cursor == "x") == 1
   })
 }
 
