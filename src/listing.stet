@@ -53,6 +53,9 @@ pub fn read_all(edit service: Session, path: Url) -> Listing {
   claim if fails { fetch.calls.size == 1 and fetch failed _ }
   claim if succeeds { has_each_id_once(result.entries) }
 
+  // No cursor is followed twice.
+  claim before fetch(_, _, asked) { fetch(cursor: asked) never called }
+
   // Whatever the later pages say, the first one limits how many are asked for.
   claim before fetch(_, _, _) {
     fetch.calls.size == 0 or any fetch(_, _, cursor) returned first {

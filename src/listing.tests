@@ -1,7 +1,10 @@
 import web
 
 fn page(ids: Str, next: Str, total: Int) -> web.SendResult {
-  items = ids.words().map(id => json.object().put("id", id).finish())
+  page_of(ids.words().map(id => json.object().put("id", id).finish()), next, total)
+}
+
+fn page_of(items: [Text], next: Str, total: Int) -> web.SendResult {
   web.reply(
     200,
     json.object().raw_list("items", items).put("next", next).put("total", total).finish(),
@@ -68,4 +71,37 @@ test "a list that grows or shrinks a little is read to its end" {
   expect outcome([page("a b", "x", 2), page("c", "", 3)]) == ("a b c", :list_changed)
   expect outcome([page("a b", "x", 5), page("c d", "y", 3), page("e", "", 3)])
     == ("a b c d e", :list_changed)
+}
+
+test "entries with no id all count in a sound list, however alike they are" {
+  expect outcome([page_of(["7", "7"], "x", 3), page_of(["7"], "", 3)]) == ("? ? ?", none)
+}
+
+// For each entry of each page, whether it has an id.
+type DrawnPage = List<Bool> where 1 <= it.size <= 3
+type DrawnPages = List<DrawnPage> where 1 <= it.size <= 4
+
+test "whichever page the last one leads back to, each entry comes once" (
+  drawn: DrawnPages,
+  back: u8,
+  unread: u8,
+) {
+  pages = List.filled_by(drawn.size, n => List.filled_by(drawn[n].size, at => {
+    entry = json.object().put("page", n)
+    (if drawn[n][at] { entry.put("id", "{n}/{at}") } else { entry }).finish()
+  }))
+
+  items = pages.flat_map(entries => entries)
+
+  var http = serving([])
+  for n, entries in pages {
+    next = if n + 1 < pages.size { n + 1 } else { Int(back) % pages.size }
+    reply = page_of(entries, "{next}", items.size + unread)
+    http.by_url["https://api.example/people?cursor={n}"] = reply
+    if n == 0 { http.by_url["https://api.example/people"] = reply }
+  }
+
+  listing = with Http = edit http { read_people() }
+  expect listing.entries.map(entry => entry.value.json()) == items
+  expect listing.gap?.message() == "its cursors went in a circle"
 }
