@@ -59,6 +59,8 @@
   total while it's read. Current employees' accounts are still judged by what was read, but only
   those with a number are compared as duplicates.
 - A list is given up on once it has more entries than its first page said, and still goes on.
+- When two pages give the same `next`, an entry with no id that's written just the same on both
+  counts once. Anywhere else, each entry with no id counts, however alike they are.
 - If the account list is cut short, the accounts that came are reported. An unreadable account needs
   review, and so does one that costs less than 0 or more than a billion.
 - Idle days count from the latest of an account's last use, its creation and, unless it's a robot,

@@ -67,8 +67,10 @@ may be a number, which is rounded down, or a string of digits. Any other value, 
 counts as left out, and the token is then used until it's refused.
 
 `GET /people` and `GET /accounts` return `{"items": […], "next": "…", "total": 120}`. `next` is sent
-back as `?cursor=`, and is null on the last page. Only the last page may be empty. Cursors should be
-stable: with plain offsets, a removal and an addition between two pages can hide an entry.
+back as `?cursor=`, and is null on the last page. Only the last page may be empty. A `next` that has
+already been followed ends the reading, and what came is reported with a warning.
+
+Cursors should be stable: with plain offsets, a removal and an addition between two pages can hide an entry.
 
     {"id": "p7", "employee_number": "E7", "name": "Ann Roy",
      "emails": [{"address": "ann.lee@example.com", "until": "2021-05-31"},
@@ -121,7 +123,8 @@ of each rule.
 **From the reads to the output,** it's proved (src/listing.stet, src/main.stet, src/report.stet) that:
 - A list has each id once. It only counts as whole if no page finally failed, the last page was
   reached, no item was dropped, and the count matched every page's total.
-- Whatever later pages say, no more of them are asked for than the first page's total.
+- Whatever later pages say, no more of them are asked for than the first page's total, and no
+  cursor is followed twice.
 - The report is on what the two reads gave. It has a row for each account that came, with the audit's
   category and saving, or as needing review if it's unreadable.
 - It has a warning just when a list isn't whole, an entry is unreadable or the directory is empty. If

@@ -10,12 +10,13 @@ pub data Entry { id: Text?, value: RawJson }
 data Identified is Json { id: Text }
 
 // A reason to think that some of the list is missing.
-pub type Gap = page_failed(Text) | list_changed | no_progress | wrong_count
+pub type Gap = page_failed(Text) | list_changed | circle | no_progress | wrong_count
 
 pub fn Gap.message(self) -> Text {
   match self {
     :page_failed(reason) => "a page failed: {reason}"
     :list_changed => "it changed while it was being read"
+    :circle => "its cursors went in a circle"
     :no_progress => "its pages stopped bringing anything new"
     :wrong_count => "it isn't as long as it says"
   }
@@ -73,6 +74,9 @@ pub fn read_all(edit service: Session, path: Url) -> Listing {
   var page = fetch(edit service, path, none)
   var listing = Listing { entries: [], total: page.total, gap: none }
   var ids = Set<Text>()
+
+  // For each cursor that was followed, the entries with no id on the page that gave it.
+  var followed = Map<Text, Set<Text>>()
   loop {
     invariant listing.gap is not none or every fetch(_, _, _) returned read {
       identical(read, page)
@@ -80,17 +84,28 @@ pub fn read_all(edit service: Session, path: Url) -> Listing {
     }
 
     invariant fetch.calls.size <= listing.entries.size + 1
+    invariant every fetch(_, _, asked) returned _ {
+      if asked is some(earlier) { followed.has(earlier) }
+    }
+
+    // This may be an earlier page again, since the first was asked for without its cursor.
+    if page.next is some(next) and followed.get(next) is some(seen) {
+      items = page.items.filter(item => not seen.has(item.json()))
+      listing.add(Page { ..page, items }, edit ids)
+      return Listing { ..listing, gap: :circle }
+    }
 
     had = listing.entries.size
     listing.add(page, edit ids)
     cursor = page.next else break
 
-    // Without these, a service whose cursors go in a circle or never end would be read forever.
+    // Without these, a service whose cursors never end would be read forever.
     if listing.entries.size == had { return Listing { ..listing, gap: :no_progress } }
     if listing.entries.size > listing.total {
       return Listing { ..listing, gap: listing.gap else :wrong_count }
     }
 
+    followed[cursor] = texts_without_ids(listing.entries[had..])
     page = fetch(edit service, path, cursor) catch e {
       return Listing { ..listing, gap: :page_failed(e.message()) }
     }
@@ -98,6 +113,10 @@ pub fn read_all(edit service: Session, path: Url) -> Listing {
 
   if listing.gap is none and listing.entries.size != listing.total { listing.gap = :wrong_count }
   listing
+}
+
+fn texts_without_ids(entries: [Entry]) -> Set<Text> {
+  Set.of(entries.filter(entry => entry.id is none).map(entry => entry.value.json()))
 }
 
 fn fetch(edit service: Session, path: Url, cursor: Str?) -> Page {

@@ -56,10 +56,14 @@ test "a list that changes while it's read has a gap, and each entry once" {
 }
 
 test "pages that never end are given up on" {
-  expect outcome([page("a", "x", 3), page(each("a", ""), "x", 3)]) == ("a", :no_progress)
+  expect outcome([page("a", "x", 3), page(each("a", ""), "y", 3)]) == ("a", :no_progress)
+  expect outcome(["x", "y", "z"].map(next => page_of(["7"], next, 1))) == ("? ?", :wrong_count)
+}
 
-  nameless = web.reply(200, `{"items": [7], "next": "x", "total": 1}`)
-  expect outcome([nameless, nameless, nameless]) == ("? ?", :wrong_count)
+test "a cursor that was already followed ends the list, with what's new on its page" {
+  expect outcome([page("a", "x", 3), page(each("a", ""), "x", 3)]) == ("a", :circle)
+  expect outcome([page("a", "x", 3), page("b", "x", 3), page("c", "", 3)]) == ("a b", :circle)
+  expect outcome([page_of(["7"], "x", 3), page_of(["7", "8"], "x", 3)]) == ("? ?", :circle)
 }
 
 test "a list whose total keeps ahead of its pages is given up on" {
@@ -103,5 +107,5 @@ test "whichever page the last one leads back to, each entry comes once" (
 
   listing = with Http = edit http { read_people() }
   expect listing.entries.map(entry => entry.value.json()) == items
-  expect listing.gap?.message() == "its cursors went in a circle"
+  expect listing.gap == :circle
 }
