@@ -1,12 +1,7 @@
 # Notes
 
 ## Open questions
-3. **Can the directory page by plain offsets?** If so, a removal and an addition between two pages
-   hide a person, whose account is then ownerless in an audit that exits with 0. Reading the
-   directory twice and comparing would catch that, for twice the calls.
-4. **Can thousands of people share one address, or thousands of current staff one name?** README.md
-   gives the time that this takes. If they can, such an address could go straight to review, which
-   would change some verdicts, and names would need an index by start date.
+None.
 
 ## Rules that must always hold
 1. Every account is in the review list once, in exactly one category.

@@ -70,7 +70,9 @@ counts as left out, and the token is then used until it's refused.
 back as `?cursor=`, and is null on the last page. Only the last page may be empty. A `next` that has
 already been followed ends the reading, and what came is reported with a warning.
 
-Cursors should be stable: with plain offsets, a removal and an addition between two pages can hide an entry.
+Each service has to give stable cursors, since each list is read only once. Plain offsets aren't
+stable: a removal and an addition between two pages can hide an entry, with no warning. If that's a
+person, their account can then be listed as ownerless.
 
     {"id": "p7", "employee_number": "E7", "name": "Ann Roy",
      "emails": [{"address": "ann.lee@example.com", "until": "2021-05-31"},
