@@ -55,3 +55,11 @@ for n in range(1000):
 
 counts = collections.Counter(row["category"] for row in audit(people, accounts, page_size=1000))
 assert counts == {"needs_review": 500, "departed": 24_500, "keep": 75_000}, counts
+
+# Everyone but its last holder, who works here, has given up the shared address. That sends the other
+# 749 employees' accounts to review.
+for n in range(999):
+    people[n]["emails"][0]["until"] = services.ago(300)
+
+counts = collections.Counter(row["category"] for row in audit(people, accounts, page_size=1000))
+assert counts == {"needs_review": 1249, "departed": 24_500, "keep": 74_251}, counts
