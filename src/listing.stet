@@ -83,6 +83,7 @@ pub fn read_all(edit service: Session, path: Url) -> Listing {
         or (read.total == listing.total and has_items(listing.entries, read.items))
     }
 
+    invariant last fetch returned read and identical(read, page)  // This keeps the proof quick.
     invariant fetch.calls.size <= listing.entries.size + 1
     invariant every fetch(_, _, asked) returned _ {
       if asked is some(earlier) { followed.has(earlier) }
