@@ -57,7 +57,8 @@ An employee's own account that isn't closed is `needs_review` if **its address h
 colleague**: they've given it up, and someone else who hasn't left still has it. It's then neither a
 duplicate nor the one that's kept, for either of them. Someone still has an address if any of their
 records gives it with no `until`, or with one on or after the report's date. So where the directory
-gives no `until`, an account that a colleague took over can still count as its first owner's.
+doesn't show an address as given up, an account that a colleague took over can still count as its
+first owner's.
 
 ## What the services have to provide
 
@@ -143,8 +144,9 @@ It's also proved that every request is a GET, apart from those to a token endpoi
 
 **Only tested:**
 - Before the verdicts: the settings and options, which service is asked for which list, tokens and
-  retries, following cursors, that a sound list does count as whole, decoding each field, today's
-  date, and which spellings of a number, an address or a name count as the same.
+  retries, following cursors, that a sound list does count as whole, that a circle of cursors lists
+  an entry with no id once, decoding each field, today's date, and which spellings of a number, an
+  address or a name count as the same.
 - After them: the evidence, the name, email and cost that are shown, the order of rows, how totals
   are formatted and lined up, and the wording of warnings and log lines.
 
