@@ -6,7 +6,7 @@ None.
 ## Rules that must always hold
 1. Every account is in the review list once, in exactly one category.
 2. Nobody with current employment is listed as departed. README.md gives the one limit, for a rehire
-   with a new number whom no rule spots.
+   with a new number whom no rule spots, or whose old number was decided on as the owner.
 3. A name may hold an account back for review, but never links it to anyone.
 4. If the directory was only partly read, no account is declared ownerless. None is declared
    departed either, since the unread part may hold a rehire.
@@ -17,15 +17,23 @@ None.
 7. The audit changes nothing in either service, and each secret and token goes only to its own
    service.
 8. An account that's still in use after its person's last day is never listed as departed.
-9. A leaver's account that no rule holds back is listed as departed, with its saving.
+9. A leaver's account that no rule or hold keeps back is listed as departed, with its saving.
 10. An account that's being used is never called unused, and a working robot is never a saving.
 11. Each printed total is the sum of the savings that are listed under it.
 12. A report that's missing anything comes with a warning, and the command exits with 3.
 13. An account that isn't suspended, and was made or used lately, is never listed as ownerless. Any
     other person's account that isn't closed and matches nobody in a whole directory is, with its
-    saving.
+    saving, unless it has a decided owner or is held.
 14. An employee's account whose address has passed to a colleague is never a saving, and never makes
-    another account a duplicate.
+    another account a duplicate, unless its owner has been decided.
+15. An account whose `keep_until` hasn't passed is never a saving, and a hold never changes another
+    account's category or saving.
+16. No decision makes an account ownerless, or makes one departed if it's still in use, its owner
+    works here, or the directory is incomplete.
+17. A CSV report made with `--decisions`, given back as the file, yields that same report, if nothing
+    else has changed.
+18. The decisions file is never changed. Without `--decisions`, the output shows no sign of decisions
+    or of `held`.
 
 ## Other rules
 - Today is the date in the last time zone to reach it (UTC-12), so the report's date can be a day
@@ -52,7 +60,7 @@ None.
   the address. A blank name matches nobody. Someone whose dates are missing or backward hasn't left.
 - The directory is incomplete if it's empty, has an unreadable record, repeats an id or changes its
   total while it's read. Current employees' accounts are still judged by what was read, but only
-  those with a number are compared as duplicates.
+  those with a number or a decided owner are compared as duplicates.
 - A list is given up on once it has more entries than its first page said, and still goes on.
 - When two pages give the same `next`, an entry with no id that's written just the same on both
   counts once. Anywhere else, each entry with no id counts, however alike they are.
@@ -65,3 +73,14 @@ None.
   It may itself be unused.
 - A call is tried with up to three tokens. With each it's tried five times, for 30 seconds each and
   five minutes in all, however many earlier calls were retried. A page can be up to 1 GiB.
+- In the decisions file, headings are matched exactly, and other columns may repeat. A cell of only
+  spaces is blank, and spaces around a date are ignored. An owner and a note go back into the CSV as
+  they were written.
+- A short row's missing cells are blank. A row with text beyond the header's last column is refused,
+  since a comma that wasn't quoted has probably shifted its cells.
+- Rows are numbered as in a spreadsheet: a blank line after the header counts, and a line break inside
+  a cell doesn't. Only the first mistake is reported.
+- An unreadable account that has an id gets its note and its decision's columns, but no owner or hold.
+  One with no id can't have a decision, even under the `entry 4` that the report calls it.
+- A decided owner who has left doesn't make an account departed if it links to a current employee in
+  any way, even one that would need review because its address has passed on.
