@@ -9,6 +9,15 @@ pub data Decision { owner: Text = "", keep_until: Date? = none, note: Text = "" 
 // The key is an account's exact id.
 pub type Decisions = Map<Text, Decision>
 
+// An account with no decision has a blank one. So does an entry with no id.
+pub fn about(id: Str?, decisions: Decisions?) -> Decision {
+  if id is some(account) and decisions is some(given) and given.get(account) is some(found) {
+    return found
+  }
+
+  Decision {}
+}
+
 // What's wrong with the file. The header is row 1.
 pub data Mistake { row: Int, problem: Text }
 
@@ -120,4 +129,4 @@ fn unmarked(cell: Str) -> Text {
   if written[0][0] == cell { plain } else { cell }
 }
 
-fn is_blank(cell: Str) -> Bool { unicode.trim(cell).is_empty() }
+pub fn is_blank(cell: Str) -> Bool { unicode.trim(cell).is_empty() }

@@ -2,6 +2,7 @@
 import time { Date }
 import ./accounts { Account }
 import ./audit { Finding }
+import ./decisions { Decision }
 import ./directory { Directory, NameKey, PersonId, Record }
 import ./linking { Candidates, Clues, Conflict, Owner }
 import ./ownership { Doubt, Sign }
@@ -29,6 +30,11 @@ pub fn explain(finding: Finding, findings: [Finding], staff: Directory) -> Text 
   }
 
   sentences.join(" ")
+}
+
+// Each sentence begins with a space, since these follow the rest of the evidence.
+pub fn about_decision(decision: Decision) -> Text {
+  if decisions.is_blank(decision.note) { "" } else { " Your note: {decision.note}" }
 }
 
 fn usage(account: Account) -> Text {

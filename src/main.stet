@@ -1,4 +1,4 @@
-// account-audit [--idle-days N] [--csv]
+// account-audit [--idle-days N] [--csv] [--decisions FILE]
 //
 // Reads an application's accounts and the staff directory, and prints a review list. README.md has
 // the settings that say where the two services are.
@@ -9,6 +9,7 @@ import system
 import time
 import web
 import ./audit { Policy }
+import ./decisions { Decisions, Mistake }
 import ./formats { Unreadable }
 import ./listing { Listing }
 import ./report { Report }
@@ -19,12 +20,16 @@ import ./session { Endpoints, Session }
 data Options is cli.Cli {
   idle_days: IdleDays = 90,  // a paid place is unused after more than this many idle days
   csv: Bool,                 // print CSV, for a spreadsheet
+  decisions: cli.File?,      // a CSV of your decisions: account, and owner, keep_until or note
 }
 
 type IdleDays = Int where it >= 1
 
 // Every call goes through the one function that's claimed only to read.
 claim never uses network except [Session.get]
+
+// The decisions file is never changed, and nor is any other.
+claim never uses files except [files.read]
 
 const accounts_path: Url = "/accounts"
 const people_path: Url = "/people"
@@ -59,17 +64,23 @@ fn connect(url: Literal, token_url: Literal, client_id: Literal, secret: Literal
 
 data Unreachable { message: Text }
 
-fn review(take app: Session, take directory: Session, idle_days: Int) -> Report {
+fn review(
+  take app: Session,
+  take directory: Session,
+  idle_days: Int,
+  decided: Decisions?,
+) -> Report {
   // The report is on just what the two reads gave. Each list is read once, the accounts first.
   claim if succeeds {
     listing.read_all.calls.size == 2 and any listing.read_all(_, first_path) returned listed {
       first_path == accounts_path
         and last listing.read_all(_, last_path) returned people
         and last_path == people_path
-        and any report_on(of_accounts, of_people, policy) returned made {
+        and any report_on(of_accounts, of_people, policy, applied) returned made {
           of_accounts == listed
             and of_people == people
             and policy.idle_days == idle_days
+            and identical(applied, decided)
             and made == result
         }
     }
@@ -88,10 +99,10 @@ fn review(take app: Session, take directory: Session, idle_days: Int) -> Report 
     fail Unreachable { message: "can't read the directory: {e.message()}" }
   }
 
-  report_on(listed, people, Policy { today, idle_days })
+  report_on(listed, people, Policy { today, idle_days }, decided)
 }
 
-fn report_on(listed: Listing, people: Listing, policy: Policy) -> Report {
+fn report_on(listed: Listing, people: Listing, policy: Policy, decided: Decisions?) -> Report {
   spec readable = formats.read_accounts(listed).0
   spec directory = formats.read_directory(people).0
   spec has_all_accounts = listed.gap is none and readable.size == listed.entries.size
@@ -130,7 +141,18 @@ fn report_on(listed: Listing, people: Listing, policy: Policy) -> Report {
     )
   }
 
-  Report { today: policy.today, rows: report.rows(findings, bad_accounts, staff), warnings }
+  Report {
+    today: policy.today,
+    rows: report.rows(findings, bad_accounts, staff, decided),
+    warnings,
+    shows_decisions: decided is not none,
+    strays: if decided is some(given) { strays(given, listed) } else { [] },
+  }
+}
+
+fn strays(decided: Decisions, listed: Listing) -> List<Text> {
+  ids = Set.of(listed.entries.filter_map(entry => entry.id))
+  decided.keys().filter(id => not ids.has(id))
 }
 
 fn warnings_about(source: Str, read: Listing, unreadable: [Unreadable]) -> List<Text> {
@@ -153,12 +175,18 @@ fn warn(warning: Str) {
   Log.line("account-audit: {system.unquoted_line(warning)}")
 }
 
+fn name_stray(id: Str) {
+  Log.line("account-audit: account {id} has a decision, but wasn't among those read")
+}
+
+fn read_decisions(file: cli.File?) -> Decisions? { decisions.parse(io.read(try file?.path())) }
+
 fn main() -> u8 {
   // Once it has a report, it prints just that and logs each warning. It exits with 3 if there are
   // any. If it can't get the report or print it, it exits with 1.
   claim not review returned _
     or io.write_stdout failed _
-    or (last review(_, _, idle_days) returned made
+    or (last review(_, _, idle_days, _) returned made
       and result == (if made.warnings.is_empty() { 0 } else { 3 })
       and warn.calls.size == made.warnings.size
       and any cli.read<Options>(_, _, _, _, _) returned options {
@@ -186,7 +214,15 @@ fn main() -> u8 {
     return io.report(exit_bad_setting, "account-audit: {e}")
   }
 
-  result = review(app, directory, options.idle_days) catch e {
+  decided = read_decisions(options.decisions) catch e {
+    return io.report(exit_bad_setting, match e {
+      io.Error(reason) => "account-audit: can't read the decisions: {reason}"
+      Mistake(mistake) =>
+        "account-audit: row {mistake.row} of the decisions: {system.unquoted_line(mistake.problem)}"
+    })
+  }
+
+  result = review(app, directory, options.idle_days, decided) catch e {
     return io.report(exit_no_report, "account-audit: {system.unquoted_line(e.message)}")
   }
 
@@ -194,6 +230,7 @@ fn main() -> u8 {
     return io.report(exit_no_report, "account-audit: can't write the report: {e}")
   }
 
+  for id in result.strays { name_stray(id) }
   for warning in result.warnings { warn(warning) }
   if result.warnings.is_empty() { 0 } else { exit_incomplete }
 }

@@ -3,7 +3,8 @@
 import csv
 import json
 import server/scenarios {
-  CommandResult, FakeResponse, PeerRequest, Peers, peer_address, run_command, set_peer, wait,
+  CommandResult, FakeResponse, PeerRequest, Peers, peer_address, read_file, run_command, set_peer,
+  wait, write_file,
 }
 import ./samples { day }
 
@@ -645,4 +646,107 @@ test "however long a service stays busy, each page that comes within five tries 
   expect_whole_audit_despite(
     List.filled_by(60, at => pattern[at % pattern.size].map(one => one.status))
   )
+}
+
+// ## Decisions
+// Ann works here, and Bob left 200 days ago.
+
+const all_headings = "account,owner,keep_until,note\n"
+
+fn ann_and_bob() -> List<Text> { only_ann() + only_bob() }
+
+fn made_at_900(id: Str, address: Str, used: Int?, cost: Int = 10) -> json.Writer {
+  account_entry(id, address, made: 900, used, cost)
+}
+
+data Reports { sheet: CommandResult, text: CommandResult }
+
+// Runs an audit in both layouts, with these rows in the file. Every such run also has to leave the
+// file alone, and give the same reports again when its CSV is used as the file.
+fn deciding(rows: Str, accounts: [json.Writer], people: [Text] = ann_and_bob()) -> Reports {
+  Peers.people = people
+  Peers.accounts = accounts.map(entry => entry.finish())
+  Peers.page_ms = 10
+  var runs = List<Reports>()
+  with_services(() => {
+    var file: Text = all_headings + rows
+    for _ in 0..2 {
+      write_file("mine.csv", file)
+      sheet = run_command("--decisions mine.csv --csv")
+      runs.push(Reports { sheet, text: run_command("--decisions mine.csv") })
+      expect read_file("mine.csv") == file
+      file = sheet.stdout
+    }
+  })
+
+  [first, again] = runs else panic("it ran twice")
+  expect again.sheet.stdout == first.sheet.stdout and again.text.stdout == first.text.stdout
+  expect again.sheet.exit_code == first.sheet.exit_code and first.text.stderr == first.sheet.stderr
+  expect not again.sheet.stderr.contains("has a decision")
+  first
+}
+
+fn Reports.rows(self) -> List<List<Text>> { csv.rows(@sheet.stdout, ',')[1..] }
+
+// Returns each row's account, category and saving, from an audit that has to be complete.
+fn Reports.outcomes(self) -> Text {
+  expect @sheet.exit_code == 0 and @text.exit_code == 0
+  @rows().map(cells => "{cells[1]} {cells[0]} {cells[5]}").join(", ")
+}
+
+fn Reports.evidence(self, at: Int = 0) -> Text { @rows()[at][6] }
+
+fn bobs_old_account() -> json.Writer { made_at_900("bob", "bob@example.com", used: 210) }
+const legal_note = `"Legal hold, see ""Ray"""`
+
+test "a note is added to the evidence, and changes nothing else" {
+  run = deciding("bob,,,{legal_note}", [bobs_old_account()])
+  expect run.outcomes() == "bob departed 10.00" and run.sheet.stderr == ""
+  expect run.evidence().ends_with(`. Your note: Legal hold, see "Ray"`)
+  expect run.text.stdout.contains(`. Your note: Legal hold, see "Ray"`)
+}
+
+test "with decisions, the CSV has their three columns at its end" {
+  run = deciding("ann, e1 ,{ago(-30)},Hi", [anns_account(), bobs_old_account()])
+  expect csv.rows(run.sheet.stdout, ',').map(cells => cells[7..].join("|"))
+    == ["owner|keep_until|note", "||", "' e1 |{ago(-30)}|Hi"]
+}
+
+test "a decision for an account that wasn't read is named, and the report is still complete" {
+  run = deciding("gone,E2,,\nANN,,,Hi\nundecided,,,", [anns_account()])
+  expect run.outcomes() == "ann keep 0.00" and not run.text.stdout.contains("INCOMPLETE")
+  expect run.sheet.stderr
+    == "account-audit: account gone has a decision, but wasn't among those read\n"
+      + "account-audit: account ANN has a decision, but wasn't among those read\n"
+}
+
+test "an unreadable account needs review whatever is decided, and keeps its decision" {
+  run = deciding("odd,E1,{ago(-30)},Hi", [json.object().put("id", "odd")])
+  expect run.sheet.exit_code == 3 and verdicts(run.sheet) == "needs_review odd"
+  expect run.evidence().ends_with(" Your note: Hi") and run.rows()[0][8] == ago(-30)
+  expect not run.sheet.stderr.contains("has a decision")
+}
+
+test "an entry with no id doesn't take the decision for an id that's spelled like its label" {
+  run = deciding("entry 1,,,Hi", [json.object(), made_at_900("entry 1", "", used: 300)])
+  expect run.rows().map(cells => "{cells[0]} {cells[9]}") == ["ownerless Hi", "needs_review "]
+}
+
+test "a bad decisions file is refused before any call" {
+  (file, message): (Text?, Text) = each(
+    (none, "can't read the decisions: "),
+    ("account\n", "row 1 of the decisions: the header needs one of"),
+    ("account,keep_until\na,30/06/2027\n", "row 2 of the decisions: keep_until has to be a date"),
+    ("account,keep_until\na,2027-02-30\n", "row 2 of the decisions: keep_until has to be a date"),
+    ("account,owner\n,E1\n", "row 2 of the decisions: the decision has no account"),
+    ("account,owner\na,E1\na,E1\n", "row 3 of the decisions: account a already has a decision"),
+    ("account,owner\na,E1\na,E2\n", "row 3 of the decisions: account a already has a decision"),
+  )
+  with_services(() => {
+    if file is some(text) { write_file("mine.csv", text) }
+    run = run_command("--decisions mine.csv")
+    expect run.exit_code == 2 and run.stdout == ""
+    expect run.stderr.starts_with("account-audit: {message}")
+    expect Peers.tokens.is_empty() and Peers.asked.is_empty()
+  })
 }

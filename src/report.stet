@@ -5,6 +5,7 @@ import time { Date }
 import unicode
 import ./accounts { Cost, Money }
 import ./audit { Category, Finding }
+import ./decisions { Decision, Decisions }
 import ./directory { Directory }
 import ./evidence
 import ./formats { Unreadable }
@@ -18,12 +19,25 @@ pub data Row {
   cost: Cost?,
   saving: Cost,
   evidence: Text,
+  decision: Decision = Decision {},
 }
 
-// Each warning says how the audit is incomplete.
-pub data Report { today: Date, rows: List<Row>, warnings: List<Text> }
+// Each warning says how the audit is incomplete. `strays` are the accounts that have a decision but
+// weren't among those read.
+pub data Report {
+  today: Date,
+  rows: List<Row>,
+  warnings: List<Text>,
+  shows_decisions: Bool = false,
+  strays: List<Text> = [],
+}
 
-pub fn rows(findings: [Finding], unreadable: [Unreadable], staff: Directory) -> List<Row> {
+pub fn rows(
+  findings: [Finding],
+  unreadable: [Unreadable],
+  staff: Directory,
+  decided: Decisions?,
+) -> List<Row> {
   claim result.size == findings.size + unreadable.size
   claim every at, finding in findings {
     result[at].id == finding.account.id
@@ -33,24 +47,33 @@ pub fn rows(findings: [Finding], unreadable: [Unreadable], staff: Directory) -> 
 
   claim every row in result[findings.size..] { row.category is :needs_review and row.saving == 0 }
 
-  judged = findings.map(finding => Row {
-    category: finding.category,
-    id: finding.account.id,
-    name: finding.account.name,
-    email: finding.account.email,
-    cost: finding.account.monthly_cost,
-    saving: finding.saving,
-    evidence: evidence.explain(finding, findings, staff),
+  judged = findings.map(finding => {
+    decision = decisions.about(finding.account.id, decided)
+    Row {
+      category: finding.category,
+      id: finding.account.id,
+      name: finding.account.name,
+      email: finding.account.email,
+      cost: finding.account.monthly_cost,
+      saving: finding.saving,
+      evidence: evidence.explain(finding, findings, staff) + evidence.about_decision(decision),
+      decision,
+    }
   })
 
-  judged + unreadable.map(entry => Row {
-    category: :needs_review,
-    id: entry.label(),
-    name: "",
-    email: "",
-    cost: none,
-    saving: 0,
-    evidence: "The application's entry can't be read: {entry.problem}.",
+  judged + unreadable.map(entry => {
+    decision = decisions.about(entry.id, decided)
+    Row {
+      category: :needs_review,
+      id: entry.label(),
+      name: "",
+      email: "",
+      cost: none,
+      saving: 0,
+      evidence: "The application's entry can't be read: {entry.problem}."
+        + evidence.about_decision(decision),
+      decision,
+    }
   })
 }
 
@@ -194,19 +217,50 @@ fn Report.in_order(self) -> List<Row> {
   listed
 }
 
-const csv_header: List<Text> = [
+const usual_headings: List<Text> = [
   "category", "account", "name", "email", "monthly_cost", "possible_saving", "evidence",
 ]
 
-fn Row.cells(self) -> List<Text> {
+fn csv_header(shows_decisions: Bool) -> List<Text> {
+  if shows_decisions { usual_headings + ["owner", "keep_until", "note"] } else { usual_headings }
+}
+
+// A spreadsheet mustn't change what comes back as a decision, such as the owner 007.
+const csv_formats: List<csv.ColumnFormat> = [
+  :general,
+  :words,
+  :words,
+  :general,
+  :general,
+  :general,
+  :general,
+  :words,
+  :general,
+  :words,
+]
+
+fn Row.cells(self, shows_decisions: Bool) -> List<Text> {
   // What an administrator acts on is under the right heading.
-  claim result.size == csv_header.size
-  claim csv_header[0] == "category" and result[0] == @category.name
-  claim csv_header[1] == "account" and result[1] == @id
-  claim csv_header[5] == "possible_saving" and result[5] == "{@saving}"
+  spec header = csv_header(shows_decisions)
+  claim result.size == header.size == if shows_decisions { 10 } else { 7 }
+  claim header[0] == "category" and result[0] == @category.name
+  claim header[1] == "account" and result[1] == @id
+  claim header[5] == "possible_saving" and result[5] == "{@saving}"
+  claim if shows_decisions {
+    header[7] == "owner"
+      and result[7] == @decision.owner
+      and header[8] == "keep_until"
+      and (if @decision.keep_until is some(day) { result[8] == "{day}" } else { result[8] == "" })
+      and header[9] == "note"
+      and result[9] == @decision.note
+  }
 
   cost: Text = if @cost is some(known) { "{known}" } else { "" }
-  [@category.name, @id, @name, @email, cost, "{@saving}", @evidence]
+  usual: List<Text> = [@category.name, @id, @name, @email, cost, "{@saving}", @evidence]
+  if not shows_decisions { return usual }
+
+  keep_until: Text = if @decision.keep_until is some(day) { "{day}" } else { "" }
+  usual + [@decision.owner, keep_until, @decision.note]
 }
 
 pub fn Report.csv(self) -> Text {
@@ -214,22 +268,23 @@ pub fn Report.csv(self) -> Text {
   claim result.starts_with("\u{feff}")
     and csv.is_written_table(
       result.bytes[3..],
-      [csv_header] + @in_order().map(row => row.cells()),
+      [csv_header(@shows_decisions)] + @in_order().map(row => row.cells(@shows_decisions)),
       ',',
       true,
     )
 
   listed = @in_order()
-  spec lines = [csv_header] + listed.map(row => row.cells())
-  var out = csv.Writer.for_people(',', [:general, :words, :words])
-  out.write_row(csv_header)
+  header = csv_header(@shows_decisions)
+  spec lines = [header] + listed.map(row => row.cells(@shows_decisions))
+  var out = csv.Writer.for_people(',', csv_formats)
+  out.write_row(header)
   proof csv.written_table_grows(out.pending_text(), [], lines, 0, out)
   for at, row in listed {
     // What's been written so far reads back as the lines so far.
     invariant csv.is_written_table(out.pending_text(), lines[..at + 1], ',', true)
 
     spec before = out.pending_text()
-    out.write_row(row.cells())
+    out.write_row(row.cells(@shows_decisions))
     proof csv.written_table_grows(out.pending_text(), before, lines, at + 1, out)
   }
 

@@ -40,7 +40,7 @@ test "the text has the warnings, the totals, and then each account under its cat
 }
 
 test "an account that can't be read is still listed" {
-  listed = rows([], [Unreadable { id: none, position: 4, problem: "no id" }], complete([]))
+  listed = rows([], [Unreadable { id: none, position: 4, problem: "no id" }], complete([]), none)
   expect report_of(listed).csv().lines()[1]
     == "needs_review,entry 4,,,,0.00,The application's entry can't be read: no id."
 }
@@ -72,4 +72,27 @@ test "a total can be more than any one account may cost" {
   expect report_of([dearest, dearest, row(:departed, "c", 0.01)])
     .text()
     .contains("\ntotal                     3         2,000,000,000.01\n")
+}
+
+test "whatever a decision says, the CSV gives it back as it was" (
+  id: Text,
+  owner: Text,
+  keep_until: Date?,
+  note: Text,
+) {
+  decision = Decision { owner, keep_until, note: note + each("x", "'007", ",=x\r\n") }
+  account = id + each("a", "7")
+  listed = [row(:keep, "", 0), Row { ..row(:unused, account, 1), name: note, decision }]
+  expect decisions.parse(Report { ..report_of(listed), shows_decisions: true }.csv())
+    == Map.of_pairs([(account, decision)])
+}
+
+test "a decision that a spreadsheet would change is marked, and still reads back" {
+  cell: Text =
+    each("007", "1E5", "3-4", "true", "-x", "=ask Ann", "@a", "'007", "''=x", "'90s", "\ta")
+  decision = Decision { owner: cell, note: cell }
+  listed = [Row { ..row(:keep, cell, 0), decision }]
+  sheet = Report { ..report_of(listed), shows_decisions: true }.csv()
+  expect csv.rows(sheet, ',')[1][7..] == ["'{cell}", "", "'{cell}"]
+  expect decisions.parse(sheet) == Map.of_pairs([(cell, decision)])
 }
