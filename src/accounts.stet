@@ -1,5 +1,6 @@
 // An account in the application.
 import time { Date }
+import ./directory { EmployeeNumber }
 import ./linking { Clues }
 
 pub type Money = Decimal(2)
@@ -10,7 +11,8 @@ pub type Cost = Money where 0 <= it <= 1_000_000_000
 pub type Kind = person | robot
 
 // `email` is as the application spells it, for the report. A robot's `clues` are about its sponsor.
-// `last_used` is none if it never was.
+// `last_used` is none if it never was. `decided_owner` is the administrator's word on whose it is,
+// or who sponsors it, and overrides the clues.
 pub data Account {
   id: Text,
   name: Text,
@@ -21,6 +23,7 @@ pub data Account {
   last_used: Date?,
   is_suspended: Bool,
   monthly_cost: Cost,
+  decided_owner: EmployeeNumber? = none,
 }
 
 pub fn Account.is_closed(self) -> Bool { @is_suspended and @monthly_cost == 0 }

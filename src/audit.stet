@@ -2,11 +2,11 @@
 import time { Date }
 import ./accounts { Account, Cost, Kind }
 import ./directory {
-  Directory, NameKey, PersonId, Record, are_stayers, has_key, is_current, is_employed_since,
-  is_last_day_of, is_leaver, works_here,
+  Directory, EmployeeNumber, NameKey, PersonId, Record, are_stayers, has_key, is_current,
+  is_employed_since, is_last_day_of, is_leaver, works_here,
 }
 import ./linking { has_passed_on, may_have_changed_hands, points_to }
-import ./ownership { Ownership, shows_a_leaver, shows_an_employee }
+import ./ownership { Ownership, Sign, shows_a_leaver, shows_an_employee, suggests_an_employee }
 
 // In the order of the report.
 pub type Category =
@@ -36,7 +36,8 @@ pub data Finding {
 // only sure with the whole directory, since the rest may give it to someone else too.
 fn Finding.employee(self, staff: Directory) -> PersonId? {
   if @account.kind is :robot or @category is :closed { return none }
-  if not staff.is_complete and @account.clues.number is none { return none }
+  has_a_number = @account.decided_owner is not none or @account.clues.number is not none
+  if not staff.is_complete and not has_a_number { return none }
   if @ownership is :employed(owner, _) { owner.id } else { none }
 }
 
@@ -44,27 +45,88 @@ fn Finding.employee(self, staff: Directory) -> PersonId? {
 spec fn is_sound(finding: Finding, staff: Directory, policy: Policy) -> Bool {
   never_drops_an_employee(finding, staff, policy.today)
     and never_drops_an_account_in_use(finding, policy)
+    and (finding.category is :closed) == is_suspended_and_free(finding.account)
+    and is_ownerless_only_if_sure(finding, staff)
+    and never_calls_a_live_account_ownerless(finding, policy)
+    and finds_an_unused_place(finding, policy)
+    and saves_no_more_than_it_can(finding)
+    and saves_what_it_should(finding, policy)
+    and spares_a_working_account(finding, policy)
+    and match finding.account.decided_owner {
+      some(number) => follows_its_decision(finding, :numbered(number), staff, policy)
+        and is_not_harmed_by_its_decision(finding, :numbered(number), staff, policy)
+      none => follows_its_clues(finding, staff, policy)
+    }
+}
+
+// The rules for an account whose owner hasn't been decided.
+spec fn follows_its_clues(finding: Finding, staff: Directory, policy: Policy) -> Bool {
+  never_drops_an_inherited_account(finding, staff, policy.today)
     and never_drops_a_holders_name(finding, staff, policy.today)
     and lists_a_leaver_unless_held_back(finding, staff, policy)
     and is_departed_only_if_shown(finding, staff, policy.today)
     and finds_an_unsponsored_robot(finding, staff, policy.today)
     and finds_an_ownerless_account(finding, staff, policy)
-    and (finding.category is :closed) == is_suspended_and_free(finding.account)
     and is_linked_by_number_or_address(finding, staff)
-    and is_ownerless_only_if_sure(finding, staff)
-    and never_calls_a_live_account_ownerless(finding, policy)
     and finds_an_employee(finding, staff, policy.today)
     and never_takes_a_colleagues_account(finding, staff)
     and never_saves_on_a_passed_address(finding, staff, policy.today)
-    and finds_an_unused_place(finding, policy)
-    and saves_no_more_than_it_can(finding)
-    and saves_what_it_should(finding, policy)
-    and spares_a_working_account(finding, policy)
+}
+
+// An account is its decided owner's if they work here. If they've left, it's departed or
+// unsponsored, unless the directory is incomplete or an employee may have it. Any other open one
+// needs review.
+spec fn follows_its_decision(
+  finding: Finding,
+  person: PersonId,
+  staff: Directory,
+  policy: Policy,
+) -> Bool {
+  account = finding.account
+  today = policy.today
+  if any record in staff.records { record.person == person and works_here(record, today) } {
+    return finding.ownership is :employed(owner, since)
+      and owner.id == person
+      and is_employed_since(person, since, staff.records, today)
+  }
+
+  if is_suspended_and_free(account) { return true }
+  has_left = (any record in staff.records { record.person == person })
+    and is_leaver(person, staff.records, today)
+  if not has_left or not staff.is_complete { return finding.category is :needs_review }
+  if account.kind is :robot { return finding.category is :unsponsored_robot }
+
+  (:left(leaver, last_day) | :in_doubt(:may_not_have_left(leaver, last_day, _))) =
+    finding.ownership else return false
+  is_in_doubt =
+    is_in_use_after(account, last_day, policy) or suggests_an_employee(account.clues, staff, today)
+  leaver.id == person
+    and is_last_day_of(person, last_day, staff.records)
+    and if is_in_doubt { finding.category is :needs_review } else { finding.category is :departed }
+}
+
+// No decision makes an account ownerless. None makes it departed if the directory is incomplete,
+// its owner works here, or it's been used lately and since every employment of theirs ended.
+spec fn is_not_harmed_by_its_decision(
+  finding: Finding,
+  person: PersonId,
+  staff: Directory,
+  policy: Policy,
+) -> Bool {
+  if finding.category is not :departed { return finding.category is not :ownerless }
+  staff.is_complete
+    and (every record in staff.records {
+      record.person != person or not works_here(record, policy.today)
+    })
+    and any record in staff.records {
+      record.person == person and any job in record.employments {
+        job.end is some(end) and not is_in_use_after(finding.account, end, policy)
+      }
+    }
 }
 
 // The person who's listed as departed has no current employment in any of their records, and nor
-// has anyone with the account's number. If a current employee has had its address, it hasn't been
-// used since the leaver's last day.
+// has anyone with the account's number.
 spec fn never_drops_an_employee(finding: Finding, staff: Directory, today: Date) -> Bool {
   if finding.category is not :departed { return true }
   account = finding.account
@@ -75,11 +137,22 @@ spec fn never_drops_an_employee(finding: Finding, staff: Directory, today: Date)
       if works_here(record, today) {
         record.person != leaver.id
           and not (account.clues.number is some(number) and record.person == :numbered(number))
-          and not (points_to(account.clues, record)
-            and account.last_used is some(used)
-            and used > last_day)
       }
     }
+}
+
+// If a current employee has had a departed account's address, it hasn't been used since the
+// leaver's last day.
+spec fn never_drops_an_inherited_account(finding: Finding, staff: Directory, today: Date) -> Bool {
+  if finding.category is not :departed { return true }
+  account = finding.account
+  :left(_, last_day) = finding.ownership else return false
+  every record in staff.records {
+    not (works_here(record, today)
+      and points_to(account.clues, record)
+      and account.last_used is some(used)
+      and used > last_day)
+  }
 }
 
 // Whatever the directory says, somebody depends on an account that's still in use.
@@ -341,20 +414,25 @@ spec fn leaves_an_account(finding: Finding, findings: [Finding]) -> Bool {
     and keeper.id == owner.id
 }
 
+// A decided owner counts as the account's number, in place of its own.
+spec fn number_of(account: Account) -> EmployeeNumber? {
+  account.decided_owner else account.clues.number
+}
+
 // The unread part of a directory may give any address to someone else. So without all of it, a
 // duplicate and the account that's kept in its place have the same employee number.
 spec fn is_duplicate_only_if_sure(finding: Finding, findings: [Finding], staff: Directory) -> Bool {
   if finding.category is not :duplicate or staff.is_complete { return true }
-  finding.account.clues.number is some(number)
+  number_of(finding.account) is some(number)
     and finding.kept is some(at)
     and at < findings.size
-    and findings[at].account.clues.number == number
+    and number_of(findings[at].account) == number
 }
 
 // Both are open accounts of one employee's own, as the whole directory or their numbers show.
 spec fn are_one_persons(one: Finding, other: Finding, staff: Directory) -> Bool {
   (staff.is_complete
-      or (one.account.clues.number is not none and other.account.clues.number is not none))
+      or (number_of(one.account) is not none and number_of(other.account) is not none))
     and one.account.kind is :person
     and other.account.kind is :person
     and one.category is not :closed
@@ -392,10 +470,13 @@ pub fn audit(accounts: [Account], staff: Directory, policy: Policy) -> List<Find
   claim every finding in result { leaves_an_account(finding, result) }
   claim every finding in result { is_duplicate_only_if_sure(finding, result, staff) }
 
-  // Nobody is told to give up an account for one whose address has passed to a colleague.
+  // Nobody is told to give up an account for one whose address has passed to a colleague, unless
+  // it's been decided that it's theirs.
   claim every finding in result {
     if finding.category is :duplicate and finding.kept is some(at) {
-      at < accounts.size and not is_at_a_passed_address(accounts[at], staff, policy.today)
+      at < accounts.size
+        and (accounts[at].decided_owner is not none
+          or not is_at_a_passed_address(accounts[at], staff, policy.today))
     }
   }
 
@@ -489,7 +570,11 @@ fn assess(account: Account, staff: Directory, stayers: Directory, policy: Policy
   claim result.account == account and result.category is not :duplicate
   claim is_sound(result, staff, policy)
 
-  owned = ownership_of(account, staff, stayers, policy)
+  owned = match account.decided_owner {
+    some(number) => decided_ownership_of(account, number, staff, policy)
+    none => ownership_of(account, staff, stayers, policy)
+  }
+
   is_wasted = account.monthly_cost > 0 and is_idle(account, owned, policy)
   category = if account.is_closed() {
     Category.closed
@@ -535,15 +620,36 @@ fn ownership_of(
   }
 
   :left(leaver, last_day) = owned else return owned
-  if not account.is_suspended
-      and account.last_used is some(used)
-      and used > last_day
-      and time.days_between(used, policy.today) <= policy.idle_days {
-    return :in_doubt(:may_not_have_left(leaver, last_day, :still_in_use(used)))
+  if sign_of_use(account, last_day, policy) is some(sign) {
+    return :in_doubt(:may_not_have_left(leaver, last_day, sign))
   }
 
   holder = holder_with_its_name(account, staff, stayers, policy.today) else return owned
   :in_doubt(:may_not_have_left(leaver, last_day, :named_for_holder(holder)))
+}
+
+// A decision settles the doubts above, but it can't remove an account that someone may depend on.
+fn decided_ownership_of(
+  account: Account,
+  number: EmployeeNumber,
+  staff: Directory,
+  policy: Policy,
+) -> Ownership {
+  owned = ownership.judge_decided(staff, number, policy.today)
+  if account.kind is :robot or account.is_closed() { return owned }
+
+  :left(leaver, last_day) = owned else return owned
+  sign = sign_of_use(account, last_day, policy)
+    else ownership.sign_of_an_employee(staff, account.clues, policy.today)
+  :in_doubt(:may_not_have_left(leaver, last_day, sign else return owned))
+}
+
+fn sign_of_use(account: Account, last_day: Date, policy: Policy) -> Sign? {
+  used = try account.last_used
+  is_in_use = not account.is_suspended
+    and used > last_day
+    and time.days_between(used, policy.today) <= policy.idle_days
+  if is_in_use { :still_in_use(used) } else { none }
 }
 
 // Looks for someone who hasn't left and has had the account's address, and returns their record

@@ -1,5 +1,5 @@
 import ./directory { Record }
-import ./samples { account, complete, day, numbered, record, today }
+import ./samples { account, complete, day, given_to, numbered, record, today }
 
 fn staff(is_complete: Bool = true) -> Directory {
   Directory.new(
@@ -261,6 +261,43 @@ test "with part of the directory, only numbers show that two accounts are one pe
     == ["keep 0.00", "keep 0.00"]
 }
 
+// ## Decided owners
+
+test "an owner settles the doubts about a leaver's rehire, name and address" {
+  (others, one): (List<Record>, Account) = each(
+    ([record("E9", "Bo Gone", ["bo2@x"], ["2024-01-01.."])], bos("")),
+    ([di()], bos("Dí Roy")),
+    ([di()], last_used(bos(""), "2025-01-01")),
+    ([], last_used(account("a", "E2", "ann@x"), "never")),
+    ([di(jobs: [])], last_used(account("a", "E9"), "never")),
+  )
+  expect finding_beside(others, one).category is :needs_review
+  found = finding_beside(others, given_to("E2", one))
+  expect found.category is :departed and found.saving == 10
+}
+
+test "an owner whose dates are missing or backward needs review" {
+  undated = di(jobs: each([], ["2024-01-01..2022-01-01"]))
+  one = each(account("a", "E1"), robot("E1"), bos(""))
+  expect finding_beside([undated], given_to("E9", one)).category is :needs_review
+}
+
+test "an account that links to an employee isn't departed, even if its address has passed on" {
+  people = complete(smiths() + staff().records)
+  dormant = last_used(account("js", each("", "E7"), "js@x"), "never")
+  expect smiths_outcomes(given_to("E2", dormant), people) == ["needs_review 0.00", "keep 0.00"]
+}
+
+test "a robot that's given to a leaver is unsponsored, whoever sponsored it" {
+  expect outcomes([given_to("E2", robot("E1"))]) == ["unsponsored_robot 0.00"]
+  expect outcomes([given_to("E2", robot("E1"))], is_complete: false) == ["needs_review 0.00"]
+}
+
+test "with part of the directory, an owner counts as a number" {
+  listed = [account("a", "E1"), given_to("E1", account("b")), given_to("E3", account("c", "E1"))]
+  expect outcomes(listed, is_complete: false) == ["keep 0.00", "duplicate 10.00", "keep 0.00"]
+}
+
 // ## Generated companies
 // These know who really owns each account. Names and addresses are few, so they're often shared.
 
@@ -385,4 +422,23 @@ test "an account's name can only hold it back from departed" (workers: List<Work
     expect unnamed.get(id) == category
       or (unnamed.get(id) == :departed and category is :needs_review)
   }
+}
+
+test "an account that's given to an employee is judged as if it had just their number" (
+  workers: List<Worker>,
+  owner: Few,
+  is_complete: Bool,
+) {
+  (records, listed) = company(workers)
+  number = "E{owner}"
+  people = Directory.new(records + [record(number, "Owner", [], ["2026-12-15.."])], is_complete)
+  policy = Policy { today: today(), idle_days: 90 }
+  var decided = copy listed, renumbered = copy listed
+  for at in 0..listed.size by 2 {
+    decided[at] = given_to(number, listed[at])
+    renumbered[at].clues = account("", number).clues
+  }
+
+  expect audit(decided, people, policy).map(one => (one.category, one.saving, one.kept))
+    == audit(renumbered, people, policy).map(one => (one.category, one.saving, one.kept))
 }

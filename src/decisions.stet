@@ -2,6 +2,8 @@
 import csv
 import time { Date }
 import unicode
+import ./accounts { Account }
+import ./directory { EmployeeNumber }
 
 // `owner` and `note` are as they were written, so that the report can give them back.
 pub data Decision { owner: Text = "", keep_until: Date? = none, note: Text = "" }
@@ -16,6 +18,23 @@ pub fn about(id: Str?, decisions: Decisions?) -> Decision {
   }
 
   Decision {}
+}
+
+// The owner is all that the audit learns of a decision, so a date or a note can't sway it.
+pub fn with_owners(take listed: List<Account>, decisions: Decisions?) -> List<Account> {
+  claim result.size == (old listed).size
+  claim every at, account in old listed {
+    result[at] == Account {
+      ..account,
+      decided_owner: EmployeeNumber.read(about(account.id, decisions).owner),
+    }
+  }
+
+  for edit account in listed {
+    account.decided_owner = EmployeeNumber.read(about(account.id, decisions).owner)
+  }
+
+  listed
 }
 
 // What's wrong with the file. The header is row 1.

@@ -56,6 +56,7 @@ fn linked(owner: Owner, clues: Clues) -> Text {
   basis: Text = match owner.basis {
     :number => "employee number"
     :address => "{identifiers(clues)} and their employment dates"
+    :decision => "your decision"
   }
 
   "Linked to {label(owner.name, owner.id)} by {basis}."
@@ -94,6 +95,7 @@ fn about_doubt(doubt: Doubt, account: Account, staff: Directory) -> Text {
     :no_match_so_far => "{unmatched(clues, "the part that was read")} The directory is incomplete."
     :no_match_but_live =>
       "{about_nobody(account, staff)} But it's new or in use, so find out whose account it is."
+    :unknown_owner(number) => "By your decision its owner is {number}. {about_unknown_owner(staff)}"
     :unusable_dates(owner) =>
       "{linked(owner, clues)} Their employment dates are missing or backward."
     :may_not_have_left(owner, last_day, sign) =>
@@ -101,6 +103,11 @@ fn about_doubt(doubt: Doubt, account: Account, staff: Directory) -> Text {
     :passed_on(owner, heir) => "{linked(owner, clues)} But they've given up its address, and {label(heir.name, heir.person)} has it now."
     :may_have_passed_on(owner, holder) => "{linked(owner, clues)} But {label(holder.name, holder.person)} may have had its address when it was last used."
   }
+}
+
+fn about_unknown_owner(staff: Directory) -> Text {
+  if staff.is_complete { return "But nobody in the directory has that number." }
+  "But nobody in the part that was read has that number. The directory is incomplete."
 }
 
 fn about_conflict(conflict: Conflict, since: Date) -> Text {
@@ -123,6 +130,10 @@ fn about_sign(sign: Sign, since: Date) -> Text {
     :still_in_use(last_used) => "But it was used on {last_used}, so find out who is using it."
     :named_for_holder(holder) =>
       "But it bears the name of {label(holder.name, holder.person)}, who has had its address too."
+    :has_an_employees_number(employee) =>
+      "But it has the number of {label(employee.name, employee.person)}, who works here."
+    :links_to_an_employee(employee) =>
+      "But its address links it to {label(employee.name, employee.id)}, who works here."
   }
 }
 

@@ -1,4 +1,4 @@
-import ./samples { account, complete, day, record, today }
+import ./samples { account, complete, day, given_to, record, today }
 
 fn staff() -> List<Record> {
   [
@@ -116,4 +116,21 @@ test "an account whose address has passed on names its owner and whoever has the
 test "an account with nothing to link it by says so" {
   expect evidence_for([Account { ..account("a", name: each("", "Nobody")), last_used: none }])
     .starts_with("There's no employee number or address to link it by. Made")
+}
+
+test "an owner that was decided says so, and why it's still in doubt" {
+  bo = "Linked to Bo (E2) by your decision. Their last day was 2020-06-30."
+  (owner, number, email, expected): (Str, Str, Str, Text) = each(
+    ("E2", "", "", bo),
+    ("E2", "E1", "bo@x", "{bo} But it has the number of Ann (E1), who works here."),
+    ("E2", "", "ann@x", "{bo} But its address links it to Ann (E1), who works here."),
+    (
+      "e9",
+      "E1",
+      "",
+      "By your decision its owner is E9. But nobody in the directory has that number.",
+    ),
+  )
+  expect evidence_for([given_to(owner, Account { ..account("a", number, email), last_used: none })])
+    == "{expected} Made 2016-01-01, never used."
 }

@@ -11,7 +11,7 @@ const lead_days = 30
 // the account became theirs.
 pub data Clues { number: EmployeeNumber?, address: Address?, since: Date }
 
-pub type Basis = number | address
+pub type Basis = number | address | decision
 pub data Owner { id: PersonId, name: Text, basis: Basis }
 
 // Why the clues point to someone, but not to one person.

@@ -118,7 +118,11 @@ fn report_on(listed: Listing, people: Listing, policy: Policy, decided: Decision
 
   // Each entry has one row, which gives the audit's verdict, or needs review if it's unreadable.
   claim result.today == policy.today and result.rows.size == listed.entries.size
-  claim every at, finding in audit.audit(readable, directory, policy) {
+  claim every at, finding in audit.audit(
+    decisions.with_owners(readable, decided),
+    directory,
+    policy,
+  ) {
     result.rows[at].id == readable[at].id
       and result.rows[at].category == finding.category
       and result.rows[at].saving == finding.saving
@@ -130,7 +134,7 @@ fn report_on(listed: Listing, people: Listing, policy: Policy, decided: Decision
 
   (accounts, bad_accounts) = formats.read_accounts(listed)
   (staff, bad_people) = formats.read_directory(people)
-  findings = audit.audit(accounts, staff, policy)
+  findings = audit.audit(decisions.with_owners(accounts, decided), staff, policy)
 
   var warnings = warnings_about("the account list", listed, bad_accounts)
   warnings.append(warnings_about("the directory", people, bad_people))

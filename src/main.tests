@@ -750,3 +750,81 @@ test "a bad decisions file is refused before any call" {
     expect Peers.tokens.is_empty() and Peers.asked.is_empty()
   })
 }
+
+// ## Decided owners
+
+fn work_and_home() -> List<json.Writer> {
+  [
+    made_at_900("work", "ann@example.com", used: 40),
+    made_at_900("home", "ann.lee@mail.example", used: 1),
+  ]
+}
+
+test "an account that's given to an employee is compared with their others" {
+  expect deciding("", work_and_home()).outcomes() == "home needs_review 0.00, work keep 0.00"
+  run = deciding("home, e1 ,,", work_and_home())
+  expect run.outcomes() == "work duplicate 10.00, home keep 0.00"
+  expect run.evidence(1).starts_with("Linked to Ann Lee (E1) by your decision.")
+}
+
+fn made_after_bob_left(used: Int? = none) -> json.Writer {
+  account_entry("old", "bob@example.com", made: 150, used).put("employee_number", "E2")
+}
+
+test "an owner settles the doubt about when an account was made" {
+  (owner, used, expected): (Str, Int?, Str) = each(
+    ("", none, "old needs_review 0.00"),
+    ("E2", none, "old departed 10.00"),
+    ("E2", 91, "old departed 10.00"),
+    ("E2", 90, "old needs_review 0.00"),
+    ("E9", none, "old needs_review 0.00"),
+    ("E1", none, "old unused 10.00"),
+  )
+  run = deciding("old,{owner},,", [made_after_bob_left(used)])
+  expect run.outcomes() == expected
+  expect run.evidence().contains("your decision") == (owner != "")
+}
+
+test "an owner who has left isn't enough without the whole directory" {
+  Peers.broken = ("directory", 2)
+  people = ann_and_bob() + [person_entry("E3", "Cy", "cy@example.com", 10)]
+  run = deciding("old,E2,,", [made_after_bob_left()], people)
+  expect run.sheet.exit_code == 3 and verdicts(run.sheet) == "needs_review old"
+}
+
+test "an employee's account isn't departed because it's given to a leaver" {
+  one = each(
+    made_at_900("a", "ann@example.com", used: 300),
+    made_at_900("a", "bob@example.com", used: 300).put("employee_number", "E1"),
+  )
+  run = deciding("a,E2,,", [one])
+  expect run.outcomes() == "a needs_review 0.00"
+  expect run.evidence().contains("Ann Lee (E1), who works here")
+}
+
+test "a closed account stays closed, whatever is decided" {
+  closed = made_at_900("a", "ann@example.com", used: 300, cost: 0).put("suspended", true)
+  expect deciding("a,E2,{each("", ago(-30))},", [closed]).outcomes() == "a closed 0.00"
+}
+
+test "an owner settles whose an account is once its address has passed on" {
+  (owner, expected) =
+    each(("E2", "new keep 0.00, old keep 0.00"), ("E1", "new duplicate 10.00, old keep 0.00"))
+  old_one = johns_account("old", "js@example.com", made: 900, used: 1)
+  expect deciding("old,{owner},,", [old_one, johns_new()], john_and_jane()).outcomes() == expected
+}
+
+test "a robot's owner is its sponsor" {
+  (owner, used, expected) = each(
+    ("", 1, "bot unsponsored_robot 0.00"),
+    ("E2", 1, "bot unsponsored_robot 0.00"),
+    ("E2", 91, "bot unsponsored_robot 10.00"),
+    ("E1", 1, "bot sponsored_robot 0.00"),
+    ("E1", 91, "bot unused 10.00"),
+    ("E9", 91, "bot needs_review 0.00"),
+  )
+  robot =
+    made_at_900("bot", "", used).put("kind", "robot").raw("sponsor", `{"employee_number": "E2"}`)
+  expect deciding("bot,{owner},,", [robot, anns_account()]).outcomes()
+    == "{expected}, ann keep 0.00"
+}

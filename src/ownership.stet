@@ -2,8 +2,8 @@
 // account removed, so anything short of sure is a doubt for a person to review.
 import time { Date }
 import ./directory {
-  Directory, PersonId, Record, are_stayers, has_key, is_current, is_employed_since, is_last_day_of,
-  is_leaver, works_here,
+  Directory, EmployeeNumber, PersonId, Record, are_stayers, has_key, is_current, is_employed_since,
+  is_last_day_of, is_leaver, works_here,
 }
 import ./linking { Candidates, Clues, Conflict, Owner, belongs_to, has_had, points_to }
 
@@ -17,6 +17,7 @@ pub type Doubt =
   | conflict(Conflict, Candidates)
   | no_match_so_far
   | no_match_but_live
+  | unknown_owner(EmployeeNumber)
   | unusable_dates(Owner)
   | may_not_have_left(Owner, last_day: Date, Sign)
   | passed_on(Owner, to: Record)
@@ -30,6 +31,8 @@ pub type Sign =
   | possible_rehire(Record)
   | still_in_use(last_used: Date)
   | named_for_holder(Record)
+  | has_an_employees_number(Record)
+  | links_to_an_employee(Owner)
 
 // Whether the directory shows that the account is this person's, and that they left on this day,
 // and shows nothing to suggest that they're back or that someone else has it now.
@@ -183,6 +186,49 @@ pub fn judge(
       some(sign) => :in_doubt(:may_not_have_left(owner, last_day, sign))
       none => :left(owner, last_day)
     }
+  }
+}
+
+// A decision says who the person is, so it's only left to see whether they're still here.
+pub fn judge_decided(staff: Directory, number: EmployeeNumber, today: Date) -> Ownership {
+  named =
+    staff.find(:person(:numbered(number))).last() else return :in_doubt(:unknown_owner(number))
+  owner = Owner { id: named.person, name: named.name, basis: :decision }
+  match staff.standing(owner.id, today) {
+    :employed(since) => :employed(owner, since)
+    :unknown => :in_doubt(:unusable_dates(owner))
+    :left(last_day) if staff.is_complete => :left(owner, last_day)
+    :left(last_day) => :in_doubt(:may_not_have_left(owner, last_day, :directory_partly_read))
+  }
+}
+
+// The clues have a current employee's number, or link to a current employee.
+pub spec fn suggests_an_employee(clues: Clues, staff: Directory, today: Date) -> Bool {
+  any record in staff.records {
+    works_here(record, today)
+      and ((clues.number is some(number) and record.person == :numbered(number))
+        or belongs_to(clues, record.person, staff.records))
+  }
+}
+
+// A decision can be mistaken, or out of date. This looks for an employee who may have the account.
+pub fn sign_of_an_employee(staff: Directory, clues: Clues, today: Date) -> Sign? {
+  claim (result is not none) == suggests_an_employee(clues, staff, today)
+
+  if clues.number is some(number) {
+    return :has_an_employees_number(
+      try staff.first_record(
+        :person(:numbered(number)),
+        record => record.employments.any(job => job.is_open(today)),
+      )
+    )
+  }
+
+  :owner(linked) = linking.link(staff, clues) else return none
+  if staff.standing(linked.id, today) is :employed(_) {
+    :links_to_an_employee(linked)
+  } else {
+    none
   }
 }
 

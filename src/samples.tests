@@ -51,3 +51,7 @@ pub fn account(id: Str, number: Str = "", email: Str = "", name: Str = "Someone"
     monthly_cost: 10,
   }
 }
+
+pub fn given_to(number: Str, base: Account) -> Account {
+  Account { ..base, decided_owner: EmployeeNumber.read(number) }
+}
