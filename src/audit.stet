@@ -8,7 +8,7 @@ import ./directory {
 import ./linking { has_passed_on, may_have_changed_hands, points_to }
 import ./ownership { Ownership, Sign, shows_a_leaver, shows_an_employee, suggests_an_employee }
 
-// In the order of the report.
+// In the order of the report. Only a hold makes an account `held`, once the audit is done.
 pub type Category =
   | departed
   | ownerless
@@ -16,6 +16,7 @@ pub type Category =
   | unused
   | unsponsored_robot
   | needs_review
+  | held
   | sponsored_robot
   | keep
   | closed
@@ -46,6 +47,7 @@ spec fn is_sound(finding: Finding, staff: Directory, policy: Policy) -> Bool {
   never_drops_an_employee(finding, staff, policy.today)
     and never_drops_an_account_in_use(finding, policy)
     and (finding.category is :closed) == is_suspended_and_free(finding.account)
+    and finding.category is not :held
     and is_ownerless_only_if_sure(finding, staff)
     and never_calls_a_live_account_ownerless(finding, policy)
     and finds_an_unused_place(finding, policy)
@@ -356,7 +358,7 @@ spec fn finds_an_unused_place(finding: Finding, policy: Policy) -> Bool {
     :unused => is_wasted_place(finding, policy)
     :keep => finding.account.kind is :person and not is_wasted_place(finding, policy)
     :sponsored_robot => finding.account.kind is :robot and not is_wasted_place(finding, policy)
-    :departed | :ownerless | :unsponsored_robot | :needs_review => false
+    :departed | :ownerless | :unsponsored_robot | :needs_review | :held => false
   }
 }
 
@@ -586,7 +588,7 @@ fn assess(account: Account, staff: Directory, stayers: Directory, policy: Policy
     :departed | :ownerless | :duplicate | :unused => account.monthly_cost
     // A robot that's still working needs a new sponsor, and removing it would break something.
     :unsponsored_robot => if is_wasted { account.monthly_cost } else { 0 }
-    :needs_review | :sponsored_robot | :keep | :closed => 0
+    :needs_review | :held | :sponsored_robot | :keep | :closed => 0
   }
 
   Finding { account, ownership: owned, category, saving }

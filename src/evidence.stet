@@ -1,9 +1,10 @@
 // Explains a finding in sentences that an administrator can check.
 import time { Date }
 import ./accounts { Account }
-import ./audit { Finding }
+import ./audit { Category, Finding }
 import ./decisions { Decision }
 import ./directory { Directory, NameKey, PersonId, Record }
+import ./holds
 import ./linking { Candidates, Clues, Conflict, Owner }
 import ./ownership { Doubt, Sign }
 
@@ -32,9 +33,20 @@ pub fn explain(finding: Finding, findings: [Finding], staff: Directory) -> Text 
   sentences.join(" ")
 }
 
-// Each sentence begins with a space, since these follow the rest of the evidence.
-pub fn about_decision(decision: Decision) -> Text {
-  if decisions.is_blank(decision.note) { "" } else { " Your note: {decision.note}" }
+// Each sentence begins with a space, since these follow the rest of the evidence. `held_from` is
+// the category that a held account would have had.
+pub fn about_decision(decision: Decision, held_from: Category?, today: Date) -> Text {
+  var out = ""
+  if decision.keep_until is some(day) {
+    if held_from is some(category) {
+      out.add(" You're keeping it until {day}, or it would be {category.name}.")
+    } else if holds.has_run_out(day, today) {
+      out.add(" Your hold ran out after {day}.")
+    }
+  }
+
+  if not decisions.is_blank(decision.note) { out.add(" Your note: {decision.note}") }
+  out
 }
 
 fn usage(account: Account) -> Text {

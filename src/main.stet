@@ -116,20 +116,32 @@ fn report_on(listed: Listing, people: Listing, policy: Policy, decided: Decision
     }
   }
 
-  // Each entry has one row, which gives the audit's verdict, or needs review if it's unreadable.
+  // Each entry has one row, which gives the audit's verdict unless it's held, or needs review if
+  // it's unreadable.
+  spec owned = decisions.with_owners(readable, decided)
   claim result.today == policy.today and result.rows.size == listed.entries.size
-  claim every at, finding in audit.audit(
-    decisions.with_owners(readable, decided),
-    directory,
-    policy,
-  ) {
+  claim every at, finding in audit.audit(owned, directory, policy) {
     result.rows[at].id == readable[at].id
-      and result.rows[at].category == finding.category
-      and result.rows[at].saving == finding.saving
+      and report.is_row_for(result.rows[at], finding, decided, policy.today)
   }
 
   claim every row in result.rows[readable.size..] {
     row.category is :needs_review and row.saving == 0
+  }
+
+  // Nobody is offered a saving on an account that they've agreed to keep.
+  claim every row in result.rows {
+    if decided is some(given)
+        and given.get(row.id) is some(decision)
+        and decision.keep_until is some(day)
+        and day >= policy.today {
+      row.saving == 0
+    }
+  }
+
+  claim result.shows_decisions == (decided is not none)
+  claim if decided is none {
+    result.strays.is_empty() and every row in result.rows { row.category is not :held }
   }
 
   (accounts, bad_accounts) = formats.read_accounts(listed)
@@ -147,7 +159,7 @@ fn report_on(listed: Listing, people: Listing, policy: Policy, decided: Decision
 
   Report {
     today: policy.today,
-    rows: report.rows(findings, bad_accounts, staff, decided),
+    rows: report.rows(findings, bad_accounts, staff, decided, policy.today),
     warnings,
     shows_decisions: decided is not none,
     strays: if decided is some(given) { strays(given, listed) } else { [] },

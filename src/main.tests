@@ -828,3 +828,122 @@ test "a robot's owner is its sponsor" {
   expect deciding("bot,{owner},,", [robot, anns_account()]).outcomes()
     == "{expected}, ann keep 0.00"
 }
+
+// ## Holds
+
+test "a duplicate can be held, and a hold doesn't choose which account is kept" {
+  run = deciding("home, e1 ,,\nwork,,{ago(-30)},", work_and_home())
+  expect run.outcomes() == "work held 0.00, home keep 0.00"
+  expect run.evidence().ends_with(" You're keeping it until {ago(-30)}, or it would be duplicate.")
+  expect run.text.stdout.contains("\ntotal                     2                     0.00\n")
+  expect deciding("home, e1 ,{ago(-30)},", work_and_home()).outcomes()
+    == "work duplicate 10.00, home keep 0.00"
+}
+
+test "a hold lasts through its date, and has its line in the summary after needs_review" {
+  run = deciding("bob,,{ago(0)},{legal_note}", [bobs_old_account()])
+  expect run.outcomes() == "bob held 0.00"
+  expect run.evidence().ends_with(`or it would be departed. Your note: Legal hold, see "Ray"`)
+  expect run.text.stdout.contains(
+    "needs_review              0                     0.00\n"
+      + "held                      1                     0.00\n"
+      + "sponsored_robot "
+  )
+}
+
+test "once a hold has run out, the evidence says when" {
+  run = deciding("bob,,{ago(1)},{legal_note}", [bobs_old_account()])
+  expect run.outcomes() == "bob departed 10.00"
+  expect run.evidence()
+    .ends_with(" Your hold ran out after {ago(1)}. Your note: Legal hold, see \"Ray\"")
+}
+
+test "an id that a spreadsheet would change is held by itself, and again next month" {
+  listed = [made_at_900("007", "", used: 300), made_at_900("7", "", used: 300)]
+  run = deciding("007,E1,{ago(-30)},=ask Ann\ngone,E2,,", listed)
+  expect run.outcomes() == "7 ownerless 10.00, '007 held 0.00"
+  expect run.evidence(1).contains("or it would be unused.")
+  expect run.sheet.stderr.contains("account gone has a decision")
+}
+
+test "without the option, nothing mentions a hold" {
+  with_services(() => {
+    expect not run_command(each("", "--csv")).stdout.contains("held")
+  })
+}
+
+// ## Drawn decisions
+
+type DrawnOwner = undecided | employee | leaver | stranger
+type DrawnDays = Int where -1 <= it <= 1
+
+data DecidedSeat {
+  holder: Holder,
+  is_robot: Bool,
+  is_in_use: Bool,
+  is_suspended: Bool,
+  is_paid: Bool,
+  owner: DrawnOwner,
+  kept_until: DrawnDays?,
+  note: Text,
+}
+
+type DecidedSeats = List<DecidedSeat> where 2 <= it.size <= 6
+
+fn DecidedSeat.entry(self, at: Int) -> json.Writer {
+  number = match @holder {
+    :employee => "E1"
+    :leaver => "E2"
+    :stranger => "E0"
+  }
+
+  made_at_900(
+    "0{at}",
+    "",
+    used: if @is_in_use { 1 } else { 300 },
+    cost: if @is_paid { 10 } else { 0 },
+  )
+    .put("kind", if @is_robot { "robot" } else { "person" })
+    .put("employee_number", number)
+    .raw("sponsor", json.object().put("employee_number", number).finish())
+    .put("suspended", @is_suspended)
+}
+
+fn decision_rows(seats: [DecidedSeat]) -> Text {
+  var out = csv.Writer.for_programs(',')
+  for at, seat in seats {
+    owner = match seat.owner {
+      :undecided => ""
+      :employee => "e1"
+      :leaver => "E2"
+      :stranger => "09"
+    }
+
+    out.write_row(["0{at}", owner, seat.kept_until.map(days => ago(days)) else "", seat.note])
+  }
+
+  out.take_text()
+}
+
+test "a hold changes only its own account, and no decision does harm" (seats: DecidedSeats) {
+  listed = List.filled_by(seats.size, at => seats[at].entry(at))
+  unheld_seats = seats.map(seat => DecidedSeat { ..seat, kept_until: none, note: "" })
+  (held, unheld) =
+    (deciding(decision_rows(seats), listed), deciding(decision_rows(unheld_seats), listed))
+  for at, seat in seats {
+    row = held.rows().first_where(cells => cells[1] == "'0{at}") else panic("it's listed")
+    usual = unheld.rows().first_where(cells => cells[1] == "'0{at}") else panic("it's listed")
+    is_kept = seat.kept_until is some(days) and days <= 0
+    if is_kept and usual[0] is not "keep" | "sponsored_robot" | "closed" {
+      expect row[0] == "held" and row[6].contains("it would be {usual[0]}.")
+    } else {
+      expect row[0] == usual[0] and row[5] == usual[5]
+    }
+
+    if is_kept { expect row[5] == "0.00" }
+    if seat.owner is not :undecided { expect usual[0] != "ownerless" }
+    if seat.owner is :employee | :stranger or (seat.is_in_use and not seat.is_suspended) {
+      expect usual[0] != "departed"
+    }
+  }
+}

@@ -9,6 +9,7 @@ import ./decisions { Decision, Decisions }
 import ./directory { Directory }
 import ./evidence
 import ./formats { Unreadable }
+import ./holds
 
 // `cost` is none for an account that couldn't be read.
 pub data Row {
@@ -37,26 +38,28 @@ pub fn rows(
   unreadable: [Unreadable],
   staff: Directory,
   decided: Decisions?,
+  today: Date,
 ) -> List<Row> {
   claim result.size == findings.size + unreadable.size
-  claim every at, finding in findings {
-    result[at].id == finding.account.id
-      and result[at].category == finding.category
-      and result[at].saving == finding.saving
-  }
-
+  claim every at, finding in findings { is_row_for(result[at], finding, decided, today) }
   claim every row in result[findings.size..] { row.category is :needs_review and row.saving == 0 }
+  claim every at, entry in unreadable {
+    result[findings.size + at].decision == decisions.about(entry.id, decided)
+  }
 
   judged = findings.map(finding => {
     decision = decisions.about(finding.account.id, decided)
+    verdict = holds.apply(finding, decision.keep_until, today)
+    held_from = if verdict.category is :held { finding.category } else { none }
     Row {
-      category: finding.category,
+      category: verdict.category,
       id: finding.account.id,
       name: finding.account.name,
       email: finding.account.email,
       cost: finding.account.monthly_cost,
-      saving: finding.saving,
-      evidence: evidence.explain(finding, findings, staff) + evidence.about_decision(decision),
+      saving: verdict.saving,
+      evidence: evidence.explain(finding, findings, staff)
+        + evidence.about_decision(decision, held_from, today),
       decision,
     }
   })
@@ -71,10 +74,20 @@ pub fn rows(
       cost: none,
       saving: 0,
       evidence: "The application's entry can't be read: {entry.problem}."
-        + evidence.about_decision(decision),
+        + evidence.about_decision(decision, held_from: none, today),
       decision,
     }
   })
+}
+
+// The row has the account's decision, and the audit's verdict unless the account's own hold
+// applies.
+pub spec fn is_row_for(row: Row, finding: Finding, decided: Decisions?, today: Date) -> Bool {
+  verdict = holds.apply(finding, row.decision.keep_until, today)
+  row.id == finding.account.id
+    and row.decision == decisions.about(finding.account.id, decided)
+    and row.category == verdict.category
+    and row.saving == verdict.saving
 }
 
 table advice(category: Category) -> Str {
@@ -84,6 +97,7 @@ table advice(category: Category) -> Str {
   :unused            => "paid for, but idle or suspended"
   :unsponsored_robot => "find it a sponsor before you remove anything"
   :needs_review      => "the evidence doesn't settle it"
+  :held              => "you've decided to keep it for now"
   :sponsored_robot   => "its sponsor works here"
   :keep              => "the person works here"
   :closed            => "suspended and free"
@@ -132,16 +146,25 @@ spec fn adds_up(line: [Text], title: Str, counted: [Row]) -> Bool {
     }
 }
 
+// Without decisions nothing can be held, so the summary has no line for it.
+fn Report.categories(self) -> List<Category> {
+  claim every category: Category {
+    result.count_of(category) == if category is :held and not @shows_decisions { 0 } else { 1 }
+  }
+
+  Category.all.filter(category => @shows_decisions or category is not :held)
+}
+
 fn Report.summary(self) -> List<List<Text>> {
-  claim result.size == Category.all.size + 2
-  claim every at, category in Category.all {
+  claim result.size == @categories().size + 2
+  claim every at, category in @categories() {
     adds_up(result[at + 1], category.name, @rows.filter(row => row.category == category))
   }
 
   claim adds_up(result[result.size - 1], "total", @rows)
 
   var lines: List<List<Text>> = [["Category", "Accounts", "Possible saving a month"]]
-  for category in Category.all {
+  for category in @categories() {
     lines.push(summary_line(category.name, @rows.filter(row => row.category == category)))
   }
 

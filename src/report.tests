@@ -40,7 +40,8 @@ test "the text has the warnings, the totals, and then each account under its cat
 }
 
 test "an account that can't be read is still listed" {
-  listed = rows([], [Unreadable { id: none, position: 4, problem: "no id" }], complete([]), none)
+  listed =
+    rows([], [Unreadable { id: none, position: 4, problem: "no id" }], complete([]), none, today())
   expect report_of(listed).csv().lines()[1]
     == "needs_review,entry 4,,,,0.00,The application's entry can't be read: no id."
 }
