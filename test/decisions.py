@@ -1,0 +1,70 @@
+#!/usr/bin/env python3
+# Runs the built program with real decisions files: a month's round on the demo's company, and then a
+# decision for each of 100,000 accounts.
+import collections
+import csv
+import io
+import os
+import pathlib
+import sys
+import tempfile
+
+sys.path.insert(0, os.path.join(os.path.dirname(os.path.abspath(__file__)), "..", "demo"))
+import services
+from services import account, person
+
+
+def audit(contents, people=services.PEOPLE, accounts=services.ACCOUNTS):
+    """Runs with these bytes as the file, or with no such file if they're None."""
+    with tempfile.TemporaryDirectory() as folder:
+        file = pathlib.Path(folder, "decisions.csv")
+        if contents is not None:
+            file.write_bytes(contents)
+        command = [os.environ["PROGRAM"], "--csv", "--decisions", str(file)]
+        done = services.run(command, people, accounts, 1000, capture_output=True, timeout=120)
+        assert contents is None or file.read_bytes() == contents
+        return done
+
+
+def rows_of(done):
+    assert done.returncode == 0, done.stderr
+    return list(csv.DictReader(io.StringIO(done.stdout.decode("utf-8-sig"), newline="")))
+
+
+def file_of(rows):
+    out = io.StringIO()
+    writer = csv.DictWriter(out, rows[0].keys())
+    writer.writeheader()
+    writer.writerows(rows)
+    return out.getvalue().encode()
+
+
+for contents, message in (None, b"can't read the decisions"), (b"account,note\na,Jos\xe9", b"row 2"):
+    done = audit(contents)
+    assert (done.returncode, done.stdout) == (2, b"") and message in done.stderr, done
+
+rows = {row["account"]: row for row in rows_of(audit(b"account,owner,keep_until,note\n"))}
+rows["li"]["owner"] = "E6"
+rows["backup"]["owner"] = "E1"
+rows["john"].update(keep_until=services.ago(-30), note="Legal hold")
+found = {row["account"]: row["category"] for row in rows_of(audit(file_of(list(rows.values()))))}
+changed = {id: category for id, category in found.items() if category != rows[id]["category"]}
+assert changed == {"li": "departed", "backup": "sponsored_robot", "john": "held"}, changed
+
+# No account matches anyone. A quarter of the owners have left, and half of those accounts are held.
+# Each id needs a ' in the report, and 10,000 more decisions are for accounts that are gone.
+COUNT = 100_000
+people = [person(f"E{n}", f"Name {n}", [f"user{n}"], (2000, 500 if n % 4 == 0 else None)) for n in range(COUNT)]
+accounts = [account(f"0{n}", "", f"other{n}", 1990, 510 if n % 4 == 0 else 2) for n in range(COUNT)]
+decisions = [
+    {"account": f"0{n}", "owner": f"E{n}", "keep_until": services.ago(-30 if n % 8 == 0 else 30), "note": f"={n}"}
+    for n in range(COUNT + 10_000)
+]
+
+first = audit(file_of(decisions), people, accounts)
+counts = collections.Counter(row["category"] for row in rows_of(first))
+assert counts == {"departed": 12_500, "held": 12_500, "keep": 75_000}, counts
+assert len(first.stderr.splitlines()) == 10_000
+
+again = audit(first.stdout, people, accounts)
+assert (again.returncode, again.stderr) == (0, b"") and again.stdout == first.stdout
