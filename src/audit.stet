@@ -591,7 +591,15 @@ fn assess(account: Account, staff: Directory, stayers: Directory, policy: Policy
     :needs_review | :held | :sponsored_robot | :keep | :closed => 0
   }
 
-  Finding { account, ownership: owned, category, saving }
+  finding = Finding { account, ownership: owned, category, saving }
+
+  // Taking the two kinds of account in turn keeps the proof quick.
+  prove if account.decided_owner is none { follows_its_clues(finding, staff, policy) }
+  prove if account.decided_owner is some(number) {
+    follows_its_decision(finding, :numbered(number), staff, policy)
+  }
+
+  finding
 }
 
 // The directory may lack a person or an address, and can't always tell a rehire from a newcomer, or

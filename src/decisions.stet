@@ -13,6 +13,12 @@ pub type Decisions = Map<Text, Decision>
 
 // An account with no decision has a blank one. So does an entry with no id.
 pub fn about(id: Str?, decisions: Decisions?) -> Decision {
+  claim if id is some(account) and decisions is some(given) and given.has(account) {
+    given.get(account) == result
+  } else {
+    result.owner == "" and result.keep_until is none and result.note == ""
+  }
+
   if id is some(account) and decisions is some(given) and given.get(account) is some(found) {
     return found
   }

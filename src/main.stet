@@ -167,6 +167,10 @@ fn report_on(listed: Listing, people: Listing, policy: Policy, decided: Decision
 }
 
 fn strays(decided: Decisions, listed: Listing) -> List<Text> {
+  claim every id: Text {
+    result.has(id) == (decided.has(id) and every entry in listed.entries { entry.id != id })
+  }
+
   ids = Set.of(listed.entries.filter_map(entry => entry.id))
   decided.keys().filter(id => not ids.has(id))
 }
@@ -212,6 +216,11 @@ fn main() -> u8 {
 
   claim before warn(warning) {
     last review returned made and made.warnings.get(warn.calls.size) == warning
+  }
+
+  // The review is given the decisions that were read, so a bad file stops it before any call.
+  claim before review(_, _, _, applied) {
+    last read_decisions returned read and identical(read, applied)
   }
 
   claim if review failed _ or io.write_stdout failed _ { result == 1 }
