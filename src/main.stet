@@ -17,11 +17,13 @@ import ./session { Endpoints, Session }
 
 // Finds an application's departed users, duplicates and unused paid places. For each of DIRECTORY
 // and APP, set NAME_URL, NAME_TOKEN_URL, NAME_CLIENT_ID and NAME_CLIENT_SECRET.
-data Options is cli.Cli {
+data Options {
   idle_days: IdleDays = 90,  // a paid place is unused after more than this many idle days
   csv: Bool,                 // print CSV, for a spreadsheet
   decisions: cli.File?,      // a CSV of your decisions: account, and owner, keep_until or note
 }
+
+Options is cli.Cli { decisions as "--decisions FILE" }
 
 type IdleDays = Int where it >= 1
 
