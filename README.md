@@ -22,8 +22,9 @@ this machine.
 | `DIRECTORY_CLIENT_ID` | `APP_CLIENT_ID` | The client's id |
 | `DIRECTORY_CLIENT_SECRET` | `APP_CLIENT_SECRET` | The client's secret |
 
-It exits with 0 for a complete audit, 1 if there's no report, and 2 for a bad option or setting. It
-exits with 3 if it printed a report but couldn't read everything, and says why on standard error.
+It exits with 0 for a complete audit, 1 if there's no report, and 2 for a bad option, setting or
+decisions file. It exits with 3 if it printed a report but couldn't read everything, and says why on
+standard error.
 
 ## Categories
 
@@ -35,6 +36,7 @@ exits with 3 if it printed a report but couldn't read everything, and says why o
 | `unused` | Paid for, but suspended or idle for more than `--idle-days` (90) | Its cost |
 | `unsponsored_robot` | A robot whose sponsor has left or isn't in the directory | Its cost, if unused |
 | `needs_review` | The evidence conflicts, is incomplete or suggests a rehire or another user | |
+| `held` | It would be in a category above, but you're keeping it. Only with `--decisions` | |
 | `sponsored_robot` | A robot whose sponsor works here | |
 | `keep` | Its person works here | |
 | `closed` | Suspended and free, whoever's it was | |
@@ -59,6 +61,59 @@ duplicate nor the one that's kept, for either of them. Someone still has an addr
 records gives it with no `until`, or with one on or after the report's date. So where the directory
 doesn't show an address as given up, an account that a colleague took over can still count as its
 first owner's.
+
+## Recording your decisions
+
+`--decisions FILE` lets you answer a question once. The command never changes the file. Here's a
+month's round, which you can try by putting `python3 demo/services.py` before each `tmp/main`.
+
+1. Start with a file that has only a header, and make a report.
+
+       echo account,owner,keep_until,note > start.csv
+       tmp/main --decisions start.csv --csv > january.csv
+
+2. Open january.csv, and fill in its last three columns wherever you've decided something.
+
+   | category | account | … | owner | keep_until | note |
+   |-|-|-|-|-|-|
+   | departed | john | | | 2027-06-30 | Legal hold |
+   | unsponsored_robot | backup | | E1 | | Ann runs it now |
+   | needs_review | li | | E6 | | Not the same Li Wei |
+
+3. Save it as CSV in UTF-8, with commas. A spreadsheet may rewrite dates, so format `keep_until` as
+   yyyy-mm-dd first.
+4. Next month, use that report as the file. Now john is `held`, backup is a `sponsored_robot` and li
+   is `departed`. The new report has your decisions filled in, so carry on from step 2.
+
+       tmp/main --decisions january.csv --csv > february.csv
+
+Give each report a new name, or the shell will empty your file before it's read. A decision for an
+account that wasn't among those read is named on standard error, and isn't in the new report. That
+doesn't change the exit code. So after a run that exits with 3, keep using the earlier file.
+
+The file is CSV in UTF-8. Its header has `account`, which is an exact id, and at least one of the
+three columns below, in any order. Other columns are ignored, and so are rows with those three blank.
+A `'` that the report would have added, as in `'007` or `'E1`, is taken off any cell.
+
+- **`owner`** is the employee number of the account's person, or of a robot's sponsor. It overrides
+  the account's own number, address and sponsor, and settles the doubts above about addresses, names,
+  rehires and when the account was made.
+  - If they work here, the account is judged like any other with their number.
+  - If they've left, it's `departed`, or `unsponsored_robot`. But it's `needs_review` if the directory
+    is incomplete. So is a person's account that's still in use, has a current employee's number, or
+    would be linked to a current employee without the decision.
+  - If they aren't in the directory, or their dates don't show whether they've left, it's
+    `needs_review`.
+- **`keep_until`** is a date, such as 2027-06-30. Through that day, an account that wouldn't be `keep`,
+  `sponsored_robot` or `closed` is `held`, and its evidence gives the category that it would have had.
+  After that it's judged as usual, and its evidence says when the hold ran out.
+- **`note`** is added to the evidence.
+
+Whatever the file says, a closed account stays `closed`, and an unreadable one stays `needs_review`.
+
+The command exits with 2, before it calls either service, if the file can't be read as CSV, lacks
+those headings or repeats one, or has a bad date, a decision with no account, or two decisions for one
+account. It says what's wrong and in which row, counting the header as row 1.
 
 ## What the services have to provide
 
@@ -98,11 +153,20 @@ In any optional field, null counts as left out.
 (src/audit.stet, which builds on src/ownership.stet and src/linking.stet). NOTES.md has the details
 of each rule.
 - Each account gets exactly one category.
+- An account is departed only if the directory is complete, and the person it's linked to has no
+  current or future employment in any record, and nor has anyone with its employee number. Their last
+  day is their latest end date.
+- An employee keeps exactly one of their own accounts that aren't closed or in doubt, the best by
+  the order in NOTES.md, and the others are duplicates. If the directory is incomplete, only
+  accounts with a number or a decided owner are compared.
+- An account that's not a duplicate or in doubt is unused just when it's an employee's or their
+  robot, it's paid for, and it's suspended or idle. One is closed just when it's suspended and free.
+- Each saving is as the table above gives it, so a robot that's working never has one.
+
+For an account with no decided owner:
 - An account is only linked to someone who has its employee number or has had its address, so never
   by a name alone. For a robot, those are its sponsor's. A known number links it unless the address
   has only ever been someone else's. With no number, it's linked just when one holder's dates fit.
-- An account is departed only if the person it's linked to has no current or future employment in
-  any record, and nor has anyone with its employee number. Their last day is their latest end date.
 - A leaver's account that isn't closed or a robot needs review if the directory is incomplete, it
   became theirs after they left, it's still in use, or a namesake may be them with a new number. So
   does one whose address has been held by someone who hasn't left, if it bears that person's name or
@@ -116,12 +180,19 @@ of each rule.
   colleague, or it has no number and another holder of its address fits its last use. It then has no
   saving, and is neither a duplicate nor the one that's kept. That covers one with no number that
   was last used while a colleague worked here and had its address.
-- An employee keeps exactly one of their own accounts that aren't closed or in doubt, the best by
-  the order in NOTES.md, and the others are duplicates. If the directory is incomplete, only
-  accounts with a number are compared.
-- An account that's not a duplicate or in doubt is unused just when it's an employee's or their
-  robot, it's paid for, and it's suspended or idle. One is closed just when it's suspended and free.
-- Each saving is as the table above gives it, so a robot that's working never has one.
+
+For an account with a decided owner:
+- It's judged by the three rules for `owner` above, unless it's closed.
+- It's never ownerless. It's never departed if it's still in use after that owner's last day, they
+  work here, or the directory is incomplete.
+
+**Holds** come after those verdicts (src/holds.stet, src/main.stet). It's proved that:
+- A readable account is `held` just when its `keep_until` hasn't passed, and it wouldn't be `keep`,
+  `sponsored_robot` or `closed`. No account whose `keep_until` hasn't passed has a saving.
+- The audit is told only each account's decided owner, and a row's category and saving depend only on
+  its own verdict and date. So a hold never changes another account's.
+- Without `--decisions`, nothing is held, the summary has no line for it, and the CSV has seven
+  columns.
 
 **From the reads to the output,** it's proved (src/listing.stet, src/main.stet, src/report.stet) that:
 - A list has each id once. It only counts as whole if no page finally failed, the last page was
@@ -129,31 +200,34 @@ of each rule.
 - Whatever later pages say, no more of them are asked for than the first page's total, and no
   cursor is followed twice.
 - The report is on what the two reads gave. It has a row for each account that came, with the audit's
-  category and saving, or as needing review if it's unreadable.
+  category and saving unless it's held, or as needing review if it's unreadable.
 - It has a warning just when a list isn't whole, an entry is unreadable or the directory is empty. If
   the fault is the directory's, no row is departed, ownerless or an unsponsored robot.
 - The text has each warning, and each row once, under its category, with its id and any saving. Each
   count and total is that of the rows.
-- The CSV reads back as a header and a line for each row, with its category, id and saving. That's
-  once the `'` is taken off a cell that a spreadsheet would change, such as the id `007` or `-x`.
+- The CSV reads back as a header and a line for each row, with its category, id and saving, and with
+  `--decisions` its owner, date and note. That's once the `'` is taken off a cell that a spreadsheet
+  would change, such as the id `007` or `-x`.
 - Once there's a report, the command prints just that and logs a line for each warning. It exits with
   3 if there were any, and otherwise with 0. If it can't make or print the report, it exits with 1.
 
 It's also proved that every request is a GET, apart from those to a token endpoint
-(src/session.stet).
+(src/session.stet), and that no file is changed.
 
 **Only tested:**
 - Before the verdicts: the settings and options, which service is asked for which list, tokens and
   retries, following cursors, that a sound list does count as whole, that a circle of cursors lists
   an entry with no id once, decoding each field, today's date, and which spellings of a number, an
   address or a name count as the same.
-- After them: the evidence, the name, email and cost that are shown, the order of rows, how totals
+- Reading the decisions file and refusing a bad one, naming the decisions for accounts that weren't
+  read, and that a CSV report, given back as the file, yields the same report.
+- After the verdicts: the evidence, the name, email and cost that are shown, the order of rows, how totals
   are formatted and lined up, and the wording of warnings and log lines.
 
 The tests include fake services that fail at any point, and 100,000 accounts over real sockets,
-which take about 3 seconds and 300 MB. The time grows with the square of the number of people who
-share an address, or of current staff and leavers who share a name. If 4,000 accounts have an address
-that 4,000 people have had, it's about 6 seconds.
+which take about 3 seconds and 300 MB, even with a decision for each. The time grows with the square
+of the number of people who share an address, or of current staff and leavers who share a name. If
+4,000 accounts have an address that 4,000 people have had, it's about 6 seconds.
 
 Checked at run time: it connects only to the four URLs' hosts, and each client secret goes only to
-its own token endpoint's host.
+its own token endpoint's host. The only file that it can read is the one given to `--decisions`.
