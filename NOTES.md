@@ -30,10 +30,10 @@ None.
     account's category or saving.
 16. No decision makes an account ownerless, or makes one departed if it's still in use, its owner
     works here, or the directory is incomplete.
-17. A CSV report made with `--decisions`, given back as the file, yields that same report, if nothing
-    else has changed.
-18. The decisions file is never changed. Without `--decisions`, the output shows no sign of decisions
-    or of `held`.
+17. A CSV report made with `--decisions`, given back as the file, yields that same report, if
+    nothing else has changed.
+18. The decisions file is never changed. Without `--decisions`, the output shows no sign of
+    decisions or of `held`.
 
 ## Other rules
 - Today is the date in the last time zone to reach it (UTC-12), so the report's date can be a day
@@ -78,9 +78,9 @@ None.
   they were written.
 - A short row's missing cells are blank. A row with text beyond the header's last column is refused,
   since a comma that wasn't quoted has probably shifted its cells.
-- Rows are numbered as in a spreadsheet: a blank line after the header counts, and a line break inside
-  a cell doesn't. Only the first mistake is reported.
-- An unreadable account that has an id gets its note and its decision's columns, but no owner or hold.
-  One with no id can't have a decision, even under the `entry 4` that the report calls it.
+- Rows are numbered as in a spreadsheet: a blank line after the header counts, and a line break
+  inside a cell doesn't. Only the first mistake is reported.
+- An unreadable account that has an id gets its note and its decision's columns, but no owner or
+  hold. One with no id can't have a decision, even under the `entry 4` that the report calls it.
 - A decided owner who has left doesn't make an account departed if it links to a current employee in
   any way, even one that would need review because its address has passed on.

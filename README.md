@@ -53,7 +53,7 @@ The data can't always tell a rehire from a newcomer. So a person's account that 
   to them, or make any account of theirs a duplicate.
 
 One limit is left: a rehire with a new number whom no rule spots can still have an old account
-that's not in use listed as departed.
+that's not in use listed as departed. So can one whose old number you give as its `owner`.
 
 An employee's own account that isn't closed is `needs_review` if **its address has passed to a
 colleague**: they've given it up, and someone else who hasn't left still has it. It's then neither a
@@ -92,28 +92,28 @@ account that wasn't among those read is named on standard error, and isn't in th
 doesn't change the exit code. So after a run that exits with 3, keep using the earlier file.
 
 The file is CSV in UTF-8. Its header has `account`, which is an exact id, and at least one of the
-three columns below, in any order. Other columns are ignored, and so are rows with those three blank.
-A `'` that the report would have added, as in `'007` or `'E1`, is taken off any cell.
+three columns below, in any order. Other columns are ignored, and so are rows with those three
+blank. A `'` that the report would have added, as in `'007` or `'E1`, is taken off any cell.
 
 - **`owner`** is the employee number of the account's person, or of a robot's sponsor. It overrides
-  the account's own number, address and sponsor, and settles the doubts above about addresses, names,
-  rehires and when the account was made.
+  the account's own number, address and sponsor, and settles the doubts above about addresses,
+  names, rehires and when the account was made.
   - If they work here, the account is judged like any other with their number.
-  - If they've left, it's `departed`, or `unsponsored_robot`. But it's `needs_review` if the directory
-    is incomplete. So is a person's account that's still in use, has a current employee's number, or
-    would be linked to a current employee without the decision.
+  - If they've left, it's `departed`, or `unsponsored_robot`. But it's `needs_review` if the
+    directory is incomplete. So is a person's account that's still in use, has a current employee's
+    number, or would be linked to a current employee without the decision.
   - If they aren't in the directory, or their dates don't show whether they've left, it's
     `needs_review`.
-- **`keep_until`** is a date, such as 2027-06-30. Through that day, an account that wouldn't be `keep`,
-  `sponsored_robot` or `closed` is `held`, and its evidence gives the category that it would have had.
-  After that it's judged as usual, and its evidence says when the hold ran out.
+- **`keep_until`** is a date, such as 2027-06-30. Through that day, an account that wouldn't be
+  `keep`, `sponsored_robot` or `closed` is `held`, and its evidence gives the category that it would
+  have had. After that it's judged as usual, and its evidence says when the hold ran out.
 - **`note`** is added to the evidence.
 
 Whatever the file says, a closed account stays `closed`, and an unreadable one stays `needs_review`.
 
 The command exits with 2, before it calls either service, if the file can't be read as CSV, lacks
-those headings or repeats one, or has a bad date, a decision with no account, or two decisions for one
-account. It says what's wrong and in which row, counting the header as row 1.
+those headings or repeats one, or has a bad date, a decision with no account, or two decisions for
+one account. It says what's wrong and in which row, counting the header as row 1.
 
 ## What the services have to provide
 
@@ -154,8 +154,8 @@ In any optional field, null counts as left out.
 of each rule.
 - Each account gets exactly one category.
 - An account is departed only if the directory is complete, and the person it's linked to has no
-  current or future employment in any record, and nor has anyone with its employee number. Their last
-  day is their latest end date.
+  current or future employment in any record, and nor has anyone with its employee number. Their
+  last day is their latest end date.
 - An employee keeps exactly one of their own accounts that aren't closed or in doubt, the best by
   the order in NOTES.md, and the others are duplicates. If the directory is incomplete, only
   accounts with a number or a decided owner are compared.
@@ -189,8 +189,8 @@ For an account with a decided owner:
 **Holds** come after those verdicts (src/holds.stet, src/main.stet). It's proved that:
 - A readable account is `held` just when its `keep_until` hasn't passed, and it wouldn't be `keep`,
   `sponsored_robot` or `closed`. No account whose `keep_until` hasn't passed has a saving.
-- The audit is told only each account's decided owner, and a row's category and saving depend only on
-  its own verdict and date. So a hold never changes another account's.
+- The audit is told only each account's decided owner, and a row's category and saving depend only
+  on its own verdict and date. So a hold never changes another account's.
 - Without `--decisions`, nothing is held, the summary has no line for it, and the CSV has seven
   columns.
 
@@ -221,8 +221,8 @@ It's also proved that every request is a GET, apart from those to a token endpoi
   address or a name count as the same.
 - Reading the decisions file and refusing a bad one, naming the decisions for accounts that weren't
   read, and that a CSV report, given back as the file, yields the same report.
-- After the verdicts: the evidence, the name, email and cost that are shown, the order of rows, how totals
-  are formatted and lined up, and the wording of warnings and log lines.
+- After the verdicts: the evidence, the name, email and cost that are shown, the order of rows, how
+  totals are formatted and lined up, and the wording of warnings and log lines.
 
 The tests include fake services that fail at any point, and 100,000 accounts over real sockets,
 which take about 3 seconds and 300 MB, even with a decision for each. The time grows with the square
