@@ -1,10 +1,15 @@
 # Notes
 
 ## Open questions
-None.
+- Should `--to-do --csv` leave out a row that has a decision? The ticket says to leave out every
+  `held`, `sponsored_robot`, `keep` and `closed` row. But that CSV, given back as the file, would
+  have lost their holds and owners, and so would break rule 17. For now, a row with any decision
+  stays in the CSV. That includes a note, or a date that isn't holding anything yet, which wouldn't
+  change today's list but would be missing from a later month's.
 
 ## Rules that must always hold
-1. Every account is in the review list once, in exactly one category.
+1. Every account is in exactly one category, and the summary counts it once. It's in the review list
+   once, unless `--to-do` leaves it out.
 2. Nobody with current employment is listed as departed. README.md gives the one limit, for a rehire
    with a new number whom no rule spots, or whose old number was decided on as the owner.
 3. A name may hold an account back for review, but never links it to anyone.
@@ -20,7 +25,8 @@ None.
 9. A leaver's account that no rule or hold keeps back is listed as departed, with its saving.
 10. An account that's being used is never called unused, and a working robot is never a saving.
 11. Each printed total is the sum of the savings that are listed under it.
-12. A report that's missing anything comes with a warning, and the command exits with 3.
+12. A report that's missing anything, other than what `--to-do` leaves out, comes with a warning,
+    and the command exits with 3.
 13. An account that isn't suspended, and was made or used lately, is never listed as ownerless. Any
     other person's account that isn't closed and matches nobody in a whole directory is, with its
     saving, unless it has a decided owner or is held.
@@ -31,9 +37,11 @@ None.
 16. No decision makes an account ownerless, or makes one departed if it's still in use, its owner
     works here, or the directory is incomplete.
 17. A CSV report made with `--decisions`, given back as the file, yields that same report, if
-    nothing else has changed.
+    nothing else has changed. That holds with `--to-do` too.
 18. The decisions file is never changed. Without `--decisions`, the output shows no sign of
     decisions or of `held`.
+19. `--to-do` never changes an account's category or saving.
+20. An account that has a saving, needs review or needs a sponsor is never left out.
 
 ## Other rules
 - Today is the date in the last time zone to reach it (UTC-12), so the report's date can be a day
