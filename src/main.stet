@@ -1,4 +1,4 @@
-// account-audit [--idle-days N] [--csv] [--decisions FILE]
+// account-audit [--idle-days N] [--csv] [--decisions FILE] [--to-do]
 //
 // Reads an application's accounts and the staff directory, and prints a review list. README.md has
 // the settings that say where the two services are.
@@ -21,6 +21,7 @@ data Options {
   idle_days: IdleDays = 90,  // a paid place is unused after more than this many idle days
   csv: Bool,                 // print CSV, for a spreadsheet
   decisions: cli.File?,      // a CSV of your decisions: account, and owner, keep_until or note
+  to_do: Bool,               // leave out held, sponsored_robot, keep and closed accounts
 }
 
 Options is cli.Cli { decisions as "--decisions FILE" }
@@ -213,7 +214,8 @@ fn main() -> u8 {
       and warn.calls.size == made.warnings.size
       and any cli.read<Options>(_, _, _, _, _) returned options {
         idle_days == options.idle_days
-          and io.printed() == (if options.csv { made.csv() } else { made.text() }).bytes
+          and io.printed()
+            == (if options.csv { made.csv() } else { made.text(options.to_do) }).bytes
       })
 
   claim before warn(warning) {
@@ -253,7 +255,7 @@ fn main() -> u8 {
     return io.report(exit_no_report, "account-audit: {system.unquoted_line(e.message)}")
   }
 
-  io.write_stdout(if options.csv { result.csv() } else { result.text() }) catch e {
+  io.write_stdout(if options.csv { result.csv() } else { result.text(options.to_do) }) catch e {
     return io.report(exit_no_report, "account-audit: can't write the report: {e}")
   }
 

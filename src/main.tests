@@ -947,3 +947,138 @@ test "a hold changes only its own account, and no decision does harm" (seats: De
     }
   }
 }
+
+// ## Only what's left to do
+
+fn robot_of(sponsor: Str, id: Str, used: Int) -> json.Writer {
+  made_at_900(id, "", used)
+    .put("kind", "robot")
+    .raw("sponsor", json.object().put("employee_number", sponsor).finish())
+}
+
+fn guests_account() -> json.Writer { made_at_900("guest", "guest@example.com", used: 5) }
+
+fn three_fine_accounts() -> List<json.Writer> {
+  [
+    robot_of("E1", "deploy", used: 1),
+    made_at_900("ann", "ann@example.com", used: 1),
+    made_at_900("trial", "", used: none, cost: 0).put("suspended", true),
+  ]
+}
+
+fn one_of_each() -> List<json.Writer> {
+  three_fine_accounts() + [
+    guests_account(),
+    robot_of("E2", "backup", used: 1),
+    robot_of("E1", "sync", used: 91),
+    made_at_900("ann-old", "ann@example.com", used: 400),
+    made_at_900("stranger", "", used: 300),
+    bobs_old_account(),
+  ]
+}
+
+const six_to_do = "departed bob, ownerless stranger, duplicate ann-old, unused sync, unsponsored_robot backup, needs_review guest"
+
+data Compared { to_do: CommandResult, usual: CommandResult }
+
+// Runs an audit with --to-do and without it, which have to log the same and exit in the same way.
+// `decided` are the rows of mine.csv.
+fn compared(
+  accounts: [json.Writer],
+  options: Str = "",
+  decided: Str = "",
+  people: [Text] = ann_and_bob(),
+) -> Compared {
+  Peers.people = people
+  Peers.accounts = accounts.map(entry => entry.finish())
+  Peers.page_ms = 10
+  var runs = List<CommandResult>()
+  with_services(() => {
+    write_file("mine.csv", all_headings + decided)
+    runs = [run_command("--to-do {options}"), run_command(options)]
+  })
+
+  [to_do, usual] = runs else panic("it ran twice")
+  expect to_do.stderr == usual.stderr and to_do.exit_code == usual.exit_code
+  Compared { to_do, usual }
+}
+
+// Returns each account's section and id. The sections to do come first, so up to its closing line
+// the text has to be the start of the usual one.
+fn Compared.listed(self, left_out: Int) -> Text {
+  body =
+    @to_do.stdout.strip_suffix("\nNot listed: {left_out}\n") else panic("it has that closing line")
+  expect @usual.stdout.starts_with(body)
+
+  var found = List<Text>()
+  for section in body.split_text("\n\n")[2..] {
+    lines = section.lines()
+    expect lines.size > 1
+    for at in 1..lines.size by 2 {
+      found.push("{lines[0].cut(':').0} {lines[at].trim().cut(' ').0}")
+    }
+  }
+
+  found.join(", ")
+}
+
+fn Compared.summary_has(self, line: Str) -> Bool {
+  @to_do.stdout.lines().any(one => one.words().list().join(" ") == line)
+}
+
+test "--to-do lists the accounts that need something, and counts the others" {
+  run = compared(one_of_each())
+  expect run.to_do.exit_code == 0 and run.listed(left_out: 3) == six_to_do
+  expect run.summary_has("total 9 40.00")
+  expect run.to_do.stdout.contains("They also have account ann (")
+}
+
+test "with nothing to do, the text is its first line, the summary and the number left out" {
+  run = compared(three_fine_accounts())
+  expect run.to_do.exit_code == 0 and run.listed(left_out: 3) == ""
+  expect run.summary_has("total 3 0.00")
+}
+
+test "with nothing to leave out, --to-do changes nothing" {
+  run = compared(each([bobs_old_account(), guests_account()], []))
+  expect run.to_do.exit_code == 0 and run.to_do.stdout == run.usual.stdout
+}
+
+test "--to-do follows --idle-days" {
+  run = compared(one_of_each(), "--idle-days 91")
+  expect run.to_do.exit_code == 0 and run.summary_has("total 9 30.00")
+  expect run.listed(left_out: 4) == six_to_do.replace("unused sync, ", "")
+}
+
+test "--to-do counts a held account without listing it" {
+  run = compared(one_of_each(), "--decisions mine.csv", "bob,,{ago(-30)},")
+  expect run.to_do.exit_code == 0
+    and run.summary_has("held 1 0.00")
+    and run.summary_has("total 9 30.00")
+  expect run.listed(left_out: 4) == six_to_do.replace("departed bob, ", "")
+}
+
+test "--to-do lists an account again once its hold has run out" {
+  run = compared(one_of_each(), "--decisions mine.csv", "bob,,{ago(1)},")
+  expect run.to_do.exit_code == 0 and run.listed(left_out: 3) == six_to_do
+  expect run.to_do.stdout.contains("Your hold ran out after {ago(1)}.")
+}
+
+test "--to-do keeps the warnings about part of a directory" {
+  Peers.broken = ("directory", 2)
+  run = compared(
+    one_of_each(),
+    people: ann_and_bob() + [person_entry("E3", "Cy", "cy@example.com", 10)],
+  )
+  expect run.to_do.exit_code == 3 and run.to_do.stdout.count("\nINCOMPLETE: ") == 2
+  expect run.summary_has("total 9 20.00")
+  expect run.listed(left_out: 3)
+    == "unused ann-old, unused sync, needs_review backup, needs_review bob, needs_review guest, needs_review stranger"
+}
+
+test "--to-do lists an unreadable account" {
+  accounts = one_of_each() + [json.object().put("id", "broken").put("monthly_cost", 10)]
+  expected = six_to_do.replace("needs_review", "needs_review broken, needs_review")
+  run = compared(accounts)
+  expect run.to_do.exit_code == 3 and run.listed(left_out: 3) == expected
+}

@@ -103,6 +103,16 @@ table advice(category: Category) -> Str {
   :closed            => "suspended and free"
 }
 
+// With `to_do`, the accounts that need nothing from the administrator are left out.
+pub fn is_listed(category: Category, to_do: Bool) -> Bool {
+  claim result == not (to_do and category is :held | :sponsored_robot | :keep | :closed)
+
+  match category {
+    :departed | :ownerless | :duplicate | :unused | :unsponsored_robot | :needs_review => true
+    :held | :sponsored_robot | :keep | :closed => not to_do
+  }
+}
+
 // The largest savings come first.
 fn Report.rows_in(self, category: Category) -> List<Row> {
   claim every row: Row {
@@ -114,11 +124,17 @@ fn Report.rows_in(self, category: Category) -> List<Row> {
   found
 }
 
-pub fn Report.text(self) -> Text {
-  // It's the warnings, the totals and the accounts, and nothing else. Each has its own claims.
-  claim result == @heading().bytes + ['\n'] + aligned(@summary()).bytes + @details().bytes
+pub fn Report.text(self, to_do: Bool = false) -> Text {
+  // It's the warnings, the totals, the accounts and the number left out, and nothing else. Each has
+  // its own claims.
+  claim result
+    == @heading().bytes
+      + ['\n']
+      + aligned(@summary()).bytes
+      + @details(to_do).bytes
+      + @closing(to_do).bytes
 
-  "{@heading()}\n{aligned(@summary())}{@details()}"
+  "{@heading()}\n{aligned(@summary())}{@details(to_do)}{@closing(to_do)}"
 }
 
 fn aligned(lines: [List<Text>]) -> Text { unicode.format_table(lines, [:left, :right, :right]) }
@@ -180,12 +196,31 @@ fn summary_line(title: Str, counted: [Row]) -> List<Text> {
 
 fn amount(money: Money) -> Text { money.text().with_commas() }
 
-fn Report.details(self) -> Text {
-  claim result == Category.all.flat_map(category => section(category, @rows_in(category)).bytes)
+fn Report.details(self, to_do: Bool) -> Text {
+  claim result == Category.all
+    .filter(category => is_listed(category, to_do))
+    .flat_map(category => section(category, @rows_in(category)).bytes)
 
   var out = ""
-  for category in Category.all { out.add(section(category, @rows_in(category))) }
+  for category in Category.all.filter(category => is_listed(category, to_do)) {
+    out.add(section(category, @rows_in(category)))
+  }
+
   out
+}
+
+fn Report.closing(self, to_do: Bool) -> Text {
+  spec count = @rows.count(row => not is_listed(row.category, to_do))
+  claim if count == 0 {
+    result == ""
+  } else {
+    result == "\nNot listed: ".bytes + signed_decimal(count) + ['\n']
+  }
+
+  claim to_do or result == ""
+
+  left_out = @rows.count(row => not is_listed(row.category, to_do))
+  if left_out == 0 { "" } else { "\nNot listed: {left_out}\n" }
 }
 
 fn section(category: Category, listed: [Row]) -> Text {
