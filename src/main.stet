@@ -21,7 +21,8 @@ data Options {
   idle_days: IdleDays = 90,  // a paid place is unused after more than this many idle days
   csv: Bool,                 // print CSV, for a spreadsheet
   decisions: cli.File?,      // a CSV of your decisions: account, and owner, keep_until or note
-  to_do: Bool,               // leave out held, sponsored_robot, keep and closed accounts
+  // leave out held, sponsored_robot, keep and closed accounts, except CSV rows with a decision
+  to_do: Bool,
 }
 
 Options is cli.Cli { decisions as "--decisions FILE" }
@@ -215,7 +216,7 @@ fn main() -> u8 {
       and any cli.read<Options>(_, _, _, _, _) returned options {
         idle_days == options.idle_days
           and io.printed()
-            == (if options.csv { made.csv() } else { made.text(options.to_do) }).bytes
+            == (if options.csv { made.csv(options.to_do) } else { made.text(options.to_do) }).bytes
       })
 
   claim before warn(warning) {
@@ -255,7 +256,9 @@ fn main() -> u8 {
     return io.report(exit_no_report, "account-audit: {system.unquoted_line(e.message)}")
   }
 
-  io.write_stdout(if options.csv { result.csv() } else { result.text(options.to_do) }) catch e {
+  io.write_stdout(
+    if options.csv { result.csv(options.to_do) } else { result.text(options.to_do) }
+  ) catch e {
     return io.report(exit_no_report, "account-audit: can't write the report: {e}")
   }
 

@@ -1081,4 +1081,56 @@ test "--to-do lists an unreadable account" {
   expected = six_to_do.replace("needs_review", "needs_review broken, needs_review")
   run = compared(accounts)
   expect run.to_do.exit_code == 3 and run.listed(left_out: 3) == expected
+  sheet = compared(accounts, "--csv").to_do
+  expect sheet.exit_code == 3 and verdicts(sheet) == expected
+}
+
+test "--to-do leaves the same rows out of the CSV, and the others as they are" {
+  run = compared(one_of_each(), "--csv")
+  expect run.to_do.exit_code == 0 and verdicts(run.to_do) == six_to_do
+  expect run.to_do.stdout.lines() == run.usual.stdout.lines()[..7]
+}
+
+test "with nothing to do, the CSV is just the header" {
+  run = compared(three_fine_accounts(), each("--csv", "--csv --decisions mine.csv"))
+  expect run.to_do.exit_code == 0 and run.to_do.stdout.lines() == run.usual.stdout.lines()[..1]
+}
+
+test "--to-do keeps a row that has a decision in the CSV, though not in the text" {
+  decided = "bob,,{ago(-30)},\nbackup,E1,,\nann,,{ago(-30)},\ntrial,,,Ask Ann\ngone,E2,,"
+  expect compared(one_of_each(), "--decisions mine.csv", decided).listed(left_out: 5)
+    == "ownerless stranger, duplicate ann-old, unused sync, needs_review guest"
+  run = compared(one_of_each(), "--decisions mine.csv --csv", decided)
+  expect run.to_do.exit_code == 0 and run.to_do.stderr.contains("account gone has a decision")
+  expect run.to_do.stdout.lines()
+    == run.usual.stdout.lines().filter(line => not line.starts_with("sponsored_robot,deploy,"))
+}
+
+test "a CSV made with --to-do, given back as the file, yields the same reports" (
+  seats: DecidedSeats,
+) {
+  Peers.people = ann_and_bob()
+  Peers.accounts = List.filled_by(seats.size, at => seats[at].entry(at).finish())
+  Peers.page_ms = 10
+  with_services(() => {
+    write_file("mine.csv", all_headings + decision_rows(seats))
+    (to_do, usual) =
+      (run_command("--decisions mine.csv --csv --to-do"), run_command("--decisions mine.csv --csv"))
+    expect to_do.exit_code == 0
+    expect csv.rows(to_do.stdout, ',') == csv.rows(usual.stdout, ',').filter(
+      cells => cells[0] is not "held" | "sponsored_robot" | "keep" | "closed"
+        or cells[7..] != ["", "", ""]
+    )
+
+    write_file("mine.csv", to_do.stdout)
+    expect run_command("--decisions mine.csv --csv --to-do") == to_do
+    expect run_command("--decisions mine.csv --csv") == usual
+  })
+}
+
+test "the help describes --to-do" {
+  with_services(() => {
+    line = run_command("--help").stdout.lines().first_where(one => one.contains("--to-do"))
+    expect line is some(text) and text.contains("leave out held, sponsored_robot, keep and closed")
+  })
 }

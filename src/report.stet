@@ -321,17 +321,26 @@ fn Row.cells(self, shows_decisions: Bool) -> List<Text> {
   usual + [@decision.owner, keep_until, @decision.note]
 }
 
-pub fn Report.csv(self) -> Text {
-  // It reads back as the header, and then a line for each row.
+// The CSV may be next month's decisions file, so a row that has a decision is never left out of it.
+fn Row.is_in_csv(self, to_do: Bool) -> Bool {
+  is_listed(@category, to_do) or @decision != Decision {}
+}
+
+fn Report.csv_rows(self, to_do: Bool) -> List<Row> {
+  @in_order().filter(row => row.is_in_csv(to_do))
+}
+
+pub fn Report.csv(self, to_do: Bool = false) -> Text {
+  // It reads back as the header, and then a line for each row that isn't left out.
   claim result.starts_with("\u{feff}")
     and csv.is_written_table(
       result.bytes[3..],
-      [csv_header(@shows_decisions)] + @in_order().map(row => row.cells(@shows_decisions)),
+      [csv_header(@shows_decisions)] + @csv_rows(to_do).map(row => row.cells(@shows_decisions)),
       ',',
       true,
     )
 
-  listed = @in_order()
+  listed = @csv_rows(to_do)
   header = csv_header(@shows_decisions)
   spec lines = [header] + listed.map(row => row.cells(@shows_decisions))
   var out = csv.Writer.for_people(',', csv_formats)
