@@ -143,6 +143,13 @@ fn report_on(listed: Listing, people: Listing, policy: Policy, decided: Decision
     }
   }
 
+  // --to-do never hides a saving, or an account that needs review or a sponsor.
+  claim every row in result.rows {
+    if row.saving != 0 or row.category is :needs_review | :unsponsored_robot {
+      report.is_listed(row.category, to_do: true)
+    }
+  }
+
   claim result.shows_decisions == (decided is not none)
   claim if decided is none {
     result.strays.is_empty() and every row in result.rows { row.category is not :held }

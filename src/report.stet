@@ -197,16 +197,26 @@ fn summary_line(title: Str, counted: [Row]) -> List<Text> {
 fn amount(money: Money) -> Text { money.text().with_commas() }
 
 fn Report.details(self, to_do: Bool) -> Text {
-  claim result == Category.all
-    .filter(category => is_listed(category, to_do))
-    .flat_map(category => section(category, @rows_in(category)).bytes)
+  claim result
+    == listed_categories(to_do).flat_map(category => section(category, @rows_in(category)).bytes)
 
+  listed = listed_categories(to_do)
   var out = ""
-  for category in Category.all.filter(category => is_listed(category, to_do)) {
+  for at, category in listed {
+    invariant out == listed[..at].flat_map(one => section(one, @rows_in(one)).bytes)
+
     out.add(section(category, @rows_in(category)))
   }
 
   out
+}
+
+fn listed_categories(to_do: Bool) -> List<Category> {
+  claim every category: Category {
+    result.count_of(category) == if is_listed(category, to_do) { 1 } else { 0 }
+  }
+
+  Category.all.filter(category => is_listed(category, to_do))
 }
 
 fn Report.closing(self, to_do: Bool) -> Text {
@@ -327,6 +337,15 @@ fn Row.is_in_csv(self, to_do: Bool) -> Bool {
 }
 
 fn Report.csv_rows(self, to_do: Bool) -> List<Row> {
+  claim every row: Row {
+    has_decision =
+      row.decision.owner != "" or row.decision.keep_until is not none or row.decision.note != ""
+    result.count_of(row)
+      == if is_listed(row.category, to_do) or has_decision { @rows.count_of(row) } else { 0 }
+  }
+
+  claim to_do or result == @in_order()
+
   @in_order().filter(row => row.is_in_csv(to_do))
 }
 
