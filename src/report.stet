@@ -200,14 +200,8 @@ fn Report.details(self, to_do: Bool) -> Text {
   claim result
     == listed_categories(to_do).flat_map(category => section(category, @rows_in(category)).bytes)
 
-  listed = listed_categories(to_do)
   var out = ""
-  for at, category in listed {
-    invariant out == listed[..at].flat_map(one => section(one, @rows_in(one)).bytes)
-
-    out.add(section(category, @rows_in(category)))
-  }
-
+  for category in listed_categories(to_do) { out.add(section(category, @rows_in(category))) }
   out
 }
 
