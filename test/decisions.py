@@ -14,13 +14,13 @@ import services
 from services import account, person
 
 
-def audit(contents, people=services.PEOPLE, accounts=services.ACCOUNTS):
+def audit(contents, people=services.PEOPLE, accounts=services.ACCOUNTS, options=("--csv",)):
     """Runs with these bytes as the file, or with no such file if they're None."""
     with tempfile.TemporaryDirectory() as folder:
         file = pathlib.Path(folder, "decisions.csv")
         if contents is not None:
             file.write_bytes(contents)
-        command = [os.environ["PROGRAM"], "--csv", "--decisions", str(file)]
+        command = [os.environ["PROGRAM"], *options, "--decisions", str(file)]
         done = services.run(command, people, accounts, 1000, capture_output=True, timeout=120)
         assert contents is None or file.read_bytes() == contents
         return done
@@ -68,3 +68,16 @@ assert len(first.stderr.splitlines()) == 10_000
 
 again = audit(first.stdout, people, accounts)
 assert (again.returncode, again.stderr) == (0, b"") and again.stdout == first.stdout
+
+# With --to-do and only the leavers' decisions, the employees' own accounts are left out of the CSV.
+# The held ones stay in it, though the text doesn't list them.
+for n in range(COUNT):
+    if n % 4 != 0:
+        accounts[n]["employee_number"] = f"E{n}"
+
+to_do = audit(file_of(decisions[:COUNT:4]), people, accounts, ["--csv", "--to-do"])
+assert rows_of(to_do) == rows_of(first)[:25_000]
+
+text = audit(to_do.stdout, people, accounts, ["--to-do"])
+assert (text.returncode, text.stderr) == (0, b"") and text.stdout.endswith(b"\n\nNot listed: 87500\n")
+assert text.stdout.count(b"\n    ") == text.stdout.count(b"could save") == 12_500
