@@ -340,7 +340,9 @@ fn Report.csv_rows(self, to_do: Bool) -> List<Row> {
 
   claim to_do or result == @in_order()
 
-  @in_order().filter(row => row.is_in_csv(to_do))
+  var listed = @in_order()
+  listed.retain(row => row.is_in_csv(to_do))
+  listed
 }
 
 pub fn Report.csv(self, to_do: Bool = false) -> Text {
