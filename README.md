@@ -11,6 +11,7 @@ Build it, and try it on a small made-up company:
     stet build
     python3 demo/services.py tmp/main
     python3 demo/services.py tmp/main --csv --idle-days 30
+    python3 demo/services.py tmp/main --to-do
 
 For real services, set these variables and run `tmp/main`. Each URL has to be https, unless it's on
 this machine.
@@ -61,6 +62,20 @@ duplicate nor the one that's kept, for either of them. Someone still has an addr
 records gives it with no `until`, or with one on or after the report's date. So where the directory
 doesn't show an address as given up, an account that a colleague took over can still count as its
 first owner's.
+
+## Seeing only what's left to do
+
+`--to-do` leaves out the accounts that need nothing from you: those in `held`, `sponsored_robot`,
+`keep` and `closed`. All the others are listed as usual, whether or not they have a saving. It works
+with the other options, and doesn't change standard error or the exit code.
+
+- **In the text,** those four sections go, but the summary still counts every account. If any were
+  left out, the report ends with their number, as in `Not listed: 3`.
+- **In the CSV,** their rows go, and there's no closing line. If no rows are left, there's just the
+  header.
+- **With `--decisions`, a row that has an owner, a date or a note stays in the CSV,** whatever its
+  category, so that you can still use the report as next month's file. The text does leave those
+  accounts out, if they're in one of the four categories.
 
 ## Recording your decisions
 
@@ -203,11 +218,14 @@ For an account with a decided owner:
   category and saving unless it's held, or as needing review if it's unreadable.
 - It has a warning just when a list isn't whole, an entry is unreadable or the directory is empty. If
   the fault is the directory's, no row is departed, ownerless or an unsponsored robot.
-- The text has each warning, and each row once, under its category, with its id and any saving. Each
-  count and total is that of the rows.
-- The CSV reads back as a header and a line for each row, with its category, id and saving, and with
-  `--decisions` its owner, date and note. That's once the `'` is taken off a cell that a spreadsheet
-  would change, such as the id `007` or `-x`.
+- The text has each warning, and each row that isn't left out once, under its category, with its id
+  and any saving. Each count and total is that of all the rows, listed or not.
+- The CSV reads back as a header and a line for each row that isn't left out, with its category, id
+  and saving, and with `--decisions` its owner, date and note. That's once the `'` is taken off a cell
+  that a spreadsheet would change, such as the id `007` or `-x`.
+- Only `--to-do` leaves rows out, and it changes none. It leaves out just those in its four
+  categories, apart from CSV rows that have a decision. So it never hides an account that has a
+  saving, needs review or needs a sponsor. The text ends with the number left out, if there are any.
 - Once there's a report, the command prints just that and logs a line for each warning. It exits with
   3 if there were any, and otherwise with 0. If it can't make or print the report, it exits with 1.
 
@@ -220,7 +238,7 @@ It's also proved that every request is a GET, apart from those to a token endpoi
   an entry with no id once, decoding each field, today's date, and which spellings of a number, an
   address or a name count as the same.
 - Reading the decisions file and refusing a bad one, naming the decisions for accounts that weren't
-  read, and that a CSV report, given back as the file, yields the same report.
+  read, and that a CSV report, given back as the file, yields the same report, even with `--to-do`.
 - After the verdicts: the evidence, the name, email and cost that are shown, the order of rows, how
   totals are formatted and lined up, and the wording of warnings and log lines.
 
