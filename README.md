@@ -164,68 +164,78 @@ In any optional field, null counts as left out.
 
 ## What's proved, and what's only tested
 
-**The verdicts** are proved for any accounts and directory records, once they're decoded
-(src/audit.stet, which builds on src/ownership.stet and src/linking.stet). NOTES.md has the details
-of each rule.
-- Each account gets exactly one category.
-- An account is departed only if the directory is complete, and the person it's linked to has no
-  current or future employment in any record, and nor has anyone with its employee number. Their
-  last day is their latest end date.
-- An employee keeps exactly one of their own accounts that aren't closed or in doubt, the best by
-  the order in NOTES.md, and the others are duplicates. If the directory is incomplete, only
-  accounts with a number or a decided owner are compared.
-- An account that's not a duplicate or in doubt is unused just when it's an employee's or their
-  robot, it's paid for, and it's suspended or idle. One is closed just when it's suspended and free.
-- Each saving is as the table above gives it, so a robot that's working never has one.
+The proofs are about the accounts, records and decisions as the program has read them. Reading them
+is only tested, as the last list below says. The proofs also know only what the directory shows, so
+a rehire with a new number counts as another person, and a record that wasn't read counts for
+nothing. NOTES.md has the details of each rule.
+
+**The verdicts** (src/audit.stet, src/ownership.stet, src/linking.stet). It's proved that:
+- Each account gets exactly one category, and the saving that the table above gives it. So a robot
+  that's working never has a saving.
+- An account is closed just when it's suspended and free. Any other is called open below.
+- An account is departed only if the directory is complete. Neither its person nor anyone with its
+  employee number has a current or future employment. The last day is their latest end date.
+- Of the open accounts that are linked to an employee and aren't in doubt, the best by the order in
+  NOTES.md is kept, and the others are duplicates. The one that's kept may itself be unused. If the
+  directory is incomplete, only accounts with a number or a decided owner are compared.
+- An employee's account or robot is unused just when it's paid for, is suspended or idle, and isn't a
+  duplicate or in doubt. No other account is unused.
 
 For an account with no decided owner:
-- An account is only linked to someone who has its employee number or has had its address, so never
-  by a name alone. For a robot, those are its sponsor's. A known number links it unless the address
-  has only ever been someone else's. With no number, it's linked just when one holder's dates fit.
-- A leaver's account that isn't closed or a robot needs review if the directory is incomplete, it
-  became theirs after they left, it's still in use, or a namesake may be them with a new number. So
-  does one whose address has been held by someone who hasn't left, if it bears that person's name or
-  has been used since the last day. Otherwise it's departed.
-- If a complete directory has neither the number nor the address of a person's account that isn't
-  closed, it needs review if it isn't suspended and was made or used lately, and is otherwise
-  ownerless. No other account is ownerless.
-- A robot that isn't closed is unsponsored just when a complete directory has neither its sponsor's
-  number nor their address, or shows that they've left and raises no doubt.
-- An employee's own account that isn't closed needs review just when its address has passed to a
-  colleague, or it has no number and another holder of its address fits its last use. It then has no
-  saving, and is neither a duplicate nor the one that's kept. That covers one with no number that
-  was last used while a colleague worked here and had its address.
+- It's only linked to someone who has its employee number or has had its address, and never by a
+  name alone. A known number links it, unless the address has only ever been someone else's. With no
+  number, it's linked just when the dates fit exactly one person who has had the address.
+- A leaver's own open account needs review in these cases, and is otherwise departed:
+  - The directory is incomplete, the account was made after they left, or it's still in use.
+  - A namesake may be them, with a new number.
+  - Someone who hasn't left has had its address, and it bears that person's name or has been used
+    since the leaver's last day.
+- A person's open account is ownerless just when a complete directory has neither its number nor its
+  address, and it's suspended or idle. If it's new or in use instead, it needs review.
+- An open robot is unsponsored just when a complete directory has neither its sponsor's number nor
+  their address, or shows that they've left and raises no doubt.
+- An employee's own open account needs review just in these two cases. It then has no saving, and is
+  neither a duplicate nor the one that's kept.
+  - They've given up its address, and a colleague who hasn't left still has it.
+  - It has no number, and someone else may have worked here and had its address on the day of its
+    last use.
+
+Those two cases are all that's proved about an account that a colleague took over. If the colleague
+has since given up the address too, or their record wasn't read, the account can still count as its
+first owner's. Either person's only account may then be listed as a duplicate (see REVIEWS.md).
 
 For an account with a decided owner:
-- It's judged by the three rules for `owner` above, unless it's closed.
+- If it's open, it's judged by the three rules for `owner` above. The decision is trusted, so the
+  wrong employee's number can make someone's only account a duplicate.
 - It's never ownerless. It's never departed if it's still in use after that owner's last day, they
   work here, or the directory is incomplete.
 
-**Holds** come after those verdicts (src/holds.stet, src/main.stet). It's proved that:
+**Holds** (src/holds.stet, src/main.stet). It's proved that:
 - A readable account is `held` just when its `keep_until` hasn't passed, and it wouldn't be `keep`,
   `sponsored_robot` or `closed`. No account whose `keep_until` hasn't passed has a saving.
-- The audit is told only each account's decided owner, and a row's category and saving depend only
-  on its own verdict and date. So a hold never changes another account's.
+- A hold never changes another account's category or saving.
 - Without `--decisions`, nothing is held, the summary has no line for it, and the CSV has seven
   columns.
 
-**From the reads to the output,** it's proved (src/listing.stet, src/main.stet, src/report.stet) that:
-- A list has each id once. It only counts as whole if no page finally failed, the last page was
-  reached, no item was dropped, and the count matched every page's total.
-- Whatever later pages say, no more of them are asked for than the first page's total, and no
-  cursor is followed twice.
-- The report is on what the two reads gave. It has a row for each account that came, with the audit's
-  category and saving unless it's held, or as needing review if it's unreadable.
-- It has a warning just when a list isn't whole, an entry is unreadable or the directory is empty. If
-  the fault is the directory's, no row is departed, ownerless or an unsponsored robot.
-- The text has each warning, and each row that isn't left out once, under its category, with its id
-  and any saving. Each count and total is that of all the rows, listed or not.
-- The CSV reads back as a header and a line for each row that isn't left out, with its category, id
-  and saving, and with `--decisions` its owner, date and note. That's once the `'` is taken off a cell
-  that a spreadsheet would change, such as the id `007` or `-x`.
-- Only `--to-do` leaves rows out, and it changes none. It leaves out just those in its four
-  categories, apart from CSV rows that have a decision. So it never hides an account that has a
-  saving, needs review or needs a sponsor. The text ends with the number left out, if there are any.
+**From the reads to the output** (src/listing.stet, src/main.stet, src/report.stet). It's proved
+that:
+- A list has each id once. It only counts as whole if the last page was reached, no page was given
+  up on, no item was dropped, and the count matched every page's total.
+- Reading a list ends. No cursor is followed twice, and the first page's total limits how many more
+  pages are asked for.
+- The report has as many rows as the account list has entries. A readable account's row has its id,
+  and its verdict unless it's held. The other rows need review.
+- The report has a warning just when a list isn't whole, an entry is unreadable or the directory is
+  empty. If the fault is the directory's, no row is departed, ownerless or an unsponsored robot.
+- The text has each warning. It lists each row once, under its category, with its id and any saving.
+  Each count and total covers all the rows, listed or not.
+- The CSV has a header and a line for each row. That gives its category, id and saving, and with
+  `--decisions` its owner, date and note. A cell that a spreadsheet would change, such as the id
+  `007` or `-x`, may have a `'` added.
+- Only `--to-do` leaves rows out of the text or the CSV, and it changes none. It leaves out just
+  those in its four categories, apart from CSV rows that have a decision. So it never hides an
+  account that has a saving, needs review or needs a sponsor. The text ends with the number left out,
+  if there are any.
 - Once there's a report, the command prints just that and logs a line for each warning. It exits with
   3 if there were any, and otherwise with 0. If it can't make or print the report, it exits with 1.
 
@@ -233,14 +243,16 @@ It's also proved that every request is a GET, apart from those to a token endpoi
 (src/session.stet), and that no file is changed.
 
 **Only tested:**
-- Before the verdicts: the settings and options, which service is asked for which list, tokens and
-  retries, following cursors, that a sound list does count as whole, that a circle of cursors lists
-  an entry with no id once, decoding each field, today's date, and which spellings of a number, an
-  address or a name count as the same.
+- The calls: the settings and options, which service is asked for which list, tokens and retries,
+  following cursors, that a sound list does count as whole, and that a circle of cursors lists an
+  entry with no id once.
+- Turning each entry into an account or a record: which entries are unreadable, what each field
+  means, and that a robot is linked by its sponsor's number and address, and not by its own.
+- Today's date, and which spellings of a number, an address or a name count as the same.
 - Reading the decisions file and refusing a bad one, naming the decisions for accounts that weren't
   read, and that a CSV report, given back as the file, yields the same report, even with `--to-do`.
-- After the verdicts: the evidence, the name, email and cost that are shown, the order of rows, how
-  totals are formatted and lined up, and the wording of warnings and log lines.
+- What's shown: the evidence, each name, email and cost, an unreadable entry's id, the order of rows,
+  how totals are formatted and lined up, and the wording of warnings and log lines.
 
 The tests include fake services that fail at any point, and 100,000 accounts over real sockets,
 which take about 3 seconds and 300 MB, even with a decision for each. The time grows with the square
