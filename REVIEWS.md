@@ -79,3 +79,83 @@ The limits that README.md already gives are as it says. I saw each of these:
 - With plain offsets, a hidden employee's idle account is `ownerless`, with no warning.
 - A shared address is slow. That would matter if leavers' addresses were ever erased to a single
   placeholder: 4,000 such leavers took 8 s, and 20,000 took 212 s.
+
+## 2027-01-07, a second review, at db47b15
+
+The code hasn't changed since the review above, so its bugs and questions are still open. I ran the
+built program against fake services, and looked where that review didn't:
+- 60,000 drawn companies in which each account's real owner is known, with rehires and reused
+  addresses, but no account that changes hands. Where accounts were made up to 30 days before the
+  first day, none was linked to the wrong person. With 45 days, many were (bug 1).
+- TLS with a good, an untrusted and a misnamed certificate, URLs with a query or a final slash, odd
+  secrets and tokens, errors that echo them, gzip, a redirect, and replies cut at different points
+- 53,900 ids, owners and notes (every mix of up to four awkward characters), which all came back from
+  the CSV unchanged
+- a page of nearly 1 GiB with a million people (10 s), and one person with many addresses (bug 2)
+
+I found three bugs, and no panic. Days, costs and addresses are written as above. Both lists are read
+whole, and no account has a number.
+
+### Bugs
+
+**1. An account made over 30 days before its person started goes to a later holder of its address.**
+- Input: Jane (E3, employed from 800 on) was Jane Smith, and is now Jane Doe. She had js@ until 500,
+  and has jane@. John Smith (E1, employed from 1000 on) has john@, and was then given js@ too. No
+  account has changed hands, and each has just one:
+
+  | Account | Name | Address | Made | Last used |
+  |-|-|-|-|-|
+  | `hers` | Jane Smith | js@ | 831 | 1 |
+  | `his` | John Smith | john@ | 990 | 5 |
+
+- Right answer: `hers` is `needs_review` with no saving, and `his` isn't a duplicate. That's what it
+  gives if `hers` was made at 830, or has her number. The link to John follows the 30 days in
+  NOTES.md, but the result breaks rules 2, 5 and 14. None of their limits applies, since Jane isn't a
+  rehire, and the directory shows that she gave up js@ and that John has it.
+- What it did: it links `hers` to John, and exits with 0.
+  - As given, `his` is a `duplicate` that saves 10.00. If `hers` was last used at 9, then it's the
+    duplicate. The evidence doesn't mention Jane.
+  - If John left at 2, and Jane last used `hers` at 3, it's `departed` and saves 10.00. So a current
+    employee's only account, used this week, is listed for removal.
+- It can also hide a leaver. Bob (E2, from 800 to 200) had bob@ until he left, and Ann (E1, from 1000
+  on) now has it beside ann@. If `bob` was made at 831 and last used at 1, it's `keep`, and Ann's own
+  account, last used at 5, is a `duplicate`.
+
+**2. Memory runs out if one person has taken over many leavers' addresses.**
+- Input: N leavers (employed from 2000 to 500) each had an address of their own until they left, and
+  have one account with it, made at 1990 and last used at 510. One current employee (from 3000 on) has
+  all N addresses, as when leavers' mail goes to one person. So only two people share any address.
+- Right answer: N accounts that need review, in about a second. Without that person's addresses,
+  20,000 leavers take 0.3 s and 65 MB. README.md only warns of the time taken when many people share
+  one address or name.
+- What it did: 2,000 took 640 MB, 4,000 took 2.6 GB, and 8,000 took 10.6 GB and 10 s. With 20,000 it
+  reached 24 GB and was killed after 54 s.
+
+**3. An employment that ends before it starts isn't flagged until its end has passed.** This is minor.
+- Input: Ann's only employment starts at -60 and ends at -10, as when a new contract's start is typed
+  over the old one. She has two accounts with ann@, made at 900, and last used at 400 and 500.
+- Right answer: both need review. NOTES.md says so for dates that end before they start, unless there's
+  another employment that's open. That's what it gives once the end is at 1.
+- What it did: one is `keep`, and the other is a `duplicate` that saves 10.00. The evidence doesn't
+  mention the end date.
+
+### For the owner to decide
+
+I ran each of these. All exit with 0, apart from the fifth.
+
+1. **Should a second `--decisions` be refused?** With `--decisions holds.csv --decisions january.csv`,
+   the first file is ignored without a word. An account that it holds is `departed`, with its saving.
+2. **Should an old `owner` outweigh a colleague's later use?** An account was given to John, who left
+   at 400. Jane has his address now, and it bears her name and was last used at 91. It's `departed`,
+   with its saving, though the evidence does say that it was used after he left.
+3. **Should a robot need review when its sponsor's address has passed on?** A robot made at 900 has
+   the sponsor js@, with no `since`. John gave that up at 600, and Jane then had it until she left at
+   200. It's John's `sponsored_robot`, which `--to-do` hides, and the evidence doesn't mention Jane.
+4. **Should a rehire keep the account that was just made for them?** Ann is due back at -5. Her old
+   account, last used at 805, is `keep`, and her new one, made at 3 and not yet used, is a `duplicate`.
+5. **Should a token's reply that's cut short be tried again?** A page's is, and so is a token call
+   that gets no reply. But one cut token reply ends the run with 1, or loses the rest of a list and
+   exits with 3. One 408 for a page loses the rest too. NOTES.md says that a call is tried five times.
+6. **Should an id that looks like a date get a `'`?** `007` does, but `MAR12` and `jan5` don't. The CSV
+   library warns that a spreadsheet reads `MAR12` as a date, though I had none to try. If it comes
+   back as `Mar-12`, its hold is lost, and only a line on standard error says so.
