@@ -466,6 +466,105 @@ test "an address hasn't passed on if its first holder still has it, or its next 
   expect rows[0].starts_with("new duplicate 10.00:") and rows[1].starts_with("old keep 0.00:")
 }
 
+// ## An account that was made well before its person started
+
+// An address is "js", or "js 500" if it was theirs until 500 days ago.
+fn holder_entry(number: Str, name: Str, addresses: [Str], start: Int, end: Int? = none) -> Text {
+  emails = addresses.map(text => {
+    (mailbox, until) = text.cut(' ')
+    json.object()
+      .put("address", "{mailbox}@example.com")
+      .put("until", until.map(days => ago(days.to_int() else panic("a test has a bad number"))))
+      .finish()
+  })
+
+  job = json.object().put("start", ago(start)).put("end", end.map(days => ago(days)))
+  json.object()
+    .put("id", number)
+    .put("employee_number", number)
+    .put("name", name)
+    .raw_list("emails", emails)
+    .raw_list("employments", [job.finish()])
+    .finish()
+}
+
+fn without_evidence(rows: [Text]) -> Text { rows.map(row => row.cut(':').0).join(", ") }
+
+// Jane's address went to John, who was here before her.
+fn jane_then_john(johns_end: Int? = none) -> List<Text> {
+  [
+    holder_entry("E3", "Jane Doe", ["js 500", "jane"], 800),
+    holder_entry("E1", "John Smith", ["john", "js"], 1000, johns_end),
+  ]
+}
+
+fn hers_and_his(hers_made: Int = 831) -> List<json.Writer> {
+  [
+    account_entry("hers", "js@example.com", hers_made, used: 3),
+    account_entry("his", "john@example.com", made: 990, used: 5),
+  ]
+}
+
+test "an account that was made 31 days early doesn't go to a later holder of its address" {
+  rows = audited(jane_then_john(), hers_and_his())
+  expect without_evidence(rows) == "hers needs_review 0.00, his keep 0.00"
+  expect rows[0].contains("Jane Doe (E3)") and rows[0].contains("John Smith (E1)")
+}
+
+test "nor is it departed when that holder leaves" {
+  expect without_evidence(audited(jane_then_john(johns_end: 2), hers_and_his()))
+    == "his departed 10.00, hers needs_review 0.00"
+}
+
+test "an account is the later holder's once it's made after the earlier one's time" {
+  (made, expected) = each(
+    (500, "hers needs_review 0.00, his keep 0.00"),
+    (499, "his duplicate 10.00, hers keep 0.00"),
+  )
+  expect without_evidence(audited(jane_then_john(), hers_and_his(made))) == expected
+}
+
+test "an owner settles which holder an early account was made for, and a hold sets it aside" {
+  expect deciding("hers,E3,,", hers_and_his(), jane_then_john()).outcomes()
+    == "hers keep 0.00, his keep 0.00"
+  expect deciding("hers,,{ago(-30)},", hers_and_his(), jane_then_john()).outcomes()
+    == "hers held 0.00, his keep 0.00"
+}
+
+fn bob_then_ann(anns_start: Int) -> List<Text> {
+  [
+    holder_entry("E2", "Bob Ray", [each("bob 200", "bob")], 800, 200),
+    holder_entry("E1", "Ann Lee", ["ann", "bob"], anns_start),
+  ]
+}
+
+test "a leaver's early account isn't kept in place of the colleague's who gets his mail" {
+  listed = [
+    account_entry("bob", "bob@example.com", made: 831, used: 1),
+    account_entry("own", "ann@example.com", made: 900, used: 5),
+  ]
+  expect without_evidence(audited(bob_then_ann(1000), listed))
+    == "bob needs_review 0.00, own keep 0.00"
+}
+
+test "an early account links to nobody, so it's departed if it's given to the leaver" {
+  bobs = account_entry("bob", "bob@example.com", made: 831, used: 210)
+  expect deciding("bob,E2,,", [bobs], bob_then_ann(1000)).outcomes() == "bob departed 10.00"
+}
+
+test "a later holder raises no doubt about whom an account was made for" {
+  bobs = account_entry("bob", "bob@example.com", made: 810, used: 210)
+  expect without_evidence(audited(bob_then_ann(100), [bobs])) == "bob departed 10.00"
+}
+
+test "a robot's sponsor is in the same doubt, on the day that they became its sponsor" {
+  (since, expected): (Int?, Str) =
+    each((none, "bot needs_review 0.00"), (840, "bot needs_review 0.00"), (499, "bot unused 10.00"))
+  sponsor = json.object().put("email", "js@example.com").put("since", since.map(days => ago(days)))
+  robot = made_at_900("bot", "", used: 100).put("kind", "robot").raw("sponsor", sponsor.finish())
+  expect without_evidence(audited(jane_then_john(), [robot])) == expected
+}
+
 // ## Services that bend the format
 
 test "a token's lifetime may be in quotes, a fraction or nonsense" {
