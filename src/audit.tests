@@ -442,3 +442,66 @@ test "an account that's given to an employee is judged as if it had just their n
   expect audit(decided, people, policy).map(one => (one.category, one.saving, one.kept))
     == audit(renumbered, people, policy).map(one => (one.category, one.saving, one.kept))
 }
+
+// ## An address that goes from hand to hand
+// Each holder has js@x for two years in turn, and an address of their own. These tests know whose
+// each account really is.
+
+type DaysLate = Int where 0 <= it <= 90
+type Handover = renames | leaves | leaves_with_no_until | renames_and_later_leaves
+
+// `starts_late` counts from the start of their turn. It's none if they were here long before.
+data Turn { starts_late: DaysLate?, handover: Handover }
+type Turns = List<Turn> where 2 <= it.size <= 4
+
+fn turn_begins(at: Int) -> Date { day("{2016 + 2 * at}-01-01") }
+
+fn holders_in_turn(turns: [Turn], last_keeps_it: Bool) -> List<Record> {
+  List.filled_by(turns.size, at => {
+    start = if turns[at].starts_late is some(days) {
+      turn_begins(at).plus_days(days) else panic("it's within a year")
+    } else {
+      day("2010-01-01")
+    }
+
+    end: Text = "{2017 + 2 * at}-12-31"
+    (until, last_day): (Text, Text) = match turns[at].handover {
+      _ if last_keeps_it and at == turns.size - 1 => ("", "")
+      :renames => (" {end}", "")
+      :leaves => (" {end}", end)
+      :leaves_with_no_until => ("", end)
+      :renames_and_later_leaves => (" {end}", "2027-02-01")
+    }
+
+    record("E{at}", "Name {at}", ["js@x{until}", "{at}@x"], ["{start}..{last_day}"])
+  })
+}
+
+fn made_on(created: Date, base: Account) -> Account {
+  Account { ..base, clues: linking.Clues { ..base.clues, since: created }, created }
+}
+
+test "however early it was made, an account is never taken for another holder's" (
+  turns: Turns,
+  last_keeps_it: Bool,
+) {
+  records = holders_in_turn(turns, last_keeps_it)
+  listed = List.filled_by(turns.size, at => Account {
+    ..made_on(turn_begins(at), account("{at}", email: "js@x")),
+    last_used: none,
+  })
+
+  kind: Kind = each(Kind.all)
+  findings = audit(
+    listed.map(one => Account { ..one, kind }),
+    complete(each(records, records.reversed())),
+    Policy { today: today(), idle_days: 90 },
+  )
+  for at, finding in findings {
+    if finding.ownership is :employed(owner, _) | :left(owner, _) {
+      expect owner.id == numbered("E{at}")
+    } else {
+      expect finding.category is :needs_review
+    }
+  }
+}
