@@ -53,6 +53,8 @@
 - With no number, an address links an account to the one person who hadn't yet given it up, and was
   employed or due to start within 30 days, when the account was made. For a robot that day is its
   sponsor's `since`, if there is one. If no holder fits, or several do, it needs review.
+- An account that may be an earlier holder's links to nobody. So a decided owner who has left makes it
+  departed, unless it's still in use or the directory is incomplete.
 - If an address has passed to several colleagues, the evidence names the first in the directory.
 - An employee's own account that has no number needs review if another holder of its address fits
   the day of its last use in the same way, since it may have passed on with the address.

@@ -56,6 +56,12 @@ The data can't always tell a rehire from a newcomer. So a person's account that 
 One limit is left: a rehire with a new number whom no rule spots can still have an old account
 that's not in use listed as departed. So can one whose old number you give as its `owner`.
 
+Addresses get reused. A person's *time with an address* ends when they give it up or, if they've left,
+on their last day, whichever is earlier. Otherwise it hasn't ended. An account with no number that
+isn't closed is `needs_review` if **it may be an earlier holder's**: another holder's time with its
+address ended on or after the day it was made, and before that of the person whom it would link to.
+It then links to nobody. The same goes for a robot's sponsor, from their `since` if there is one.
+
 An employee's own account that isn't closed is `needs_review` if **its address has passed to a
 colleague**: they've given it up, and someone else who hasn't left still has it. It's then neither a
 duplicate nor the one that's kept, for either of them. Someone still has an address if any of their

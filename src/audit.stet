@@ -5,8 +5,11 @@ import ./directory {
   Directory, EmployeeNumber, NameKey, PersonId, Record, are_stayers, has_key, is_current,
   is_employed_since, is_last_day_of, is_leaver, works_here,
 }
-import ./linking { has_passed_on, may_have_changed_hands, points_to }
+import ./linking {
+  has_an_earlier_holder, has_passed_on, is_only_fit, may_have_changed_hands, points_to,
+}
 import ./ownership { Ownership, Sign, shows_a_leaver, shows_an_employee, suggests_an_employee }
+import ./tenures { Tenures, are_tenures }
 
 // In the order of the report. Only a hold makes an account `held`, once the audit is done.
 pub type Category =
@@ -72,7 +75,7 @@ spec fn follows_its_clues(finding: Finding, staff: Directory, policy: Policy) ->
     and is_linked_by_number_or_address(finding, staff)
     and finds_an_employee(finding, staff, policy.today)
     and never_takes_a_colleagues_account(finding, staff)
-    and never_saves_on_a_passed_address(finding, staff, policy.today)
+    and never_saves_on_a_doubtful_address(finding, staff, policy.today)
 }
 
 // An account is its decided owner's if they work here. If they've left, it's departed or
@@ -331,15 +334,30 @@ spec fn never_takes_a_colleagues_account(finding: Finding, staff: Directory) -> 
   }
 }
 
-// Whatever its number, name or last use, the colleague who now has its address may depend on it.
-spec fn never_saves_on_a_passed_address(finding: Finding, staff: Directory, today: Date) -> Bool {
-  not is_at_a_passed_address(finding.account, staff, today)
+// Whatever its name or last use, another holder of its address may depend on it.
+spec fn never_saves_on_a_doubtful_address(finding: Finding, staff: Directory, today: Date) -> Bool {
+  not is_at_a_doubtful_address(finding.account, staff, today)
     or (finding.category is :needs_review and finding.saving == 0)
 }
 
-// It's an employee's own open account, and its address has passed to a colleague.
+spec fn is_at_a_doubtful_address(account: Account, staff: Directory, today: Date) -> Bool {
+  not is_suspended_and_free(account)
+    and (may_be_an_earlier_holders(account, staff, today)
+      or is_at_a_passed_address(account, staff, today))
+}
+
+// It has no number, and the one person whose dates fit may have got its address from someone else.
+spec fn may_be_an_earlier_holders(account: Account, staff: Directory, today: Date) -> Bool {
+  clues = account.clues
+  clues.number is none and clues.address is some(address) and any person: PersonId {
+    is_only_fit(person, address, clues.since, staff.records)
+      and has_an_earlier_holder(person, address, clues.since, staff.records, today)
+  }
+}
+
+// It's an employee's own account, and its address has passed to a colleague.
 spec fn is_at_a_passed_address(account: Account, staff: Directory, today: Date) -> Bool {
-  account.kind is :person and not is_suspended_and_free(account) and any person: PersonId {
+  account.kind is :person and any person: PersonId {
     shows_an_employee(staff, person, account.clues, today)
       and has_passed_on(account.clues.address, person, staff.records, today)
   }
@@ -472,13 +490,13 @@ pub fn audit(accounts: [Account], staff: Directory, policy: Policy) -> List<Find
   claim every finding in result { leaves_an_account(finding, result) }
   claim every finding in result { is_duplicate_only_if_sure(finding, result, staff) }
 
-  // Nobody is told to give up an account for one whose address has passed to a colleague, unless
-  // it's been decided that it's theirs.
+  // Nobody is told to give up an account for one whose address puts it in doubt, unless it's been
+  // decided that it's theirs.
   claim every finding in result {
     if finding.category is :duplicate and finding.kept is some(at) {
       at < accounts.size
         and (accounts[at].decided_owner is not none
-          or not is_at_a_passed_address(accounts[at], staff, policy.today))
+          or not is_at_a_doubtful_address(accounts[at], staff, policy.today))
     }
   }
 
@@ -562,19 +580,30 @@ fn assess_each(accounts: [Account], staff: Directory, policy: Policy) -> List<Fi
   }
 
   stayers = staff.without_leavers(policy.today)
+  tenures = Tenures(staff, policy.today)
   var findings = List<Finding>()
-  for account in accounts { findings.push(assess(account, staff, stayers, policy)) }
+  for account in accounts {
+    findings.push(assess(account, staff, stayers, tenures, policy))
+  }
+
   findings
 }
 
-fn assess(account: Account, staff: Directory, stayers: Directory, policy: Policy) -> Finding {
-  proved require are_stayers(stayers, staff, policy.today)
+fn assess(
+  account: Account,
+  staff: Directory,
+  stayers: Directory,
+  tenures: Tenures,
+  policy: Policy,
+) -> Finding {
+  proved require are_stayers(stayers, staff, policy.today),
+    are_tenures(tenures, staff, policy.today)
   claim result.account == account and result.category is not :duplicate
   claim is_sound(result, staff, policy)
 
   owned = match account.decided_owner {
-    some(number) => decided_ownership_of(account, number, staff, policy)
-    none => ownership_of(account, staff, stayers, policy)
+    some(number) => decided_ownership_of(account, number, staff, tenures, policy)
+    none => ownership_of(account, staff, stayers, tenures, policy)
   }
 
   is_wasted = account.monthly_cost > 0 and is_idle(account, owned, policy)
@@ -609,11 +638,13 @@ fn ownership_of(
   account: Account,
   staff: Directory,
   stayers: Directory,
+  tenures: Tenures,
   policy: Policy,
 ) -> Ownership {
-  proved require are_stayers(stayers, staff, policy.today)
+  proved require are_stayers(stayers, staff, policy.today),
+    are_tenures(tenures, staff, policy.today)
 
-  owned = ownership.judge(staff, stayers, account.clues, account.last_used, policy.today)
+  owned = ownership.judge(staff, stayers, tenures, account.clues, account.last_used, policy.today)
   if account.kind is :robot or account.is_closed() { return owned }
   if owned is :nobody and not is_idle(account, owned, policy) {
     return :in_doubt(:no_match_but_live)
@@ -643,14 +674,17 @@ fn decided_ownership_of(
   account: Account,
   number: EmployeeNumber,
   staff: Directory,
+  tenures: Tenures,
   policy: Policy,
 ) -> Ownership {
+  proved require are_tenures(tenures, staff, policy.today)
+
   owned = ownership.judge_decided(staff, number, policy.today)
   if account.kind is :robot or account.is_closed() { return owned }
 
   :left(leaver, last_day) = owned else return owned
   sign = sign_of_use(account, last_day, policy)
-    else ownership.sign_of_an_employee(staff, account.clues, policy.today)
+    else ownership.sign_of_an_employee(staff, tenures, account.clues, policy.today)
   :in_doubt(:may_not_have_left(leaver, last_day, sign else return owned))
 }
 

@@ -128,6 +128,7 @@ fn about_conflict(conflict: Conflict, since: Date) -> Text {
     :unknown_number => "That number wasn't found, but the address was"
     :dates_fit_nobody => "The dates of those who have had it don't fit {since}"
     :dates_fit_several => "The dates of several who have had it fit {since}"
+    :earlier_holder => "It may be the first of these people's, whose time with the address ended on or after {since}, and before the second's"
   }
 }
 

@@ -113,6 +113,14 @@ test "an account whose address has passed on names its owner and whoever has the
   expect evidence_for([account("a", email: "a@x")], records).contains("Al (E4) has it now.")
 }
 
+test "an account that may be an earlier holder's names them, and then the later one" {
+  earlier = record("E5", "Al", ["ann@x 2020-01-01"], ["2017-01-01.."])
+  expect evidence_for([account("a", email: "ann@x")], staff() + [earlier])
+    == "It has the address ann@x. It may be the first of these people's, whose time with the "
+      + "address ended on or after 2016-01-01, and before the second's: Al (E5), Ann (E1). "
+      + "Made 2016-01-01, last used 2027-02-28."
+}
+
 test "an account with nothing to link it by says so" {
   expect evidence_for([Account { ..account("a", name: each("", "Nobody")), last_used: none }])
     .starts_with("There's no employee number or address to link it by. Made")

@@ -3,6 +3,7 @@ import time { Date }
 import ./directory {
   Address, Directory, EmployeeNumber, NameKey, PersonId, Record, are_stayers, is_leaver,
 }
+import ./tenures { Tenures, are_tenures, outlasts, runs_to, still_has }
 
 // Accounts are often set up ahead of someone's first day.
 const lead_days = 30
@@ -20,6 +21,7 @@ pub type Conflict =
   | unknown_number
   | dates_fit_nobody
   | dates_fit_several
+  | earlier_holder
 
 // A shared mailbox can have thousands of holders, so only the first few are kept for the evidence.
 pub data Candidates { first: List<Record>, count: Size }
@@ -47,11 +49,13 @@ pub spec fn has_had(record: Record, address: Address?) -> Bool {
 }
 
 // Whether the clues settle on this person. A number does, unless the address has only ever been
-// someone else's. Without a number, they have to be the only holder of the address whose dates fit.
-pub spec fn belongs_to(clues: Clues, person: PersonId, records: [Record]) -> Bool {
+// someone else's. Without a number, they have to be the only holder of the address whose dates fit,
+// and it mustn't have come to them from an earlier one since.
+pub spec fn belongs_to(clues: Clues, person: PersonId, records: [Record], today: Date) -> Bool {
   match (clues.number, clues.address) {
     (some(number), address) => person == :numbered(number) and number_fits(person, address, records)
     (none, some(address)) => is_only_fit(person, address, clues.since, records)
+      and not has_an_earlier_holder(person, address, clues.since, records, today)
     (none, none) => false
   }
 }
@@ -62,13 +66,32 @@ spec fn number_fits(person: PersonId, address: Address?, records: [Record]) -> B
       or any record in records { record.person == person and has_had(record, address) })
 }
 
-spec fn is_only_fit(person: PersonId, address: Address, since: Date, records: [Record]) -> Bool {
+pub spec fn is_only_fit(
+  person: PersonId,
+  address: Address,
+  since: Date,
+  records: [Record],
+) -> Bool {
   (any holder in records {
     holder.person == person and dates_fit(holder, address, since, records)
   })
     and every holder in records {
       holder.person == person or not dates_fit(holder, address, since, records)
     }
+}
+
+// Another holder's time with the address ended on or after that day, and before this person's.
+pub spec fn has_an_earlier_holder(
+  person: PersonId,
+  address: Address,
+  since: Date,
+  records: [Record],
+  today: Date,
+) -> Bool {
+  any holder in records {
+    runs_to(since, holder.person, address, records, today)
+      and outlasts(person, holder.person, address, records, today)
+  }
 }
 
 // On that day, this holder hadn't yet given up the address, and may have worked here.
@@ -96,7 +119,8 @@ pub fn holders(staff: Directory, address: Address?) -> List<Record> {
   if address is some(known) { staff.find(:address(known)) } else { [] }
 }
 
-pub fn link(staff: Directory, clues: Clues) -> Link {
+pub fn link(staff: Directory, tenures: Tenures, clues: Clues, today: Date) -> Link {
+  proved require are_tenures(tenures, staff, today)
   claim if result is :owner(owner) {
     any record in staff.records { record.person == owner.id and points_to(clues, record) }
   }
@@ -108,9 +132,11 @@ pub fn link(staff: Directory, clues: Clues) -> Link {
   claim (result is :no_match) == every record in staff.records { not points_to(clues, record) }
 
   // It links an account just when the clues settle on someone, and to that person.
-  claim if result is :owner(owner) { belongs_to(clues, owner.id, staff.records) }
+  claim if result is :owner(owner) { belongs_to(clues, owner.id, staff.records, today) }
   claim every person: PersonId {
-    if belongs_to(clues, person, staff.records) { result is :owner(owner) and owner.id == person }
+    if belongs_to(clues, person, staff.records, today) {
+      result is :owner(owner) and owner.id == person
+    }
   }
 
   by_address = holders(staff, clues.address)
@@ -129,7 +155,31 @@ pub fn link(staff: Directory, clues: Clues) -> Link {
     return :unclear(:dates_fit_several, Candidates.of(fitting))
   }
 
+  if earlier_holder(staff, tenures, chosen.person, address, clues.since, today) is some(holder) {
+    return :unclear(:earlier_holder, Candidates.of([holder, chosen]))
+  }
+
   :owner(Owner { id: chosen.person, name: chosen.name, basis: :address })
+}
+
+// An account can be made long before its person starts, and the directory doesn't say when anyone
+// got an address. This looks for someone who may have had it first.
+fn earlier_holder(
+  staff: Directory,
+  tenures: Tenures,
+  person: PersonId,
+  address: Address,
+  since: Date,
+  today: Date,
+) -> Record? {
+  proved require are_tenures(tenures, staff, today)
+  claim (result is not none) == has_an_earlier_holder(person, address, since, staff.records, today)
+
+  end = tenures.end(person, address)
+  staff.first_record(
+    :address(address),
+    holder => since <= tenures.end(holder.person, address) < end,
+  )
 }
 
 // A number settles who owns a reused address, but it can't overrule an address that has only ever
@@ -166,13 +216,6 @@ pub spec fn has_passed_on(
         and still_has(holder, address, today)
         and not is_leaver(holder.person, records, today)
     }
-}
-
-spec fn still_has(record: Record, address: Address?, today: Date) -> Bool {
-  any email in record.emails {
-    address == email.address
-      and (email.until is none or (email.until is some(until) and until >= today))
-  }
 }
 
 // If the owner has given up the address, this looks for a colleague who has it now.

@@ -6,6 +6,7 @@ import ./directory {
   is_last_day_of, is_leaver, works_here,
 }
 import ./linking { Candidates, Clues, Conflict, Owner, belongs_to, has_had, points_to }
+import ./tenures { Tenures, are_tenures }
 
 pub type Ownership =
   | employed(Owner, since: Date)
@@ -46,7 +47,7 @@ pub spec fn shows_a_leaver(
 ) -> Bool {
   opaque
   staff.is_complete
-    and belongs_to(clues, person, staff.records)
+    and belongs_to(clues, person, staff.records, today)
     and is_leaver(person, staff.records, today)
     and is_last_day_of(person, last_day, staff.records)
     and clues.since <= last_day
@@ -63,7 +64,7 @@ pub spec fn shows_an_employee(
   clues: Clues,
   today: Date,
 ) -> Bool {
-  belongs_to(clues, person, staff.records)
+  belongs_to(clues, person, staff.records, today)
     and any record in staff.records { record.person == person and works_here(record, today) }
 }
 
@@ -122,11 +123,12 @@ spec fn have_shared_an_address(one: PersonId, other: PersonId, records: [Record]
 pub fn judge(
   staff: Directory,
   stayers: Directory,
+  tenures: Tenures,
   clues: Clues,
   last_used: Date?,
   today: Date,
 ) -> Ownership {
-  proved require are_stayers(stayers, staff, today)
+  proved require are_stayers(stayers, staff, today), are_tenures(tenures, staff, today)
   claim if result is :left(_, _) | :nobody { staff.is_complete }
   claim if result is :employed(owner, _)
       | :left(owner, _)
@@ -171,7 +173,7 @@ pub fn judge(
     }
   }
 
-  owner = match linking.link(staff, clues) {
+  owner = match linking.link(staff, tenures, clues, today) {
     :owner(found) => found
     :no_match => return if staff.is_complete { :nobody } else { :in_doubt(:no_match_so_far) }
     :unclear(conflict, candidates) => return :in_doubt(:conflict(conflict, candidates))
@@ -207,12 +209,13 @@ pub spec fn suggests_an_employee(clues: Clues, staff: Directory, today: Date) ->
   any record in staff.records {
     works_here(record, today)
       and ((clues.number is some(number) and record.person == :numbered(number))
-        or belongs_to(clues, record.person, staff.records))
+        or belongs_to(clues, record.person, staff.records, today))
   }
 }
 
 // A decision can be mistaken, or out of date. This looks for an employee who may have the account.
-pub fn sign_of_an_employee(staff: Directory, clues: Clues, today: Date) -> Sign? {
+pub fn sign_of_an_employee(staff: Directory, tenures: Tenures, clues: Clues, today: Date) -> Sign? {
+  proved require are_tenures(tenures, staff, today)
   claim (result is not none) == suggests_an_employee(clues, staff, today)
 
   if clues.number is some(number) {
@@ -224,7 +227,7 @@ pub fn sign_of_an_employee(staff: Directory, clues: Clues, today: Date) -> Sign?
     )
   }
 
-  :owner(linked) = linking.link(staff, clues) else return none
+  :owner(linked) = linking.link(staff, tenures, clues, today) else return none
   if staff.standing(linked.id, today) is :employed(_) {
     :links_to_an_employee(linked)
   } else {
