@@ -565,6 +565,54 @@ test "a robot's sponsor is in the same doubt, on the day that they became its sp
   expect without_evidence(audited(jane_then_john(), [robot])) == expected
 }
 
+// ## An address that changed hands and was given up again
+
+fn john_then_jane(janes: Str, start: Int = 290, end: Int? = none) -> List<Text> {
+  [
+    holder_entry("E1", "John Smith", ["js 300", "john"], 1000),
+    holder_entry("E3", "Jane Smith", [janes, "jane"], start, end),
+  ]
+}
+
+fn old_and_new(
+  number: Str? = "E1",
+  used: Int = 1,
+  address: Str = "js@example.com",
+) -> List<json.Writer> {
+  [
+    account_entry("old", address, made: 900, used).put("employee_number", number),
+    account_entry("new", "john@example.com", made: 300, used: 5).put("employee_number", number),
+  ]
+}
+
+const old_in_doubt = "old needs_review 0.00, new keep 0.00"
+const new_is_spare = "new duplicate 10.00, old keep 0.00"
+
+test "an account needs review though the colleague who took its address has given it up too" {
+  number: Str? = each(none, "E1")
+  rows = audited(john_then_jane("js 20"), old_and_new(number, used: each(1, 9)))
+  expect without_evidence(rows) == old_in_doubt and rows[0].contains("Jane Smith (E3)")
+}
+
+test "it also does if that colleague has left" {
+  rows = audited(john_then_jane("js", end: 100), old_and_new(used: each(1, 9)))
+  expect without_evidence(rows) == old_in_doubt and rows[0].contains("Jane Smith (E3)")
+}
+
+test "an owner settles whose an account is once its address has been given up twice" {
+  expect deciding("old,E1,,", old_and_new(), john_then_jane("js 20")).outcomes() == new_is_spare
+}
+
+test "only a colleague whose time with the address ended later raises that doubt" {
+  (people, expected): (List<Text>, Str) = each(
+    (john_then_jane("js 299", start: 800), old_in_doubt),
+    (john_then_jane("js 300", start: 800), new_is_spare),
+    (john_then_jane("js 301", start: 800), new_is_spare),
+    (john_then_jane("js")[..1], new_is_spare),
+  )
+  expect without_evidence(audited(people, old_and_new())) == expected
+}
+
 // ## Services that bend the format
 
 test "a token's lifetime may be in quotes, a fraction or nonsense" {
