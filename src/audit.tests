@@ -505,3 +505,33 @@ test "however early it was made, an account is never taken for another holder's"
     }
   }
 }
+
+// The first holder's account went with the address to each of the others. Those who handed it on
+// and still work here got a new one, so nobody has two, and every account was used this week.
+fn accounts_after_handovers(turns: [Turn]) -> List<Account> {
+  handed_on = made_on(turn_begins(0), account("js", each("", "E0"), "js@x"))
+  var listed: List<Account> = [last_used(handed_on, each("2027-02-26", "2027-02-28"))]
+  for at, turn in turns[..turns.size - 1] {
+    if turn.handover is not :renames { continue }
+    own = made_on(turn_begins(at + 1), account("{at}", "E{at}", "{at}@x"))
+    listed.push(last_used(own, "2027-02-27"))
+  }
+
+  listed
+}
+
+fn expect_only_the_handed_on_account_in_doubt(turns: [Turn], people: Directory) {
+  policy = Policy { today: today(), idle_days: 90 }
+  for finding in audit(accounts_after_handovers(turns), people, policy) {
+    expect finding.saving == 0
+    expect finding.category == if finding.account.id == "js" { :needs_review } else { :keep }
+  }
+}
+
+test "however often an account changes hands, nobody is told to remove their only one" (
+  turns: Turns,
+  last_keeps_it: Bool,
+) {
+  records = holders_in_turn(turns, last_keeps_it)
+  expect_only_the_handed_on_account_in_doubt(turns, complete(each(records, records.reversed())))
+}
