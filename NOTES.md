@@ -30,8 +30,9 @@
 13. An account that isn't suspended, and was made or used lately, is never listed as ownerless. Any
     other person's account that isn't closed and matches nobody in a whole directory is, with its
     saving, unless it has a decided owner or is held.
-14. An employee's account whose address has passed to a colleague is never a saving, and never makes
-    another account a duplicate, unless its owner has been decided.
+14. An account that may be an earlier holder's, or an employee's whose address has passed to a
+    colleague, is never a saving, and never makes another account a duplicate, unless its owner has
+    been decided.
 15. An account whose `keep_until` hasn't passed is never a saving, and a hold never changes another
     account's category or saving.
 16. No decision makes an account ownerless, or makes one departed if it's still in use, its owner
@@ -55,7 +56,8 @@
   sponsor's `since`, if there is one. If no holder fits, or several do, it needs review.
 - An account that may be an earlier holder's links to nobody. So a decided owner who has left makes it
   departed, unless it's still in use or the directory is incomplete.
-- If an address has passed to several colleagues, the evidence names the first in the directory.
+- If an address has passed to several colleagues, or had several earlier holders, the evidence names
+  the first in the directory. Someone with several records comes where the first with the address is.
 - An employee's own account that has no number needs review if another holder of its address fits
   the day of its last use in the same way, since it may have passed on with the address.
 - Someone whose employment dates are missing, or end before they start, isn't a leaver. Their

@@ -63,7 +63,7 @@ address ended on or after the day it was made, and before that of the person who
 It then links to nobody. The same goes for a robot's sponsor, from their `since` if there is one.
 
 An employee's own account that isn't closed is `needs_review` if **its address has passed to a
-colleague**: they've given it up, and someone else who hasn't left still has it. It's then neither a
+colleague**: they've given it up, and anyone else's time with it ended later or hasn't ended. It's then neither a
 duplicate nor the one that's kept, for either of them. Someone still has an address if any of their
 records gives it with no `until`, or with one on or after the report's date. So where the directory
 doesn't show an address as given up, an account that a colleague took over can still count as its

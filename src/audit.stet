@@ -6,9 +6,11 @@ import ./directory {
   is_employed_since, is_last_day_of, is_leaver, works_here,
 }
 import ./linking {
-  has_an_earlier_holder, has_passed_on, is_only_fit, may_have_changed_hands, points_to,
+  Owner, has_an_earlier_holder, has_passed_on, is_only_fit, may_have_changed_hands, points_to,
 }
-import ./ownership { Ownership, Sign, shows_a_leaver, shows_an_employee, suggests_an_employee }
+import ./ownership {
+  Doubt, Ownership, Sign, shows_a_leaver, shows_an_employee, suggests_an_employee,
+}
 import ./tenures { Tenures, are_tenures }
 
 // In the order of the report. Only a hold makes an account `held`, once the audit is done.
@@ -265,7 +267,7 @@ spec fn is_linked_by_number_or_address(finding: Finding, staff: Directory) -> Bo
   if finding.ownership is :employed(owner, _)
       | :left(owner, _)
       | :in_doubt(
-        :may_not_have_left(owner, _, _) | :passed_on(owner, _) | :may_have_passed_on(owner, _)
+        :may_not_have_left(owner, _, _) | :passed_on(owner, _, _) | :may_have_passed_on(owner, _)
       ) {
     any record in staff.records {
       record.person == owner.id and points_to(finding.account.clues, record)
@@ -313,7 +315,8 @@ spec fn finds_an_employee(finding: Finding, staff: Directory, today: Date) -> Bo
 spec fn is_contested(account: Account, owner: PersonId, staff: Directory, today: Date) -> Bool {
   account.kind is :person
     and not is_suspended_and_free(account)
-    and (has_passed_on(account.clues.address, owner, staff.records, today)
+    and ((account.clues.address is some(address)
+        and has_passed_on(address, owner, staff.records, today))
       or may_have_changed_hands(account.clues, owner, account.last_used, staff.records))
 }
 
@@ -357,9 +360,9 @@ spec fn may_be_an_earlier_holders(account: Account, staff: Directory, today: Dat
 
 // It's an employee's own account, and its address has passed to a colleague.
 spec fn is_at_a_passed_address(account: Account, staff: Directory, today: Date) -> Bool {
-  account.kind is :person and any person: PersonId {
+  account.kind is :person and account.clues.address is some(address) and any person: PersonId {
     shows_an_employee(staff, person, account.clues, today)
-      and has_passed_on(account.clues.address, person, staff.records, today)
+      and has_passed_on(address, person, staff.records, today)
   }
 }
 
@@ -650,14 +653,10 @@ fn ownership_of(
     return :in_doubt(:no_match_but_live)
   }
 
-  if owned is :employed(owner, _)
-      and linking.heir(staff, stayers, account.clues, owner.id, policy.today) is some(heir) {
-    return :in_doubt(:passed_on(owner, heir))
-  }
-
-  if owned is :employed(owner, _)
-      and linking.later_holder(staff, account.clues, owner.id, account.last_used) is some(holder) {
-    return :in_doubt(:may_have_passed_on(owner, holder))
+  if owned is :employed(owner, _) {
+    return :in_doubt(
+      doubt_about_address(account, owner, staff, tenures, policy.today) else return owned
+    )
   }
 
   :left(leaver, last_day) = owned else return owned
@@ -667,6 +666,28 @@ fn ownership_of(
 
   holder = holder_with_its_name(account, staff, stayers, policy.today) else return owned
   :in_doubt(:may_not_have_left(leaver, last_day, :named_for_holder(holder)))
+}
+
+// Looks for a reason to think that a colleague has this employee's account now.
+fn doubt_about_address(
+  account: Account,
+  owner: Owner,
+  staff: Directory,
+  tenures: Tenures,
+  today: Date,
+) -> Doubt? {
+  proved require are_tenures(tenures, staff, today)
+
+  address = try account.clues.address
+  if linking.heir(staff, tenures, address, owner.id, today) is some(heir) {
+    end = tenures.end(heir.person, address)
+    return :passed_on(owner, heir, until: if end < today { end } else { none })
+  }
+
+  :may_have_passed_on(
+    owner,
+    try linking.later_holder(staff, account.clues, owner.id, account.last_used),
+  )
 }
 
 // A decision settles the doubts above, but it can't remove an account that someone may depend on.

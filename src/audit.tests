@@ -208,8 +208,11 @@ test "an account that may have passed on with its address isn't compared with it
 
 fn johns_old() -> Account { last_used(account("js", "E7", "js@x"), "2027-02-26") }
 
-test "an address passes to anyone who hasn't left and still has it, in any of their records" {
+test "an address passes to anyone whose time with it ends later, in any of their records" {
   others: List<Record> = each(
+    [jane("js@x 2023-01-01")],
+    [jane("js@x 2027-02-28")],
+    [jane(jobs: ["2023-02-01..2027-02-28"])],
     [jane("js@x 2027-03-01")],
     [jane("js@x 9999-12-31")],
     [jane(jobs: ["2023-02-01..2027-03-01"])],
@@ -223,12 +226,12 @@ test "an address passes to anyone who hasn't left and still has it, in any of th
     == ["needs_review 0.00", "keep 0.00"]
 }
 
-test "it's still their duplicate if they have the address in any record, or no colleague has it" {
+test "it's still their duplicate if they have the address in any record, or nobody had it later" {
   gave_up = john(["js@x 2022-12-31"])
   records: List<Record> = each(
     [gave_up],
-    [gave_up, jane("js@x 2027-02-28")],
-    [gave_up, jane(jobs: ["2023-02-01..2027-02-28"])],
+    [gave_up, jane("js@x 2015-12-31")],
+    [gave_up, jane(jobs: ["2010-01-01..2015-12-31"])],
     [gave_up, john(["js@x"]), jane()],
     [john(["js@x 2022-12-31", "js@x"]), jane()],
   )

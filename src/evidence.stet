@@ -112,9 +112,15 @@ fn about_doubt(doubt: Doubt, account: Account, staff: Directory) -> Text {
       "{linked(owner, clues)} Their employment dates are missing or backward."
     :may_not_have_left(owner, last_day, sign) =>
       "{left(owner, clues, last_day)} {about_sign(sign, clues.since)}"
-    :passed_on(owner, heir) => "{linked(owner, clues)} But they've given up its address, and {label(heir.name, heir.person)} has it now."
+    :passed_on(owner, heir, until) =>
+      "{linked(owner, clues)} But they've given up its address, and {about_heir(heir, until)}."
     :may_have_passed_on(owner, holder) => "{linked(owner, clues)} But {label(holder.name, holder.person)} may have had its address when it was last used."
   }
+}
+
+fn about_heir(heir: Record, until: Date?) -> Text {
+  tenure: Text = if until is some(day) { "had it until {day}, after them" } else { "has it now" }
+  "{label(heir.name, heir.person)} {tenure}"
 }
 
 fn about_unknown_owner(staff: Directory) -> Text {

@@ -99,18 +99,22 @@ test "an employee's account that may have passed on names both people" {
       + "Made 2016-01-01, last used 2027-02-28."
 }
 
-test "an account whose address has passed on names its owner and whoever has the address now" {
+test "an account whose address has passed on names its owner and the first who had it later" {
   records = [
     record("E1", "Ann", ["a@x 2020-01-01"], ["2015-01-01.."]),
+    record("E5", "Amy", ["a@x 2015-06-01"], ["2015-01-01.."]),
     record("E2", "Abe", ["a@x 2027-02-28"], ["2021-01-01.."]),
     record("E3", "Ada", ["a@x"], ["2021-01-01..2022-01-01"]),
     record("E4", "Al", ["a@x"], ["2024-01-01.."]),
   ]
   expect evidence_for([account("a", "E1", "a@x")], records)
     == "Linked to Ann (E1) by employee number. "
-      + "But they've given up its address, and Al (E4) has it now. "
+      + "But they've given up its address, and Abe (E2) had it until 2027-02-28, after them. "
       + "Made 2016-01-01, last used 2027-02-28."
-  expect evidence_for([account("a", email: "a@x")], records).contains("Al (E4) has it now.")
+  expect evidence_for([account("a", email: "a@x")], records.reversed())
+    .contains("But they've given up its address, and Al (E4) has it now.")
+  expect evidence_for([account("a", "E1", "a@x")], [records[0], records[3]])
+    .contains("Ada (E3) had it until 2022-01-01, after them.")
 }
 
 test "an account that may be an earlier holder's names them, and then the later one" {

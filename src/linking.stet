@@ -1,9 +1,7 @@
 // Links an account to the person who answers for it.
 import time { Date }
-import ./directory {
-  Address, Directory, EmployeeNumber, NameKey, PersonId, Record, are_stayers, is_leaver,
-}
-import ./tenures { Tenures, are_tenures, outlasts, runs_to, still_has }
+import ./directory { Address, Directory, EmployeeNumber, NameKey, PersonId, Record }
+import ./tenures { Tenures, are_tenures, outlasts, runs_to }
 
 // Accounts are often set up ahead of someone's first day.
 const lead_days = 30
@@ -200,42 +198,32 @@ fn link_by_number(staff: Directory, number: EmployeeNumber, by_address: [Record]
   :owner(Owner { id: chosen.person, name: chosen.name, basis: :number })
 }
 
-// The person has given up the address, and someone else who hasn't left still has it.
+// The person has had the address, and someone else's time with it ended later than theirs or hasn't
+// ended. So if they work here, they've given it up.
 pub spec fn has_passed_on(
-  address: Address?,
+  address: Address,
   person: PersonId,
   records: [Record],
   today: Date,
 ) -> Bool {
   (any record in records { record.person == person and has_had(record, address) })
-    and not (any record in records {
-      record.person == person and still_has(record, address, today)
-    })
-    and any holder in records {
-      holder.person != person
-        and still_has(holder, address, today)
-        and not is_leaver(holder.person, records, today)
-    }
+    and any holder in records { outlasts(holder.person, person, address, records, today) }
 }
 
-// If the owner has given up the address, this looks for a colleague who has it now.
+// If the owner has given up the address, this looks for a colleague who has had it since.
 pub fn heir(
   staff: Directory,
-  stayers: Directory,
-  clues: Clues,
+  tenures: Tenures,
+  address: Address,
   owner: PersonId,
   today: Date,
 ) -> Record? {
-  proved require are_stayers(stayers, staff, today)
-  claim (result is not none) == has_passed_on(clues.address, owner, staff.records, today)
+  proved require are_tenures(tenures, staff, today)
+  claim (result is not none) == has_passed_on(address, owner, staff.records, today)
 
-  address = try clues.address
-  has_given_it_up = staff.has_record(
-    :person(owner),
-    record => record.emails.any(email => email.address == address),
-  ) and not staff.has_record(:person(owner), record => has_on(record, address, today))
-  if not has_given_it_up { return none }
-  stayers.first_record(:address(address), holder => has_on(holder, address, today))
+  end = try tenures.find(owner, address)
+  if end == today { return none }
+  staff.first_record(:address(address), holder => tenures.end(holder.person, address) > end)
 }
 
 fn has_on(record: Record, address: Address, day: Date) -> Bool {

@@ -422,7 +422,7 @@ test "a working robot with no sponsor is unsponsored" {
 // ## An address that passed to a colleague
 
 // John has had js@example.com, and Jane has it now.
-fn john_and_jane(johns_until: Int? = 300, janes_end: Int? = none) -> List<Text> {
+fn john_and_jane(johns_until: Int? = 300) -> List<Text> {
   past =
     json.object().put("address", "js@example.com").put("until", johns_until.map(days => ago(days)))
   john = json.object()
@@ -431,7 +431,7 @@ fn john_and_jane(johns_until: Int? = 300, janes_end: Int? = none) -> List<Text> 
     .put("name", "John Smith")
     .raw_list("emails", [past.finish(), `{"address": "john@example.com"}`])
     .raw_list("employments", [json.object().put("start", ago(1000)).finish()])
-  [john.finish(), person_entry("E2", "Jane Stone", "js@example.com", 200, janes_end)]
+  [john.finish(), person_entry("E2", "Jane Stone", "js@example.com", 200)]
 }
 
 fn johns_account(id: Str, address: Str, made: Int, used: Int) -> json.Writer {
@@ -456,12 +456,8 @@ test "an address is given up on the day after its `until`" {
   expect rows[0].starts_with("old needs_review 0.00:") and rows[1].starts_with("new keep 0.00:")
 }
 
-test "an address hasn't passed on if its first holder still has it, or its next one has left" {
-  people = each(
-    john_and_jane(johns_until: 0),
-    john_and_jane(johns_until: none),
-    john_and_jane(janes_end: 100),
-  )
+test "an address hasn't passed on if its first holder still has it" {
+  people = each(john_and_jane(johns_until: 0), john_and_jane(johns_until: none))
   rows = audited(people, [johns_old(), johns_new()])
   expect rows[0].starts_with("new duplicate 10.00:") and rows[1].starts_with("old keep 0.00:")
 }

@@ -21,7 +21,7 @@ pub type Doubt =
   | unknown_owner(EmployeeNumber)
   | unusable_dates(Owner)
   | may_not_have_left(Owner, last_day: Date, Sign)
-  | passed_on(Owner, to: Record)
+  | passed_on(Owner, to: Record, until: Date?)
   | may_have_passed_on(Owner, to: Record)
 
 // Why an account may be a current employee's, though it links to a leaver.

@@ -6,11 +6,16 @@ import ./directory { Address, Directory, PersonId, Record, is_leaver }
 // whichever is earlier. One that hasn't ended runs to today.
 pub type Tenures { ends: Map<(PersonId, Address), Date> }
 
-pub fn Tenures.end(self, person: PersonId, address: Address) -> Date {
-  @ends.get((person, address)) else panic("they've had the address")
+// Returns none if they've never had the address.
+pub fn Tenures.find(self, person: PersonId, address: Address) -> Date? {
+  @ends.get((person, address))
 }
 
-pub spec fn still_has(record: Record, address: Address?, day: Date) -> Bool {
+pub fn Tenures.end(self, person: PersonId, address: Address) -> Date {
+  @find(person, address) else panic("they've had the address")
+}
+
+spec fn still_has(record: Record, address: Address, day: Date) -> Bool {
   any email in record.emails {
     address == email.address and not (email.until is some(until) and until < day)
   }
@@ -48,7 +53,7 @@ pub spec fn are_tenures(tenures: Tenures, staff: Directory, today: Date) -> Bool
     every address: Address {
       every day: Date {
         runs_to(day, person, address, staff.records, today)
-          == (tenures.ends.get((person, address)) is some(end) and day <= end)
+          == (tenures.find(person, address) is some(end) and day <= end)
       }
     }
   }
