@@ -609,6 +609,40 @@ test "only a colleague whose time with the address ended later raises that doubt
   expect without_evidence(audited(people, old_and_new())) == expected
 }
 
+// ## An address that may have passed to someone whose record wasn't read
+
+// The directory gives John. Then Jane's page fails, or her record can't be read.
+fn without_janes_record(accounts: [json.Writer], decided: Str = "") -> Reports {
+  [john, jane] = john_then_jane("js") else panic("there are two")
+  people: List<Text> = if each(true, false) {
+    Peers.broken = ("directory", 2)
+    [john, only_bob()[0], jane]
+  } else {
+    [john, jane.replace(`"Jane Smith"`, "null")]
+  }
+
+  run = deciding(decided, accounts, people)
+  expect run.sheet.exit_code == 3
+  run
+}
+
+test "with part of the directory, an account needs review unless its address is still its owner's" {
+  run = without_janes_record(old_and_new(address: each("js@example.com", "jane@example.com")))
+  expect verdicts(run.sheet) == "needs_review old, keep new" and run.rows()[0][5] == "0.00"
+  expect run.evidence().contains("the directory is incomplete")
+}
+
+test "it's compared as usual if the address is still theirs, it has none, or its owner is decided" {
+  (address, decided) = each(("john@example.com", ""), ("", ""), ("js@example.com", "old,E1,,"))
+  expect verdicts(without_janes_record(old_and_new(address: address), decided).sheet)
+    == "duplicate new, keep old"
+}
+
+test "with part of the directory, an idle account at an address that was given up isn't unused" {
+  expect verdicts(without_janes_record(old_and_new(number: none, used: 100)[..1]).sheet)
+    == "needs_review old"
+}
+
 // ## Services that bend the format
 
 test "a token's lifetime may be in quotes, a fraction or nonsense" {
