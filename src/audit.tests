@@ -538,3 +538,12 @@ test "however often an account changes hands, nobody is told to remove their onl
   records = holders_in_turn(turns, last_keeps_it)
   expect_only_the_handed_on_account_in_doubt(turns, complete(each(records, records.reversed())))
 }
+
+test "nor are they, whichever records go unread" (turns: Turns, last_keeps_it: Bool) {
+  read = holders_in_turn(turns, last_keeps_it).filter(_ => each(true, false))
+  people = Directory.new(read, is_complete: false)
+  policy = Policy { today: today(), idle_days: 90 }
+  for finding in audit(accounts_after_handovers(turns), people, policy) {
+    expect finding.saving == 0 and finding.category is :keep | :needs_review
+  }
+}
