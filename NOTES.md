@@ -30,9 +30,9 @@
 13. An account that isn't suspended, and was made or used lately, is never listed as ownerless. Any
     other person's account that isn't closed and matches nobody in a whole directory is, with its
     saving, unless it has a decided owner or is held.
-14. An account that may be an earlier holder's, or an employee's whose address has passed to a
-    colleague, is never a saving, and never makes another account a duplicate, unless its owner has
-    been decided.
+14. An account that may be an earlier holder's is never a saving, and never makes another account a
+    duplicate, unless its owner has been decided. The same goes for an employee's account whose
+    address has passed to a colleague, or isn't shown as still theirs by an incomplete directory.
 15. An account whose `keep_until` hasn't passed is never a saving, and a hold never changes another
     account's category or saving.
 16. No decision makes an account ownerless, or makes one departed if it's still in use, its owner

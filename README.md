@@ -56,18 +56,19 @@ The data can't always tell a rehire from a newcomer. So a person's account that 
 One limit is left: a rehire with a new number whom no rule spots can still have an old account
 that's not in use listed as departed. So can one whose old number you give as its `owner`.
 
-Addresses get reused. A person's *time with an address* ends when they give it up or, if they've left,
-on their last day, whichever is earlier. Otherwise it hasn't ended. An account with no number that
-isn't closed is `needs_review` if **it may be an earlier holder's**: another holder's time with its
-address ended on or after the day it was made, and before that of the person whom it would link to.
-It then links to nobody. The same goes for a robot's sponsor, from their `since` if there is one.
+Addresses get reused. A person's *time with an address* ends when they give it up or, if they've
+left, on their last day, whichever is earlier. Otherwise it hasn't ended. They haven't given it up
+while any of their records has it with no `until`, or with one on or after the report's date. An
+account that isn't closed is `needs_review` if:
+- **It may be an earlier holder's.** It has no number, and another holder's time with its address
+  ended on or after the day it was made, and before that of the person whom it would link to. It then
+  links to nobody. The same goes for a robot's sponsor, from their `since` if there is one.
+- **Its address has passed to a colleague.** It's an employee's own, they've given up its address, and
+  anyone else's time with it ended later or hasn't ended. That includes someone who has left.
+- **Its address may have passed to someone who wasn't read.** It's an employee's own, the directory is
+  incomplete, and it has an address that the part that was read doesn't show as still theirs.
 
-An employee's own account that isn't closed is `needs_review` if **its address has passed to a
-colleague**: they've given it up, and anyone else's time with it ended later or hasn't ended. It's then neither a
-duplicate nor the one that's kept, for either of them. Someone still has an address if any of their
-records gives it with no `until`, or with one on or after the report's date. So where the directory
-doesn't show an address as given up, an account that a colleague took over can still count as its
-first owner's.
+Such an account has no saving, and is neither a duplicate nor the one that's kept.
 
 ## Seeing only what's left to do
 

@@ -11,7 +11,7 @@ import ./linking {
 import ./ownership {
   Doubt, Ownership, Sign, shows_a_leaver, shows_an_employee, suggests_an_employee,
 }
-import ./tenures { Tenures, are_tenures }
+import ./tenures { Tenures, are_tenures, still_has }
 
 // In the order of the report. Only a hold makes an account `held`, once the audit is done.
 pub type Category =
@@ -267,7 +267,10 @@ spec fn is_linked_by_number_or_address(finding: Finding, staff: Directory) -> Bo
   if finding.ownership is :employed(owner, _)
       | :left(owner, _)
       | :in_doubt(
-        :may_not_have_left(owner, _, _) | :passed_on(owner, _, _) | :may_have_passed_on(owner, _)
+        :may_not_have_left(owner, _, _)
+          | :passed_on(owner, _, _)
+          | :may_have_passed_on(owner, _)
+          | :address_not_shown(owner)
       ) {
     any record in staff.records {
       record.person == owner.id and points_to(finding.account.clues, record)
@@ -315,9 +318,24 @@ spec fn finds_an_employee(finding: Finding, staff: Directory, today: Date) -> Bo
 spec fn is_contested(account: Account, owner: PersonId, staff: Directory, today: Date) -> Bool {
   account.kind is :person
     and not is_suspended_and_free(account)
-    and ((account.clues.address is some(address)
-        and has_passed_on(address, owner, staff.records, today))
+    and (may_have_lost_its_address(owner, account, staff, today)
       or may_have_changed_hands(account.clues, owner, account.last_used, staff.records))
+}
+
+// The account's address has passed to a colleague, or else the directory is incomplete and doesn't
+// show that it's still the owner's.
+spec fn may_have_lost_its_address(
+  owner: PersonId,
+  account: Account,
+  staff: Directory,
+  today: Date,
+) -> Bool {
+  address = account.clues.address else return false
+  is_still_theirs = any record in staff.records {
+    record.person == owner and still_has(record, address, today)
+  }
+
+  has_passed_on(address, owner, staff.records, today) or not (staff.is_complete or is_still_theirs)
 }
 
 // An account with no number isn't counted as one person's if it was last used on a day when someone
@@ -346,7 +364,7 @@ spec fn never_saves_on_a_doubtful_address(finding: Finding, staff: Directory, to
 spec fn is_at_a_doubtful_address(account: Account, staff: Directory, today: Date) -> Bool {
   not is_suspended_and_free(account)
     and (may_be_an_earlier_holders(account, staff, today)
-      or is_at_a_passed_address(account, staff, today))
+      or may_be_a_colleagues(account, staff, today))
 }
 
 // It has no number, and the one person whose dates fit may have got its address from someone else.
@@ -358,11 +376,11 @@ spec fn may_be_an_earlier_holders(account: Account, staff: Directory, today: Dat
   }
 }
 
-// It's an employee's own account, and its address has passed to a colleague.
-spec fn is_at_a_passed_address(account: Account, staff: Directory, today: Date) -> Bool {
-  account.kind is :person and account.clues.address is some(address) and any person: PersonId {
+// It's an employee's own account, and its address has or may have passed to a colleague.
+spec fn may_be_a_colleagues(account: Account, staff: Directory, today: Date) -> Bool {
+  account.kind is :person and any person: PersonId {
     shows_an_employee(staff, person, account.clues, today)
-      and has_passed_on(address, person, staff.records, today)
+      and may_have_lost_its_address(person, account, staff, today)
   }
 }
 
@@ -684,10 +702,12 @@ fn doubt_about_address(
     return :passed_on(owner, heir, until: if end < today { end } else { none })
   }
 
-  :may_have_passed_on(
-    owner,
-    try linking.later_holder(staff, account.clues, owner.id, account.last_used),
-  )
+  if linking.later_holder(staff, account.clues, owner.id, account.last_used) is some(holder) {
+    return :may_have_passed_on(owner, holder)
+  }
+
+  if staff.is_complete or tenures.find(owner.id, address) == today { return none }
+  :address_not_shown(owner)
 }
 
 // A decision settles the doubts above, but it can't remove an account that someone may depend on.

@@ -264,6 +264,25 @@ test "with part of the directory, only numbers show that two accounts are one pe
     == ["keep 0.00", "keep 0.00"]
 }
 
+test "with part of the directory, an address is still someone's through its `until`, in any record" {
+  (records, expected): (List<Record>, Text) = each(
+    ([john(["js@x 2027-02-28", "john@x"])], "needs_review 0.00"),
+    ([john(["john@x"])], "needs_review 0.00"),
+    ([john(["js@x 2027-03-01", "john@x"])], "duplicate 10.00"),
+    ([john(["js@x 2022-12-31", "john@x"]), john(["js@x"])], "duplicate 10.00"),
+  )
+  expect smiths_outcomes(johns_old(), Directory.new(records, is_complete: false))
+    == [expected, "keep 0.00"]
+}
+
+test "part of the directory raises no such doubt about a robot or a closed account" {
+  people = Directory.new([john(["js@x 2022-12-31", "john@x"])], is_complete: false)
+  expect smiths_outcomes(Account { ..johns_old(), kind: :robot }, people)
+    == ["sponsored_robot 0.00", "keep 0.00"]
+  expect smiths_outcomes(Account { ..johns_old(), is_suspended: true, monthly_cost: 0 }, people)
+    == ["closed 0.00", "keep 0.00"]
+}
+
 // ## Decided owners
 
 test "an owner settles the doubts about a leaver's rehire, name and address" {

@@ -115,6 +115,7 @@ fn about_doubt(doubt: Doubt, account: Account, staff: Directory) -> Text {
     :passed_on(owner, heir, until) =>
       "{linked(owner, clues)} But they've given up its address, and {about_heir(heir, until)}."
     :may_have_passed_on(owner, holder) => "{linked(owner, clues)} But {label(holder.name, holder.person)} may have had its address when it was last used."
+    :address_not_shown(owner) => "{linked(owner, clues)} But the directory is incomplete, and the part that was read doesn't show that its address is still theirs."
   }
 }
 

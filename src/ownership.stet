@@ -23,6 +23,7 @@ pub type Doubt =
   | may_not_have_left(Owner, last_day: Date, Sign)
   | passed_on(Owner, to: Record, until: Date?)
   | may_have_passed_on(Owner, to: Record)
+  | address_not_shown(Owner)
 
 // Why an account may be a current employee's, though it links to a leaver.
 pub type Sign =

@@ -15,7 +15,7 @@ pub fn Tenures.end(self, person: PersonId, address: Address) -> Date {
   @find(person, address) else panic("they've had the address")
 }
 
-spec fn still_has(record: Record, address: Address, day: Date) -> Bool {
+pub spec fn still_has(record: Record, address: Address, day: Date) -> Bool {
   any email in record.emails {
     address == email.address and not (email.until is some(until) and until < day)
   }
