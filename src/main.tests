@@ -913,6 +913,10 @@ test "a bad decisions file is refused before any call" {
   (file, message): (Text?, Text) = each(
     (none, "can't read the decisions: "),
     ("account\n", "row 1 of the decisions: the header needs one of"),
+    (
+      "account,Keep until,keep_until,note\n",
+      "row 1 of the decisions: the header repeats keep_until",
+    ),
     ("account,keep_until\na,30/06/2027\n", "row 2 of the decisions: keep_until has to be a date"),
     ("account,keep_until\na,2027-02-30\n", "row 2 of the decisions: keep_until has to be a date"),
     ("account,owner\n,E1\n", "row 2 of the decisions: the decision has no account"),
@@ -1026,6 +1030,23 @@ test "a hold lasts through its date, and has its line in the summary after needs
       + "held                      1                     0.00\n"
       + "sponsored_robot "
   )
+}
+
+test "a hold gives the same report however its heading is written" {
+  header = each(
+    "account,owner,Keep_until,note",
+    "account, owner, keep_until, note",
+    "Account,Owner,Keep until,Note",
+    "ACCOUNT,OWNER,KEEP-UNTIL,NOTE",
+  )
+  row: Text = "bob,,{ago(-30)},"
+  exact = deciding(row, [bobs_old_account()])
+  expect exact.outcomes() == "bob held 0.00"
+  with_services(() => {
+    write_file("mine.csv", "{header}\n{row}")
+    expect run_command("--decisions mine.csv --csv") == exact.sheet
+    expect run_command("--decisions mine.csv") == exact.text
+  })
 }
 
 test "once a hold has run out, the evidence says when" {
