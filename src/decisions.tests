@@ -12,6 +12,49 @@ test "the headings can be in any order, among others, with or without a byte ord
     == only("a", Decision { owner: "E1", keep_until: day("2027-06-30"), note: "Hi" })
 }
 
+type Padding = space | tab | no_break_space
+type Joint = underscore | space | hyphen
+
+// Each bit of `capitals` says whether one letter is a capital.
+data Spelling { capitals: u16, before: List<Padding>, after: List<Padding>, joint: Joint }
+
+fn Spelling.applied_to(self, heading: Str) -> Text {
+  var out = padded(@before)
+  for at, letter in heading.bytes {
+    out.push(match (letter, @joint) {
+      ('_', :space) => ' '
+      ('_', :hyphen) => '-'
+      _ => if (@capitals >> at) % 2 == 1 { letter.upper_ascii() } else { letter }
+    })
+  }
+
+  out + padded(@after)
+}
+
+fn padded(spaces: [Padding]) -> Text {
+  spaces
+    .map(one => match one {
+      :space => " "
+      :tab => "\t"
+      :no_break_space => "\u{a0}"
+    })
+    .join("")
+}
+
+const headings: List<Text> = ["account", "owner", "keep_until", "note"]
+
+test "however the headings are written, no decision is lost" (spellings: [Spelling; 4]) {
+  header = List.filled_by(4, at => spellings[at].applied_to(headings[at])).join(",")
+  expect parse("{header}\na,E1,2027-06-30,Hi")
+    == only("a", Decision { owner: "E1", keep_until: day("2027-06-30"), note: "Hi" })
+}
+
+test "two ways to write one heading are a repeat" (spelling: Spelling) {
+  heading = each(headings)
+  expect parse("{headings.join(",")},{spelling.applied_to(heading)}") fails Mistake(found)
+    and found == Mistake { row: 1, problem: "the header repeats {heading}" }
+}
+
 test "one of the three headings is enough, and a short row's other cells are blank" {
   expect parse("account,owner\na, e1 ") == only("a", Decision { owner: " e1 " })
   expect parse("account,note,owner\na,Hi") == only("a", Decision { note: "Hi" })
