@@ -43,6 +43,8 @@
     decisions or of `held`.
 19. `--to-do` never changes an account's category or saving.
 20. An account that has a saving, needs review or needs a sponsor is never left out.
+21. A heading gives the same report as the exact one, whatever its case or surrounding spaces, and
+    with a space or a hyphen for its underscore.
 
 ## Other rules
 - Today is the date in the last time zone to reach it (UTC-12), so the report's date can be a day
@@ -85,9 +87,8 @@
   It may itself be unused.
 - A call is tried with up to three tokens. With each it's tried five times, for 30 seconds each and
   five minutes in all, however many earlier calls were retried. A page can be up to 1 GiB.
-- In the decisions file, headings are matched exactly, and other columns may repeat. A cell of only
-  spaces is blank, and spaces around a date are ignored. An owner and a note go back into the CSV as
-  they were written.
+- In the decisions file, other columns may repeat. A cell of only spaces is blank, and spaces around
+  a date are ignored. An owner and a note go back into the CSV as they were written.
 - A short row's missing cells are blank. A row with text beyond the header's last column is refused,
   since a comma that wasn't quoted has probably shifted its cells.
 - Rows are numbered as in a spreadsheet: a blank line after the header counts, and a line break

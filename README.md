@@ -117,6 +117,11 @@ The file is CSV in UTF-8. Its header has `account`, which is an exact id, and at
 three columns below, in any order. Other columns are ignored, and so are rows with those three
 blank. A `'` that the report would have added, as in `'007` or `'E1`, is taken off any cell.
 
+A heading's case and the spaces around it don't count, and it may have a space or a hyphen for the
+underscore, as in `Keep until`. Two that stand for the same heading are a repeat. **A misspelled
+heading, such as `keepuntil`, is ignored like any other column, with no warning.** Its holds, owners
+or notes are then neither applied nor in the new report.
+
 - **`owner`** is the employee number of the account's person, or of a robot's sponsor. It overrides
   the account's own number, address and sponsor, and settles the doubts above about addresses,
   names, rehires and when the account was made.

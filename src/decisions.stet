@@ -93,7 +93,8 @@ fn next_row(edit reader: csv.Reader) -> Bool {
   }
 }
 
-fn columns_of(header: [Text]) -> Columns {
+fn columns_of(cells: [Text]) -> Columns {
+  header = cells.map(cell => heading_of(cell))
   columns = Columns {
     account: column_of(header, "account")
       else fail Mistake { row: 1, problem: "the header lacks account" },
@@ -109,6 +110,9 @@ fn columns_of(header: [Text]) -> Columns {
 
   columns
 }
+
+// Case and surrounding spaces don't count, and a space or a hyphen stands for an underscore.
+fn heading_of(cell: Str) -> Text { unicode.name_key(cell).replace(" ", "_").replace("-", "_") }
 
 fn column_of(header: [Text], heading: Str) -> Size? {
   if header.count(cell => cell == heading) > 1 {

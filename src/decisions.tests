@@ -55,6 +55,11 @@ test "two ways to write one heading are a repeat" (spelling: Spelling) {
     and found == Mistake { row: 1, problem: "the header repeats {heading}" }
 }
 
+test "a heading that's misspelled in any other way is just another column" {
+  heading = each("keepuntil", "keep  until", "keep_untill", "_keep_until", "keep until?")
+  expect parse("account,{heading},note\na,2027-06-30,Hi") == only("a", Decision { note: "Hi" })
+}
+
 test "one of the three headings is enough, and a short row's other cells are blank" {
   expect parse("account,owner\na, e1 ") == only("a", Decision { owner: " e1 " })
   expect parse("account,note,owner\na,Hi") == only("a", Decision { note: "Hi" })
@@ -85,7 +90,7 @@ test "a mistake says what's wrong, and in which row" {
   (file, row, problem): (Text, Int, Text) = each(
     ("", 1, "there's no header"),
     ("account\na", 1, "the header needs one of owner, keep_until and note"),
-    ("Account,owner", 1, "the header lacks account"),
+    ("accounts,owner", 1, "the header lacks account"),
     ("account;owner", 1, "the header lacks account"),
     ("account,owner,account", 1, "the header repeats account"),
     ("note,account,note", 1, "the header repeats note"),
