@@ -8,6 +8,7 @@ import subprocess
 import sys
 
 sys.path.insert(0, os.path.join(os.path.dirname(os.path.abspath(__file__)), "..", "demo"))
+import collectors
 import services
 from services import account, person
 
@@ -60,6 +61,7 @@ companies = {
         [person("E0", "Name 0", ["user0"], (2000, None))],
         [{**own_account(0), "id": f"a{n}"} for n in everyone],
     ),
+    **collectors.companies(COUNT),
 }
 
 times = {title: round(cpu_seconds(*company), 1) for title, company in companies.items()}

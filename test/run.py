@@ -7,6 +7,7 @@ import os
 import sys
 
 sys.path.insert(0, os.path.join(os.path.dirname(os.path.abspath(__file__)), "..", "demo"))
+import collectors
 import services
 from services import account, person
 
@@ -63,3 +64,8 @@ for n in range(999):
 
 counts = collections.Counter(row["category"] for row in audit(people, accounts, page_size=1000))
 assert counts == {"needs_review": 1249, "departed": 24_500, "keep": 74_251}, counts
+
+for reason, company in collectors.companies(4000).items():
+    rows = audit(*company, page_size=1000)
+    counts = collections.Counter((row["category"], reason in row["evidence"]) for row in rows)
+    assert counts == {("needs_review", True): 4000}, (reason, counts)
