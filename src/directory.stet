@@ -39,7 +39,11 @@ pub fn Email.lasts_to(self, day: Date) -> Bool { not (@until is some(until) and 
 // Records with the same employee number are one person. A record with none is a person by itself.
 pub type PersonId = numbered(EmployeeNumber) | unnumbered(record_id: Text)
 
-pub data Record {
+// A record can be large, and the findings of thousands of accounts can mention it. So it's shared,
+// and never copied.
+pub type Record = Frozen<Details>
+
+pub data Details {
   person: PersonId,
   name: Text,
   name_key: NameKey?,
@@ -47,7 +51,7 @@ pub data Record {
   employments: List<Employment>,
 }
 
-fn Record.has_left(self, today: Date) -> Bool {
+fn Details.has_left(self, today: Date) -> Bool {
   not @employments.is_empty()
     and @employments.all(job => not job.is_open(today) and not job.is_backward())
 }
@@ -63,13 +67,13 @@ pub spec fn has_key(record: Record, key: Key) -> Bool {
   }
 }
 
-fn Record.keys(self) -> Set<Key> {
-  claim every key: Key { result.has(key) == has_key(self, key) }
+fn keys_of(record: Record) -> Set<Key> {
+  claim every key: Key { result.has(key) == has_key(record, key) }
 
   var keys = Set<Key>()
-  keys.add(:person(@person))
-  if @name_key is some(name) { keys.add(:name(name)) }
-  for email in @emails { keys.add(:address(email.address)) }
+  keys.add(:person(record.person))
+  if record.name_key is some(name) { keys.add(:name(name)) }
+  for email in record.emails { keys.add(:address(email.address)) }
   keys
 }
 
@@ -93,7 +97,7 @@ pub fn Directory.new(records: [Record], is_complete: Bool) -> Directory {
 
   var positions = Map<Key, List<Size>>()
   for at, record in records {
-    for key in record.keys() { positions.get_or_insert(key, []).push(at) }
+    for key in keys_of(record) { positions.get_or_insert(key, []).push(at) }
   }
 
   Directory { records: copy records, is_complete, positions }
@@ -109,13 +113,13 @@ pub fn Directory.find(self, key: Key) -> List<Record> {
   found.map(at => @records[at])
 }
 
-// Like `find(key).any(passes)`, but copies no records.
+// Like `find(key).any(passes)`, but makes no list.
 pub fn Directory.has_record(self, key: Key, passes: fn(Record) -> Bool) -> Bool {
   found = @positions.get(key) else return false
   found.any(at => passes(@records[at]))
 }
 
-// Like `find(key).first_where(passes)`, but copies no other records.
+// Like `find(key).first_where(passes)`, but makes no list.
 pub fn Directory.first_record(self, key: Key, passes: fn(Record) -> Bool) -> Record? {
   found = try @positions.get(key)
   @records[try found.first_where(at => passes(@records[at]))]

@@ -10,8 +10,8 @@ fn staff() -> List<Record> {
 }
 
 // Returns the evidence for the last of these accounts.
-fn evidence_for(listed: [Account], records: [Record] = staff()) -> Text {
-  people = complete(records)
+fn evidence_for(listed: [Account], records: List<Record>? = none) -> Text {
+  people = complete(records else staff())
   findings = audit.audit(listed, people, audit.Policy { today: today(), idle_days: 90 })
   explain(findings[findings.size - 1], findings, people)
 }

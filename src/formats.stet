@@ -2,7 +2,9 @@
 import json { Json }
 import time { Date }
 import ./accounts { Account, Cost, Kind }
-import ./directory { Address, Directory, Email, EmployeeNumber, Employment, NameKey, Record }
+import ./directory {
+  Address, Details, Directory, Email, EmployeeNumber, Employment, NameKey, Record,
+}
 import ./linking { Clues }
 import ./listing { Entry, Listing }
 
@@ -74,7 +76,7 @@ fn decode_each<T: Owned>(
 
 fn record_of(person: PersonJson) -> Record {
   number = EmployeeNumber.read(person.employee_number else "")
-  Record {
+  Frozen.of(Details {
     person: if number is some(known) { :numbered(known) } else { :unnumbered(person.id) },
     name: person.name,
     name_key: NameKey.read(person.name),
@@ -83,7 +85,7 @@ fn record_of(person: PersonJson) -> Record {
       until: email.until,
     }),
     employments: person.employments,
-  }
+  })
 }
 
 fn account_of(account: AccountJson) -> Account {

@@ -3,7 +3,7 @@ import time { Date }
 import ./accounts { Account }
 import ./linking { Clues }
 import ./directory {
-  Address, Directory, Email, EmployeeNumber, Employment, NameKey, PersonId, Record,
+  Address, Details, Directory, Email, EmployeeNumber, Employment, NameKey, PersonId, Record,
 }
 
 pub fn day(text: Str) -> Date { Date.parse(text) else panic("a test has a bad date") }
@@ -18,7 +18,7 @@ pub fn address(text: Str) -> Address { Address.read(text) else panic("a test has
 // An email is "ann@x", or "ann@x 2020-06-30" for a past one. A job is "2015-01-01..2020-06-30", or
 // "2015-01-01.." if it has no end.
 pub fn record(number: Str, name: Str, emails: [Str], jobs: [Str]) -> Record {
-  Record {
+  Frozen.of(Details {
     person: numbered(number),
     name,
     name_key: NameKey.read(name),
@@ -27,7 +27,7 @@ pub fn record(number: Str, name: Str, emails: [Str], jobs: [Str]) -> Record {
       Email { address: address(text), until: until.map(date => day(date)) }
     }),
     employments: jobs.map(job => Employment { start: day(job[..10]), end: Date.parse(job[12..]) }),
-  }
+  })
 }
 
 pub fn complete(records: [Record]) -> Directory { Directory.new(records, is_complete: true) }
