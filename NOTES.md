@@ -1,12 +1,5 @@
 # Notes
 
-## Open questions
-- Should `--to-do --csv` leave out a row that has a decision? The ticket says to leave out every
-  `held`, `sponsored_robot`, `keep` and `closed` row. But that CSV, given back as the file, would
-  have lost their holds and owners, and so would break rule 17. For now, a row with any decision
-  stays in the CSV. That includes a note, or a date that isn't holding anything yet, which wouldn't
-  change today's list but would be missing from a later month's.
-
 ## Rules that must always hold
 1. Every account is in exactly one category, and the summary counts it once. It's in the review list
    once, unless `--to-do` leaves it out.

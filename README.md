@@ -240,7 +240,7 @@ that:
 - The report has a warning just when a list isn't whole, an entry is unreadable or the directory is
   empty. If the fault is the directory's, no row is departed, ownerless or an unsponsored robot.
 - The text has each warning. It lists each row once, under its category, with its id and any saving.
-  Each count and total covers all the rows, listed or not.
+  The sections come in the order of the table above. Each count and total covers all the rows, listed or not.
 - The CSV has a header and a line for each row. That gives its category, id and saving, and with
   `--decisions` its owner, date and note. A cell that a spreadsheet would change, such as the id
   `007` or `-x`, may have a `'` added.

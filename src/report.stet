@@ -210,6 +210,9 @@ fn listed_categories(to_do: Bool) -> List<Category> {
     result.count_of(category) == if is_listed(category, to_do) { 1 } else { 0 }
   }
 
+  // They come in the order in which the categories are declared.
+  claim every at in 1..result.size { Int(result[at - 1]) < Int(result[at]) }
+
   Category.all.filter(category => is_listed(category, to_do))
 }
 
