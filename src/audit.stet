@@ -11,7 +11,7 @@ import ./linking {
 import ./ownership {
   Doubt, Ownership, Sign, shows_a_leaver, shows_an_employee, suggests_an_employee,
 }
-import ./tenures { Tenures, are_tenures, still_has }
+import ./tenures { Tenures, are_tenures, runs_to, still_has }
 
 // In the order of the report. Only a hold makes an account `held`, once the audit is done.
 pub type Category =
@@ -695,6 +695,13 @@ fn doubt_about_address(
   today: Date,
 ) -> Doubt? {
   proved require are_tenures(tenures, staff, today)
+  proved require any record in staff.records {
+    record.person == owner.id and works_here(record, today)
+  }
+
+  claim (result is not none)
+    == (may_have_lost_its_address(owner.id, account, staff, today)
+      or may_have_changed_hands(account.clues, owner.id, account.last_used, staff.records))
 
   address = try account.clues.address
   if linking.heir(staff, tenures, address, owner.id, today) is some(heir) {
@@ -706,6 +713,8 @@ fn doubt_about_address(
     return :may_have_passed_on(owner, holder)
   }
 
+  prove (tenures.find(owner.id, address) == today)
+    == runs_to(today, owner.id, address, staff.records, today)
   if staff.is_complete or tenures.find(owner.id, address) == today { return none }
   :address_not_shown(owner)
 }

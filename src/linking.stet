@@ -1,7 +1,7 @@
 // Links an account to the person who answers for it.
 import time { Date }
-import ./directory { Address, Directory, EmployeeNumber, NameKey, PersonId, Record }
-import ./tenures { Tenures, are_tenures, outlasts, runs_to }
+import ./directory { Address, Directory, EmployeeNumber, NameKey, PersonId, Record, has_key }
+import ./tenures { Tenures, are_tenures, compares_by_ends, outlasts, runs_to }
 
 // Accounts are often set up ahead of someone's first day.
 const lead_days = 30
@@ -86,6 +86,7 @@ pub spec fn has_an_earlier_holder(
   records: [Record],
   today: Date,
 ) -> Bool {
+  opaque
   any holder in records {
     runs_to(since, holder.person, address, records, today)
       and outlasts(person, holder.person, address, records, today)
@@ -206,8 +207,11 @@ pub spec fn has_passed_on(
   records: [Record],
   today: Date,
 ) -> Bool {
+  opaque
   (any record in records { record.person == person and has_had(record, address) })
-    and any holder in records { outlasts(holder.person, person, address, records, today) }
+    and any holder in records {
+      has_had(holder, address) and outlasts(holder.person, person, address, records, today)
+    }
 }
 
 // If the owner has given up the address, this looks for a colleague who has had it since.
@@ -222,6 +226,15 @@ pub fn heir(
   claim (result is not none) == has_passed_on(address, owner, staff.records, today)
 
   end = try tenures.find(owner, address)
+  proof compares_by_ends(tenures, staff, owner, address, end, today)
+  prove every holder in staff.records {
+    if has_had(holder, address) { has_key(holder, :address(address)) }
+  }
+
+  prove every holder in staff.records {
+    if tenures.find(holder.person, address) is some(later) { later <= today }
+  }
+
   if end == today { return none }
   staff.first_record(:address(address), holder => tenures.end(holder.person, address) > end)
 }
