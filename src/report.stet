@@ -200,8 +200,15 @@ fn Report.details(self, to_do: Bool) -> Text {
   claim result
     == listed_categories(to_do).flat_map(category => section(category, @rows_in(category)).bytes)
 
+  listed = listed_categories(to_do)
   var out = ""
-  for category in listed_categories(to_do) { out.add(section(category, @rows_in(category))) }
+  for at, category in listed {
+    // Without this, a fresh search doesn't always find the proof.
+    invariant out == listed[..at].flat_map(one => section(one, @rows_in(one)).bytes)
+
+    out.add(section(category, @rows_in(category)))
+  }
+
   out
 }
 
