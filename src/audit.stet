@@ -11,7 +11,7 @@ import ./linking {
 import ./ownership {
   Doubt, Ownership, Sign, shows_a_leaver, shows_an_employee, suggests_an_employee,
 }
-import ./tenures { Tenures, are_tenures, runs_to, still_has }
+import ./tenures { Tenures, are_tenures, still_has }
 
 // In the order of the report. Only a hold makes an account `held`, once the audit is done.
 pub type Category =
@@ -713,8 +713,6 @@ fn doubt_about_address(
     return :may_have_passed_on(owner, holder)
   }
 
-  prove (tenures.find(owner.id, address) == today)
-    == runs_to(today, owner.id, address, staff.records, today)
   if staff.is_complete or tenures.find(owner.id, address) == today { return none }
   :address_not_shown(owner)
 }

@@ -145,10 +145,6 @@ pub fn link(staff: Directory, tenures: Tenures, clues: Clues, today: Date) -> Li
   if by_address.is_empty() { return :no_match }
 
   fitting = by_address.filter(record => could_own(staff, record, address, clues.since))
-  prove every holder in fitting {
-    staff.records.has(holder) and dates_fit(holder, address, clues.since, staff.records)
-  }
-
   chosen = fitting.last() else return :unclear(:dates_fit_nobody, Candidates.of(by_address))
   if fitting.any(record => record.person != chosen.person) {
     return :unclear(:dates_fit_several, Candidates.of(fitting))

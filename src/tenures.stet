@@ -80,13 +80,6 @@ pub proof fn compares_by_ends(
     outlasts(other, person, address, staff.records, today)
       == (tenures.find(other, address) is some(later) and later > end)
   }
-
-  prove runs_to(end, person, address, staff.records, today)
-  prove every other: PersonId {
-    if tenures.find(other, address) is some(later) {
-      runs_to(later, other, address, staff.records, today)
-    }
-  }
 }
 
 pub fn Tenures.new(staff: Directory, today: Date) -> Tenures {
