@@ -1,15 +1,24 @@
 # Notes
 
+## Open questions
+- Should a leaver's account need review if they gave up its address before they left, and a colleague
+  has had it since? The rule on an address that has passed on is only for employees. So if the
+  colleague took the account over, it's `departed` until it's used after the leaver's last day, unless
+  it bears the colleague's name. README.md gives that as a limit.
+- Should an employment that ends before it starts need review even before its end date has passed?
+  Until then it counts as current, so the person's accounts are judged as an employee's.
+
 ## Rules that must always hold
 1. Every account is in exactly one category, and the summary counts it once. It's in the review list
    once, unless `--to-do` leaves it out.
-2. Nobody with current employment is listed as departed. README.md gives the one limit, for a rehire
-   with a new number whom no rule spots, or whose old number was decided on as the owner.
+2. Nobody with current employment is listed as departed. README.md gives the limits: a rehire with a
+   new number whom no rule spots or whose old number was decided on as the owner, and a leaver's
+   account that went to a later holder of its address.
 3. A name may hold an account back for review, but never links it to anyone.
 4. If the directory was only partly read, no account is declared ownerless. None is declared
    departed either, since the unread part may hold a rehire.
 5. Nobody is told to remove all of a person's accounts as duplicates. README.md gives the limit, for
-   an address that the directory doesn't show as given up.
+   a change of holder that the directory doesn't show.
 6. A possible saving is never more than the account costs, and is never counted for an account that
    should stay or is in doubt.
 7. The audit changes nothing in either service, and each secret and token goes only to its own
@@ -38,6 +47,7 @@
 20. An account that has a saving, needs review or needs a sponsor is never left out.
 21. A heading gives the same report as the exact one, whatever its case or surrounding spaces, and
     with a space or a hyphen for its underscore.
+22. Memory grows in step with the two lists.
 
 ## Other rules
 - Today is the date in the last time zone to reach it (UTC-12), so the report's date can be a day

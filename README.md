@@ -53,8 +53,8 @@ The data can't always tell a rehire from a newcomer. So a person's account that 
 - **It bears the name of someone who hasn't left and who has had its address.** That doesn't link it
   to them, or make any account of theirs a duplicate.
 
-One limit is left: a rehire with a new number whom no rule spots can still have an old account
-that's not in use listed as departed. So can one whose old number you give as its `owner`.
+A rehire with a new number whom no rule spots can still have an old account that's not in use listed
+as departed. So can one whose old number you give as its `owner`.
 
 Addresses get reused. A person's *time with an address* ends when they give it up or, if they've
 left, on their last day, whichever is earlier. Otherwise it hasn't ended. They haven't given it up
@@ -68,7 +68,21 @@ account that isn't closed is `needs_review` if:
 - **Its address may have passed to someone who wasn't read.** It's an employee's own, the directory is
   incomplete, and it has an address that the part that was read doesn't show as still theirs.
 
-Such an account has no saving, and is neither a duplicate nor the one that's kept.
+Such an account has no saving, and is neither a duplicate nor the one that's kept. A decided `owner`
+settles the doubt.
+
+The directory doesn't say when anyone got an address, or who uses an account. So in these cases an
+account can still count as the wrong person's, and a needed one can be listed for removal. Check the
+evidence before you remove anything, and give an `owner` where you know better.
+- **The directory doesn't show the change.** It lacks one holder's address, shows both as still having
+  it, or ends both their times on the same day. If it's incomplete, the other holder may be unread,
+  and the account is then in doubt only if the address isn't shown as still its owner's.
+- **The account went to a later holder, and its first owner has left.** That includes one with no
+  number that was made for the later holder over 30 days before they started, while the first still
+  had the address. It's `departed`, unless it bears the name of a holder who hasn't left, or its use
+  since the leaver's last day holds it back.
+- **A robot's sponsor passed their address on.** The robot stays theirs, since the last two rules are
+  only for a person's own account.
 
 ## Seeing only what's left to do
 
@@ -181,7 +195,8 @@ is only tested, as the last list below says. The proofs also know only what the 
 a rehire with a new number counts as another person, and a record that wasn't read counts for
 nothing. NOTES.md has the details of each rule.
 
-**The verdicts** (src/audit.stet, src/ownership.stet, src/linking.stet). It's proved that:
+**The verdicts** (src/audit.stet, src/ownership.stet, src/linking.stet, src/tenures.stet). It's proved
+that:
 - Each account gets exactly one category, and the saving that the table above gives it. So a robot
   that's working never has a saving.
 - An account is closed just when it's suspended and free. Any other is called open below.
@@ -196,7 +211,8 @@ nothing. NOTES.md has the details of each rule.
 For an account with no decided owner:
 - It's only linked to someone who has its employee number or has had its address, and never by a
   name alone. A known number links it, unless the address has only ever been someone else's. With no
-  number, it's linked just when the dates fit exactly one person who has had the address.
+  number, it's linked just when the dates fit exactly one person who has had the address, and it
+  can't be an earlier holder's by the rule above. If it can, and it's open, it needs review.
 - A leaver's own open account needs review in these cases, and is otherwise departed:
   - The directory is incomplete, the account was made after they left, or it's still in use.
   - A namesake may be them, with a new number.
@@ -206,15 +222,15 @@ For an account with no decided owner:
   address, and it's suspended or idle. If it's new or in use instead, it needs review.
 - An open robot is unsponsored just when a complete directory has neither its sponsor's number nor
   their address, or shows that they've left and raises no doubt.
-- An employee's own open account needs review just in these two cases. It then has no saving, and is
-  neither a duplicate nor the one that's kept.
-  - They've given up its address, and a colleague who hasn't left still has it.
+- An employee's own open account needs review just in these three cases:
+  - They've given up its address, and someone else's time with it ended later or hasn't ended.
+  - The directory is incomplete, and doesn't show the account's address as still theirs.
   - It has no number, and someone else may have worked here and had its address on the day of its
     last use.
+- In those cases, or if it may be an earlier holder's, an account has no saving, and is neither a
+  duplicate nor the one that's kept.
 
-Those two cases are all that's proved about an account that a colleague took over. If the colleague
-has since given up the address too, or their record wasn't read, the account can still count as its
-first owner's. Either person's only account may then be listed as a duplicate (see REVIEWS.md).
+That's all that's proved about an address that changed hands. The limits under Categories remain.
 
 For an account with a decided owner:
 - If it's open, it's judged by the three rules for `owner` above. The decision is trusted, so the
@@ -240,7 +256,8 @@ that:
 - The report has a warning just when a list isn't whole, an entry is unreadable or the directory is
   empty. If the fault is the directory's, no row is departed, ownerless or an unsponsored robot.
 - The text has each warning. It lists each row once, under its category, with its id and any saving.
-  The sections come in the order of the table above. Each count and total covers all the rows, listed or not.
+  The sections come in the categories' order. Each count and total covers all the rows, listed or
+  not.
 - The CSV has a header and a line for each row. That gives its category, id and saving, and with
   `--decisions` its owner, date and note. A cell that a spreadsheet would change, such as the id
   `007` or `-x`, may have a `'` added.
@@ -261,15 +278,21 @@ It's also proved that every request is a GET, apart from those to a token endpoi
 - Turning each entry into an account or a record: which entries are unreadable, what each field
   means, and that a robot is linked by its sponsor's number and address, and not by its own.
 - Today's date, and which spellings of a number, an address or a name count as the same.
-- Reading the decisions file and refusing a bad one, naming the decisions for accounts that weren't
-  read, and that a CSV report, given back as the file, yields the same report, even with `--to-do`.
-- What's shown: the evidence, each name, email and cost, an unreadable entry's id, the order of rows,
-  how totals are formatted and lined up, and the wording of warnings and log lines.
+- Reading the decisions file however its headings are written, refusing a bad one, naming the
+  decisions for accounts that weren't read, and that a CSV report, given back as the file, yields the
+  same report, even with `--to-do`.
+- What's shown: the evidence and whom it names, each name, email and cost, an unreadable entry's id,
+  the order of rows in a section and in the CSV, how totals are formatted and lined up, and the
+  wording of warnings and log lines.
 
 The tests include fake services that fail at any point, and 100,000 accounts over real sockets,
 which take about 3 seconds and 300 MB, even with a decision for each. The time grows with the square
-of the number of people who share an address, or of current staff and leavers who share a name. If
-4,000 accounts have an address that 4,000 people have had, it's about 6 seconds.
+of the number of people who share an address, of current staff and leavers who share a name, or of
+one person's addresses. If 4,000 accounts have an address that 4,000 people have had, it's about a
+second. So it is if one person has 20,000 leavers' addresses, and 100,000 take half a minute.
+
+Memory grows in step with the lists, and those 20,000 take about 70 MB. That's only measured, by
+`python3 slow/memory.py tmp/main 20000`.
 
 Checked at run time: it connects only to the four URLs' hosts, and each client secret goes only to
 its own token endpoint's host. The only file that it can read is the one given to `--decisions`.
