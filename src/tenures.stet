@@ -49,6 +49,7 @@ pub spec fn outlasts(
   }
 }
 
+// Each holder of an address has an end, which is the last day that their time with it runs to.
 pub spec fn are_tenures(tenures: Tenures, staff: Directory, today: Date) -> Bool {
   opaque
   (every record in staff.records {
@@ -121,6 +122,7 @@ pub fn Tenures.new(staff: Directory, today: Date) -> Tenures {
   Tenures { ends }
 }
 
+// No end is too late.
 spec fn runs_to_each(ends: Map<(PersonId, Address), Date>, records: [Record], today: Date) -> Bool {
   every key, end in ends {
     every day: Date {
@@ -129,6 +131,7 @@ spec fn runs_to_each(ends: Map<(PersonId, Address), Date>, records: [Record], to
   }
 }
 
+// The person's end isn't too early for this entry of theirs.
 spec fn covers(
   ends: Map<(PersonId, Address), Date>,
   person: PersonId,
@@ -151,6 +154,7 @@ spec fn is_here_until(last_day: Date, person: PersonId, records: [Record], today
   }
 }
 
+// Returns today for someone who hasn't left.
 fn last_day_so_far(staff: Directory, record: Record, today: Date) -> Date {
   proved require staff.records.has(record)
   claim is_here_until(result, record.person, staff.records, today)
