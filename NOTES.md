@@ -1,13 +1,5 @@
 # Notes
 
-## Open questions
-- Should a leaver's account need review if they gave up its address before they left, and a colleague
-  has had it since? The rule on an address that has passed on is only for employees. So if the
-  colleague took the account over, it's `departed` until it's used after the leaver's last day, unless
-  it bears the colleague's name. README.md gives that as a limit.
-- Should an employment that ends before it starts need review even before its end date has passed?
-  Until then it counts as current, so the person's accounts are judged as an employee's.
-
 ## Rules that must always hold
 1. Every account is in exactly one category, and the summary counts it once. It's in the review list
    once, unless `--to-do` leaves it out.
@@ -65,8 +57,9 @@
   the first in the directory. Someone with several records comes where the first with the address is.
 - An employee's own account that has no number needs review if another holder of its address fits
   the day of its last use in the same way, since it may have passed on with the address.
-- Someone whose employment dates are missing, or end before they start, isn't a leaver. Their
-  accounts need review, unless they have another employment that's open.
+- An employment that ends before it starts counts as current through its end date. After that, or if
+  a record has no employments, the person isn't a leaver, and their accounts need review unless they
+  have another employment that's current.
 - A leaver's account needs review if it became theirs after they left, or if it has been used since
   and someone who hasn't left has had its address.
 - It also needs review if a namesake who hasn't left shares an address with the leaver, started on or
