@@ -268,26 +268,46 @@ fn ago(days: Int) -> Text {
   "{day("2027-02-28").plus_days(-days) else panic("too long ago")}"
 }
 
-fn person_entry(number: Str, name: Str, address: Str, start: Int, end: Int? = none) -> Text {
-  var job = json.object().put("start", ago(start))
-  if end is some(days) { job = job.put("end", ago(days)) }
+// An address is "js" for js@example.com, or "js 500" if it was theirs until 500 days ago.
+fn person_entry(number: Str, name: Str, addresses: [Str], start: Int, end: Int? = none) -> Text {
+  emails = addresses.map(text => {
+    (mailbox, until) = text.cut(' ')
+    json.object()
+      .put("address", "{mailbox}@example.com")
+      .put("until", until.map(days => ago(days.to_int() else panic("a test has a bad number"))))
+      .finish()
+  })
+
+  job = json.object().put("start", ago(start)).put("end", end.map(days => ago(days)))
   json.object()
     .put("id", number)
     .put("employee_number", number)
     .put("name", name)
-    .raw_list("emails", [json.object().put("address", address).finish()])
+    .raw_list("emails", emails)
     .raw_list("employments", [job.finish()])
     .finish()
 }
 
 // Each `put` on the result adds a field.
-fn account_entry(id: Str, address: Str, made: Int, used: Int?, cost: Int = 10) -> json.Writer {
+fn account_entry(
+  id: Str,
+  address: Str,
+  made: Int = 900,
+  used: Int? = none,
+  cost: Int = 10,
+) -> json.Writer {
   json.object()
     .put("id", id)
     .put("email", address)
     .put("created", ago(made))
     .put("last_used", used.map(days => ago(days)))
     .put("monthly_cost", cost)
+}
+
+fn robot_entry(id: Str, sponsor: Str, used: Int) -> json.Writer {
+  account_entry(id, "", used: used)
+    .put("kind", "robot")
+    .raw("sponsor", json.object().put("employee_number", sponsor).finish())
 }
 
 // Runs a complete audit, and returns each row as "ACCOUNT CATEGORY SAVING: EVIDENCE".
@@ -308,8 +328,8 @@ fn audited(people: [Text], accounts: [json.Writer], options: Str = "") -> List<T
 
 test "a contractor who joined the staff before the contract ended keeps using her account" {
   people = [
-    person_entry("C1", "Ann Lee", "ann.ext@example.com", 900, 100),
-    person_entry("E9", "Ann Lee", "ann@example.com", 101),
+    person_entry("C1", "Ann Lee", ["ann.ext"], 900, 100),
+    person_entry("E9", "Ann Lee", ["ann"], 101),
   ]
   in_use = account_entry("a", "ann.ext@example.com", made: 890, used: 1).put("name", "Ann Lee")
   expect audited(people, [in_use])[0].starts_with("a needs_review 0.00:")
@@ -317,37 +337,35 @@ test "a contractor who joined the staff before the contract ended keeps using he
 
 test "a rehire whose name is now spelled differently keeps using his account" {
   people = [
-    person_entry("E1", "José Núñez", "jose@example.com", 2000, 500),
-    person_entry("E9", "Jose Nunez", "jose.n@example.com", 100),
+    person_entry("E1", "José Núñez", ["jose"], 2000, 500),
+    person_entry("E9", "Jose Nunez", ["jose.n"], 100),
   ]
   in_use = account_entry("a", "jose@example.com", made: 1990, used: 1).put("name", "José Núñez")
   expect audited(people, [in_use])[0].starts_with("a needs_review 0.00:")
 }
 
-fn only_bob() -> List<Text> {
-  [person_entry("E2", "Bob Ray", "bob@example.com", 1000, 200)]
-}
+fn only_bob() -> List<Text> { [person_entry("E2", "Bob Ray", ["bob"], 1000, 200)] }
 
-fn bobs_account(used: Int, cost: Int = 10) -> json.Writer {
-  account_entry("a", "bob@example.com", made: 990, used, cost)
+fn bobs_account(used: Int = 210, cost: Int = 10) -> json.Writer {
+  account_entry("bob", "bob@example.com", used: used, cost: cost)
 }
 
 test "a leaver's account is in use for --idle-days after its last use" {
   (used, options, expected) = each(
-    (90, "", "a needs_review 0.00:"),
-    (91, "", "a departed 10.00:"),
-    (90, "--idle-days 30", "a departed 10.00:"),
+    (90, "", "bob needs_review 0.00:"),
+    (91, "", "bob departed 10.00:"),
+    (90, "--idle-days 30", "bob departed 10.00:"),
   )
   expect audited(only_bob(), [bobs_account(used)], options)[0].starts_with(expected)
 }
 
 test "only a use after the leaver's last day holds their account back" {
-  (used, expected) = each((200, "a departed 10.00:"), (199, "a needs_review 0.00:"))
+  (used, expected) = each((200, "bob departed 10.00:"), (199, "bob needs_review 0.00:"))
   expect audited(only_bob(), [bobs_account(used)], "--idle-days 365")[0].starts_with(expected)
 }
 
 test "a leaver's suspended account isn't in use" {
-  (cost, expected) = each((10, "a departed 10.00:"), (0, "a closed 0.00:"))
+  (cost, expected) = each((10, "bob departed 10.00:"), (0, "bob closed 0.00:"))
   suspended = bobs_account(used: 1, cost).put("suspended", true)
   expect audited(only_bob(), [suspended])[0].starts_with(expected)
 }
@@ -361,13 +379,10 @@ test "a leaver's robot that's in use still needs a sponsor" {
 
 // Ann Lee left, and Ann Roy has had her address for three days.
 fn two_anns() -> List<Text> {
-  [
-    person_entry("E1", "Ann Lee", "ann@example.com", 2000, 500),
-    person_entry("E9", "Ann Roy", "ann@example.com", 3),
-  ]
+  [person_entry("E1", "Ann Lee", ["ann"], 2000, 500), person_entry("E9", "Ann Roy", ["ann"], 3)]
 }
 
-fn old_and_new_accounts(old_name: Str) -> List<json.Writer> {
+fn accounts_of_two_anns(old_name: Str) -> List<json.Writer> {
   [
     account_entry("old", "ann@example.com", made: 1990, used: 505).put("name", old_name),
     account_entry("new", "ann@example.com", made: 3, used: 1).put("employee_number", "E9"),
@@ -375,21 +390,21 @@ fn old_and_new_accounts(old_name: Str) -> List<json.Writer> {
 }
 
 test "an old account that was renamed for a rehire is held back, and isn't her duplicate" {
-  rows = audited(two_anns(), old_and_new_accounts("Ann Roy"))
+  rows = audited(two_anns(), accounts_of_two_anns("Ann Roy"))
   expect rows[0].starts_with("old needs_review 0.00:")
   expect rows[0].contains("Ann Lee (E1)") and rows[0].contains("Ann Roy (E9)")
   expect rows[1].starts_with("new keep 0.00:")
 }
 
 test "an old account that still bears the leaver's name is departed" {
-  rows = audited(two_anns(), old_and_new_accounts("Ann Lee"))
+  rows = audited(two_anns(), accounts_of_two_anns("Ann Lee"))
   expect rows[0].starts_with("old departed 10.00:") and rows[1].starts_with("new keep 0.00:")
 }
 
 // ## Accounts that match nobody
 
-fn only_ann() -> List<Text> { [person_entry("E1", "Ann Lee", "ann@example.com", 1000)] }
-fn anns_account() -> json.Writer { account_entry("ann", "ann@example.com", made: 900, used: 5) }
+fn only_ann() -> List<Text> { [person_entry("E1", "Ann Lee", ["ann"], 1000)] }
+fn anns_account() -> json.Writer { account_entry("ann", "ann@example.com", used: 5) }
 
 test "an account that matches nobody isn't ownerless for --idle-days after its last use" {
   (used, options, expected) = each(
@@ -398,7 +413,7 @@ test "an account that matches nobody isn't ownerless for --idle-days after its l
     (91, "", "a ownerless 10.00:"),
     (90, "--idle-days 30", "a ownerless 10.00:"),
   )
-  unmatched = account_entry("a", "ann.lee@mail.example", made: 900, used).put("name", "Ann Lee")
+  unmatched = account_entry("a", "ann.lee@mail.example", used: used).put("name", "Ann Lee")
   rows = audited(only_ann(), [unmatched, anns_account()], options)
   expect rows[0].starts_with(expected) and rows[1].starts_with("ann keep 0.00:")
 }
@@ -415,100 +430,75 @@ test "a newcomer's account isn't ownerless for --idle-days after it's made, unle
 }
 
 test "a working robot with no sponsor is unsponsored" {
-  robot = account_entry("a", "robot@example.com", made: 900, used: 1).put("kind", "robot")
+  robot = account_entry("a", "robot@example.com", used: 1).put("kind", "robot")
   expect audited(only_ann(), [robot])[0].starts_with("a unsponsored_robot 0.00:")
 }
 
 // ## An address that passed to a colleague
 
-// John has had js@example.com, and Jane has it now.
-fn john_and_jane(johns_until: Int? = 300) -> List<Text> {
-  past =
-    json.object().put("address", "js@example.com").put("until", johns_until.map(days => ago(days)))
-  john = json.object()
-    .put("id", "E1")
-    .put("employee_number", "E1")
-    .put("name", "John Smith")
-    .raw_list("emails", [past.finish(), `{"address": "john@example.com"}`])
-    .raw_list("employments", [json.object().put("start", ago(1000)).finish()])
-  [john.finish(), person_entry("E2", "Jane Stone", "js@example.com", 200)]
+// John works here, and has given up js@example.com.
+fn john(js: Str = "js 300") -> Text { person_entry("E1", "John Smith", [js, "john"], 1000) }
+
+// Jane has had it after him.
+fn jane(js: Str = "js", start: Int = 290, end: Int? = none) -> Text {
+  person_entry("E3", "Jane Stone", [js, "jane"], start, end)
 }
 
-fn johns_account(id: Str, address: Str, made: Int, used: Int) -> json.Writer {
-  account_entry(id, address, made, used).put("name", "John Smith").put("employee_number", "E1")
+fn johns_old(number: Str? = "E1", used: Int = 1, address: Str = "js@example.com") -> json.Writer {
+  account_entry("old", address, used: used).put("employee_number", number)
 }
 
-fn johns_old() -> json.Writer { johns_account("old", "js@example.com", made: 990, used: 1) }
-fn johns_new() -> json.Writer { johns_account("new", "john@example.com", made: 299, used: 2) }
+fn johns_new(number: Str? = "E1") -> json.Writer {
+  account_entry("new", "john@example.com", made: 300, used: 5).put("employee_number", number)
+}
 
 test "an account whose address has passed on needs review, whatever its number, name or last use" {
-  dormant = account_entry("old", "js@example.com", made: 990, used: 305)
-  old_one = each(johns_old(), dormant.put("name", "Jane Stone"), dormant.put("name", "John Smith"))
-  janes = account_entry("third", "js@example.com", made: 199, used: 3).put("employee_number", "E2")
-  rows = audited(john_and_jane(), [old_one, johns_new(), janes])
+  unnamed = each(johns_old(), johns_old(number: none, used: 305))
+  old_one = unnamed.put("name", each("Jane Stone", "John Smith"))
+  janes = account_entry("third", "js@example.com", made: 199, used: 3).put("employee_number", "E3")
+  rows = audited([john(), jane(start: 200)], [old_one, johns_new(), janes])
   expect rows[0].starts_with("old needs_review 0.00:")
-  expect rows[0].contains("John Smith (E1)") and rows[0].contains("Jane Stone (E2)")
+  expect rows[0].contains("John Smith (E1)") and rows[0].contains("Jane Stone (E3)")
   expect rows[1].starts_with("new keep 0.00:") and rows[2].starts_with("third keep 0.00:")
 }
 
 test "an address is given up on the day after its `until`" {
-  rows = audited(john_and_jane(johns_until: 1), [johns_old(), johns_new()])
+  rows = audited([john("js 1"), jane(start: 200)], [johns_old(), johns_new()])
   expect rows[0].starts_with("old needs_review 0.00:") and rows[1].starts_with("new keep 0.00:")
 }
 
 test "an address hasn't passed on if its first holder still has it" {
-  people = each(john_and_jane(johns_until: 0), john_and_jane(johns_until: none))
-  rows = audited(people, [johns_old(), johns_new()])
+  rows = audited([john(each("js 0", "js")), jane(start: 200)], [johns_old(), johns_new()])
   expect rows[0].starts_with("new duplicate 10.00:") and rows[1].starts_with("old keep 0.00:")
 }
 
 // ## An account that was made well before its person started
 
-// An address is "js", or "js 500" if it was theirs until 500 days ago.
-fn holder_entry(number: Str, name: Str, addresses: [Str], start: Int, end: Int? = none) -> Text {
-  emails = addresses.map(text => {
-    (mailbox, until) = text.cut(' ')
-    json.object()
-      .put("address", "{mailbox}@example.com")
-      .put("until", until.map(days => ago(days.to_int() else panic("a test has a bad number"))))
-      .finish()
-  })
-
-  job = json.object().put("start", ago(start)).put("end", end.map(days => ago(days)))
-  json.object()
-    .put("id", number)
-    .put("employee_number", number)
-    .put("name", name)
-    .raw_list("emails", emails)
-    .raw_list("employments", [job.finish()])
-    .finish()
-}
-
 fn without_evidence(rows: [Text]) -> Text { rows.map(row => row.cut(':').0).join(", ") }
 
-// Jane's address went to John, who was here before her.
-fn jane_then_john(johns_end: Int? = none) -> List<Text> {
+// Amy's address went to Abe, who was here before her.
+fn amy_then_abe(abes_end: Int? = none) -> List<Text> {
   [
-    holder_entry("E3", "Jane Doe", ["js 500", "jane"], 800),
-    holder_entry("E1", "John Smith", ["john", "js"], 1000, johns_end),
+    person_entry("E5", "Amy Fox", ["desk 500", "amy"], 800),
+    person_entry("E6", "Abe Orr", ["abe", "desk"], 1000, abes_end),
   ]
 }
 
 fn hers_and_his(hers_made: Int = 831) -> List<json.Writer> {
   [
-    account_entry("hers", "js@example.com", hers_made, used: 3),
-    account_entry("his", "john@example.com", made: 990, used: 5),
+    account_entry("hers", "desk@example.com", hers_made, used: 3),
+    account_entry("his", "abe@example.com", made: 990, used: 5),
   ]
 }
 
 test "an account that was made 31 days early doesn't go to a later holder of its address" {
-  rows = audited(jane_then_john(), hers_and_his())
+  rows = audited(amy_then_abe(), hers_and_his())
   expect without_evidence(rows) == "hers needs_review 0.00, his keep 0.00"
-  expect rows[0].contains("Jane Doe (E3)") and rows[0].contains("John Smith (E1)")
+  expect rows[0].contains("Amy Fox (E5)") and rows[0].contains("Abe Orr (E6)")
 }
 
 test "nor is it departed when that holder leaves" {
-  expect without_evidence(audited(jane_then_john(johns_end: 2), hers_and_his()))
+  expect without_evidence(audited(amy_then_abe(abes_end: 2), hers_and_his()))
     == "his departed 10.00, hers needs_review 0.00"
 }
 
@@ -517,27 +507,27 @@ test "an account is the later holder's once it's made after the earlier one's ti
     (500, "hers needs_review 0.00, his keep 0.00"),
     (499, "his duplicate 10.00, hers keep 0.00"),
   )
-  expect without_evidence(audited(jane_then_john(), hers_and_his(made))) == expected
+  expect without_evidence(audited(amy_then_abe(), hers_and_his(made))) == expected
 }
 
 test "an owner settles which holder an early account was made for, and a hold sets it aside" {
-  expect deciding("hers,E3,,", hers_and_his(), jane_then_john()).outcomes()
+  expect deciding("hers,E5,,", hers_and_his(), amy_then_abe()).outcomes()
     == "hers keep 0.00, his keep 0.00"
-  expect deciding("hers,,{ago(-30)},", hers_and_his(), jane_then_john()).outcomes()
+  expect deciding("hers,,{ago(-30)},", hers_and_his(), amy_then_abe()).outcomes()
     == "hers held 0.00, his keep 0.00"
 }
 
 fn bob_then_ann(anns_start: Int) -> List<Text> {
   [
-    holder_entry("E2", "Bob Ray", [each("bob 200", "bob")], 800, 200),
-    holder_entry("E1", "Ann Lee", ["ann", "bob"], anns_start),
+    person_entry("E2", "Bob Ray", [each("bob 200", "bob")], 800, 200),
+    person_entry("E1", "Ann Lee", ["ann", "bob"], anns_start),
   ]
 }
 
 test "a leaver's early account isn't kept in place of the colleague's who gets his mail" {
   listed = [
     account_entry("bob", "bob@example.com", made: 831, used: 1),
-    account_entry("own", "ann@example.com", made: 900, used: 5),
+    account_entry("own", "ann@example.com", used: 5),
   ]
   expect without_evidence(audited(bob_then_ann(1000), listed))
     == "bob needs_review 0.00, own keep 0.00"
@@ -556,69 +546,52 @@ test "a later holder raises no doubt about whom an account was made for" {
 test "a robot's sponsor is in the same doubt, on the day that they became its sponsor" {
   (since, expected): (Int?, Str) =
     each((none, "bot needs_review 0.00"), (840, "bot needs_review 0.00"), (499, "bot unused 10.00"))
-  sponsor = json.object().put("email", "js@example.com").put("since", since.map(days => ago(days)))
-  robot = made_at_900("bot", "", used: 100).put("kind", "robot").raw("sponsor", sponsor.finish())
-  expect without_evidence(audited(jane_then_john(), [robot])) == expected
+  sponsor =
+    json.object().put("email", "desk@example.com").put("since", since.map(days => ago(days)))
+  robot = account_entry("bot", "", used: 100).put("kind", "robot").raw("sponsor", sponsor.finish())
+  expect without_evidence(audited(amy_then_abe(), [robot])) == expected
 }
 
 // ## An address that changed hands and was given up again
-
-fn john_then_jane(janes: Str, start: Int = 290, end: Int? = none) -> List<Text> {
-  [
-    holder_entry("E1", "John Smith", ["js 300", "john"], 1000),
-    holder_entry("E3", "Jane Smith", [janes, "jane"], start, end),
-  ]
-}
-
-fn old_and_new(
-  number: Str? = "E1",
-  used: Int = 1,
-  address: Str = "js@example.com",
-) -> List<json.Writer> {
-  [
-    account_entry("old", address, made: 900, used).put("employee_number", number),
-    account_entry("new", "john@example.com", made: 300, used: 5).put("employee_number", number),
-  ]
-}
 
 const old_in_doubt = "old needs_review 0.00, new keep 0.00"
 const new_is_spare = "new duplicate 10.00, old keep 0.00"
 
 test "an account needs review though the colleague who took its address has given it up too" {
   number: Str? = each(none, "E1")
-  rows = audited(john_then_jane("js 20"), old_and_new(number, used: each(1, 9)))
-  expect without_evidence(rows) == old_in_doubt and rows[0].contains("Jane Smith (E3)")
+  rows = audited([john(), jane("js 20")], [johns_old(number, used: each(1, 9)), johns_new(number)])
+  expect without_evidence(rows) == old_in_doubt and rows[0].contains("Jane Stone (E3)")
 }
 
 test "it also does if that colleague has left" {
-  rows = audited(john_then_jane("js", end: 100), old_and_new(used: each(1, 9)))
-  expect without_evidence(rows) == old_in_doubt and rows[0].contains("Jane Smith (E3)")
+  rows = audited([john(), jane(end: 100)], [johns_old(used: each(1, 9)), johns_new()])
+  expect without_evidence(rows) == old_in_doubt and rows[0].contains("Jane Stone (E3)")
 }
 
 test "an owner settles whose an account is once its address has been given up twice" {
-  expect deciding("old,E1,,", old_and_new(), john_then_jane("js 20")).outcomes() == new_is_spare
+  expect deciding("old,E1,,", [johns_old(), johns_new()], [john(), jane("js 20")]).outcomes()
+    == new_is_spare
 }
 
 test "only a colleague whose time with the address ended later raises that doubt" {
   (people, expected): (List<Text>, Str) = each(
-    (john_then_jane("js 299", start: 800), old_in_doubt),
-    (john_then_jane("js 300", start: 800), new_is_spare),
-    (john_then_jane("js 301", start: 800), new_is_spare),
-    (john_then_jane("js")[..1], new_is_spare),
+    ([john(), jane("js 299", start: 800)], old_in_doubt),
+    ([john(), jane("js 300", start: 800)], new_is_spare),
+    ([john(), jane("js 301", start: 800)], new_is_spare),
+    ([john()], new_is_spare),
   )
-  expect without_evidence(audited(people, old_and_new())) == expected
+  expect without_evidence(audited(people, [johns_old(), johns_new()])) == expected
 }
 
 // ## An address that may have passed to someone whose record wasn't read
 
 // The directory gives John. Then Jane's page fails, or her record can't be read.
 fn without_janes_record(accounts: [json.Writer], decided: Str = "") -> Reports {
-  [john, jane] = john_then_jane("js") else panic("there are two")
   people: List<Text> = if each(true, false) {
     Peers.broken = ("directory", 2)
-    [john, only_bob()[0], jane]
+    [john(), only_bob()[0], jane()]
   } else {
-    [john, jane.replace(`"Jane Smith"`, "null")]
+    [john(), jane().replace(`"Jane Stone"`, "null")]
   }
 
   run = deciding(decided, accounts, people)
@@ -627,19 +600,22 @@ fn without_janes_record(accounts: [json.Writer], decided: Str = "") -> Reports {
 }
 
 test "with part of the directory, an account needs review unless its address is still its owner's" {
-  run = without_janes_record(old_and_new(address: each("js@example.com", "jane@example.com")))
+  run = without_janes_record([
+    johns_old(address: each("js@example.com", "jane@example.com")),
+    johns_new(),
+  ])
   expect verdicts(run.sheet) == "needs_review old, keep new" and run.rows()[0][5] == "0.00"
   expect run.evidence().contains("the directory is incomplete")
 }
 
 test "it's compared as usual if the address is still theirs, it has none, or its owner is decided" {
   (address, decided) = each(("john@example.com", ""), ("", ""), ("js@example.com", "old,E1,,"))
-  expect verdicts(without_janes_record(old_and_new(address: address), decided).sheet)
+  expect verdicts(without_janes_record([johns_old(address: address), johns_new()], decided).sheet)
     == "duplicate new, keep old"
 }
 
 test "with part of the directory, an idle account at an address that was given up isn't unused" {
-  expect verdicts(without_janes_record(old_and_new(number: none, used: 100)[..1]).sheet)
+  expect verdicts(without_janes_record([johns_old(number: none, used: 100)]).sheet)
     == "needs_review old"
 }
 
@@ -832,10 +808,6 @@ const all_headings = "account,owner,keep_until,note\n"
 
 fn ann_and_bob() -> List<Text> { only_ann() + only_bob() }
 
-fn made_at_900(id: Str, address: Str, used: Int?, cost: Int = 10) -> json.Writer {
-  account_entry(id, address, made: 900, used, cost)
-}
-
 data Reports { sheet: CommandResult, text: CommandResult }
 
 // Runs an audit in both layouts, with these rows in the file. Every such run also has to leave the
@@ -873,18 +845,17 @@ fn Reports.outcomes(self) -> Text {
 
 fn Reports.evidence(self, at: Int = 0) -> Text { @rows()[at][6] }
 
-fn bobs_old_account() -> json.Writer { made_at_900("bob", "bob@example.com", used: 210) }
 const legal_note = `"Legal hold, see ""Ray"""`
 
 test "a note is added to the evidence, and changes nothing else" {
-  run = deciding("bob,,,{legal_note}", [bobs_old_account()])
+  run = deciding("bob,,,{legal_note}", [bobs_account()])
   expect run.outcomes() == "bob departed 10.00" and run.sheet.stderr == ""
   expect run.evidence().ends_with(`. Your note: Legal hold, see "Ray"`)
   expect run.text.stdout.contains(`. Your note: Legal hold, see "Ray"`)
 }
 
 test "with decisions, the CSV has their three columns at its end" {
-  run = deciding("ann, e1 ,{ago(-30)},Hi", [anns_account(), bobs_old_account()])
+  run = deciding("ann, e1 ,{ago(-30)},Hi", [anns_account(), bobs_account()])
   expect csv.rows(run.sheet.stdout, ',').map(cells => cells[7..].join("|"))
     == ["owner|keep_until|note", "||", "' e1 |{ago(-30)}|Hi"]
 }
@@ -905,7 +876,7 @@ test "an unreadable account needs review whatever is decided, and keeps its deci
 }
 
 test "an entry with no id doesn't take the decision for an id that's spelled like its label" {
-  run = deciding("entry 1,,,Hi", [json.object(), made_at_900("entry 1", "", used: 300)])
+  run = deciding("entry 1,,,Hi", [json.object(), account_entry("entry 1", "", used: 300)])
   expect run.rows().map(cells => "{cells[0]} {cells[9]}") == ["ownerless Hi", "needs_review "]
 }
 
@@ -936,8 +907,8 @@ test "a bad decisions file is refused before any call" {
 
 fn work_and_home() -> List<json.Writer> {
   [
-    made_at_900("work", "ann@example.com", used: 40),
-    made_at_900("home", "ann.lee@mail.example", used: 1),
+    account_entry("work", "ann@example.com", used: 40),
+    account_entry("home", "ann.lee@mail.example", used: 1),
   ]
 }
 
@@ -968,15 +939,15 @@ test "an owner settles the doubt about when an account was made" {
 
 test "an owner who has left isn't enough without the whole directory" {
   Peers.broken = ("directory", 2)
-  people = ann_and_bob() + [person_entry("E3", "Cy", "cy@example.com", 10)]
+  people = ann_and_bob() + [person_entry("E3", "Cy", ["cy"], 10)]
   run = deciding("old,E2,,", [made_after_bob_left()], people)
   expect run.sheet.exit_code == 3 and verdicts(run.sheet) == "needs_review old"
 }
 
 test "an employee's account isn't departed because it's given to a leaver" {
   one = each(
-    made_at_900("a", "ann@example.com", used: 300),
-    made_at_900("a", "bob@example.com", used: 300).put("employee_number", "E1"),
+    account_entry("a", "ann@example.com", used: 300),
+    account_entry("a", "bob@example.com", used: 300).put("employee_number", "E1"),
   )
   run = deciding("a,E2,,", [one])
   expect run.outcomes() == "a needs_review 0.00"
@@ -984,15 +955,16 @@ test "an employee's account isn't departed because it's given to a leaver" {
 }
 
 test "a closed account stays closed, whatever is decided" {
-  closed = made_at_900("a", "ann@example.com", used: 300, cost: 0).put("suspended", true)
+  closed = account_entry("a", "ann@example.com", used: 300, cost: 0).put("suspended", true)
   expect deciding("a,E2,{each("", ago(-30))},", [closed]).outcomes() == "a closed 0.00"
 }
 
 test "an owner settles whose an account is once its address has passed on" {
   (owner, expected) =
-    each(("E2", "new keep 0.00, old keep 0.00"), ("E1", "new duplicate 10.00, old keep 0.00"))
-  old_one = johns_account("old", "js@example.com", made: 900, used: 1)
-  expect deciding("old,{owner},,", [old_one, johns_new()], john_and_jane()).outcomes() == expected
+    each(("E3", "new keep 0.00, old keep 0.00"), ("E1", "new duplicate 10.00, old keep 0.00"))
+  expect deciding("old,{owner},,", [johns_old(), johns_new()], [john(), jane(start: 200)])
+      .outcomes()
+    == expected
 }
 
 test "a robot's owner is its sponsor" {
@@ -1004,8 +976,7 @@ test "a robot's owner is its sponsor" {
     ("E1", 91, "bot unused 10.00"),
     ("E9", 91, "bot needs_review 0.00"),
   )
-  robot =
-    made_at_900("bot", "", used).put("kind", "robot").raw("sponsor", `{"employee_number": "E2"}`)
+  robot = robot_entry("bot", sponsor: "E2", used)
   expect deciding("bot,{owner},,", [robot, anns_account()]).outcomes()
     == "{expected}, ann keep 0.00"
 }
@@ -1022,7 +993,7 @@ test "a duplicate can be held, and a hold doesn't choose which account is kept" 
 }
 
 test "a hold lasts through its date, and has its line in the summary after needs_review" {
-  run = deciding("bob,,{ago(0)},{legal_note}", [bobs_old_account()])
+  run = deciding("bob,,{ago(0)},{legal_note}", [bobs_account()])
   expect run.outcomes() == "bob held 0.00"
   expect run.evidence().ends_with(`or it would be departed. Your note: Legal hold, see "Ray"`)
   expect run.text.stdout.contains(
@@ -1040,7 +1011,7 @@ test "a hold gives the same report however its heading is written" {
     "ACCOUNT,OWNER,KEEP-UNTIL,NOTE",
   )
   row: Text = "bob,,{ago(-30)},"
-  exact = deciding(row, [bobs_old_account()])
+  exact = deciding(row, [bobs_account()])
   expect exact.outcomes() == "bob held 0.00"
   with_services(() => {
     write_file("mine.csv", "{header}\n{row}")
@@ -1050,14 +1021,14 @@ test "a hold gives the same report however its heading is written" {
 }
 
 test "once a hold has run out, the evidence says when" {
-  run = deciding("bob,,{ago(1)},{legal_note}", [bobs_old_account()])
+  run = deciding("bob,,{ago(1)},{legal_note}", [bobs_account()])
   expect run.outcomes() == "bob departed 10.00"
   expect run.evidence()
     .ends_with(" Your hold ran out after {ago(1)}. Your note: Legal hold, see \"Ray\"")
 }
 
 test "an id that a spreadsheet would change is held by itself, and again next month" {
-  listed = [made_at_900("007", "", used: 300), made_at_900("7", "", used: 300)]
+  listed = [account_entry("007", "", used: 300), account_entry("7", "", used: 300)]
   run = deciding("007,E1,{ago(-30)},=ask Ann\ngone,E2,,", listed)
   expect run.outcomes() == "7 ownerless 10.00, '007 held 0.00"
   expect run.evidence(1).contains("or it would be unused.")
@@ -1095,7 +1066,7 @@ fn DecidedSeat.entry(self, at: Int) -> json.Writer {
     :stranger => "E0"
   }
 
-  made_at_900(
+  account_entry(
     "0{at}",
     "",
     used: if @is_in_use { 1 } else { 300 },
@@ -1148,30 +1119,24 @@ test "a hold changes only its own account, and no decision does harm" (seats: De
 
 // ## Only what's left to do
 
-fn robot_of(sponsor: Str, id: Str, used: Int) -> json.Writer {
-  made_at_900(id, "", used)
-    .put("kind", "robot")
-    .raw("sponsor", json.object().put("employee_number", sponsor).finish())
-}
-
-fn guests_account() -> json.Writer { made_at_900("guest", "guest@example.com", used: 5) }
+fn guests_account() -> json.Writer { account_entry("guest", "guest@example.com", used: 5) }
 
 fn three_fine_accounts() -> List<json.Writer> {
   [
-    robot_of("E1", "deploy", used: 1),
-    made_at_900("ann", "ann@example.com", used: 1),
-    made_at_900("trial", "", used: none, cost: 0).put("suspended", true),
+    robot_entry("deploy", sponsor: "E1", used: 1),
+    account_entry("ann", "ann@example.com", used: 1),
+    account_entry("trial", "", used: none, cost: 0).put("suspended", true),
   ]
 }
 
 fn one_of_each() -> List<json.Writer> {
   three_fine_accounts() + [
     guests_account(),
-    robot_of("E2", "backup", used: 1),
-    robot_of("E1", "sync", used: 91),
-    made_at_900("ann-old", "ann@example.com", used: 400),
-    made_at_900("stranger", "", used: 300),
-    bobs_old_account(),
+    robot_entry("backup", sponsor: "E2", used: 1),
+    robot_entry("sync", sponsor: "E1", used: 91),
+    account_entry("ann-old", "ann@example.com", used: 400),
+    account_entry("stranger", "", used: 300),
+    bobs_account(),
   ]
 }
 
@@ -1238,7 +1203,7 @@ test "with nothing to do, the text is its first line, the summary and the number
 }
 
 test "with nothing to leave out, --to-do changes nothing" {
-  run = compared(each([bobs_old_account(), guests_account()], []))
+  run = compared(each([bobs_account(), guests_account()], []))
   expect run.to_do.exit_code == 0 and run.to_do.stdout == run.usual.stdout
 }
 
@@ -1264,10 +1229,7 @@ test "--to-do lists an account again once its hold has run out" {
 
 test "--to-do keeps the warnings about part of a directory" {
   Peers.broken = ("directory", 2)
-  run = compared(
-    one_of_each(),
-    people: ann_and_bob() + [person_entry("E3", "Cy", "cy@example.com", 10)],
-  )
+  run = compared(one_of_each(), people: ann_and_bob() + [person_entry("E3", "Cy", ["cy"], 10)])
   expect run.to_do.exit_code == 3 and run.to_do.stdout.count("\nINCOMPLETE: ") == 2
   expect run.summary_has("total 9 20.00")
   expect run.listed(left_out: 3)
