@@ -29,7 +29,8 @@ const accounts_json: List<Text> = [
   `{"id": "who", "name": "Ann", "email": "who@x", "created": "2016-01-01", "monthly_cost": 10}`,
 ]
 
-const whole_audit = "departed bo, ownerless who, keep ann, keep cy, keep di"
+const whole_audit =
+  "bo departed 10.00, who ownerless 10.00, ann keep 0.00, cy keep 0.00, di keep 0.00"
 
 // `tokens` has each token's service and expiry. `broken` is a service and a cursor that it refuses.
 // `hiccups` are the statuses of the next tries for a page, where 200 is a try that works.
@@ -113,9 +114,97 @@ fn with_services(scene: fn()) {
   scenarios.run(main, autostart: false, settings: variables, scene)
 }
 
-// Returns each row's category and account.
-fn verdicts(run: CommandResult) -> Text {
-  csv.rows(run.stdout, ',')[1..].map(cells => "{cells[0]} {cells[1]}").join(", ")
+data Reports { sheet: CommandResult, text: CommandResult }
+
+// Audits these lists in both layouts. If there's to be a decisions file, `decided` has its rows,
+// and the CSV has to give the same reports again when it's used as the file.
+fn audited(
+  people: [Text],
+  accounts: [json.Writer],
+  options: Str = "",
+  decided: Str? = none,
+  exit_code: Int = 0,
+) -> Reports {
+  Peers.people = people
+  Peers.accounts = accounts.map(entry => entry.finish())
+  file: Text? = if decided is some(rows) { "account,owner,keep_until,note\n{rows}" } else { none }
+  first = run_both_layouts(options, file)
+  expect first.sheet.exit_code == exit_code
+  if decided is not none {
+    again = run_both_layouts(options, first.sheet.stdout)
+    expect again.sheet.stdout == first.sheet.stdout and again.text.stdout == first.text.stdout
+    expect again.sheet.exit_code == exit_code
+    expect again.sheet.stderr.lines()
+      == first.sheet.stderr.lines().filter(line => not line.contains("has a decision"))
+  } else if exit_code == 0 {
+    expect first.sheet.stderr == ""
+  }
+
+  first
+}
+
+// The two runs have to log the same, exit in the same way and leave the decisions file alone.
+fn run_both_layouts(options: Str, file: Str?) -> Reports {
+  var runs = List<CommandResult>()
+  with_services(() => {
+    if file is some(contents) { write_file("mine.csv", contents) }
+    given: Text = if file is none { options } else { "{options} --decisions mine.csv" }
+    runs = [run_command("{given} --csv"), run_command(given)]
+    if file is some(contents) { expect read_file("mine.csv") == contents }
+  })
+
+  [sheet, text] = runs else panic("it ran twice")
+  expect text.stderr == sheet.stderr and text.exit_code == sheet.exit_code
+  Reports { sheet, text }
+}
+
+// ## Reading its report
+
+// The last three are blank in a report that's made without decisions.
+data Row {
+  category: Text,
+  account: Text,
+  name: Text,
+  email: Text,
+  monthly_cost: Text,
+  possible_saving: Text,
+  evidence: Text,
+  owner: Text,
+  keep_until: Text,
+  note: Text,
+}
+
+fn rows_of(sheet: CommandResult) -> List<Row> {
+  lines = csv.rows(sheet.stdout, ',')
+  header = lines[0]
+  lines[1..].map(cells => Row {
+    category: cell("category", header, cells),
+    account: cell("account", header, cells),
+    name: cell("name", header, cells),
+    email: cell("email", header, cells),
+    monthly_cost: cell("monthly_cost", header, cells),
+    possible_saving: cell("possible_saving", header, cells),
+    evidence: cell("evidence", header, cells),
+    owner: cell("owner", header, cells),
+    keep_until: cell("keep_until", header, cells),
+    note: cell("note", header, cells),
+  })
+}
+
+fn cell(heading: Str, header: [Text], cells: [Text]) -> Text {
+  cells[header.find_where(one => one == heading) else return ""]
+}
+
+// Returns each row's account, category and saving, as in "bo departed 10.00, ann keep 0.00".
+fn outcomes_of(sheet: CommandResult) -> Text {
+  rows_of(sheet).map(row => "{row.account} {row.category} {row.possible_saving}").join(", ")
+}
+
+fn Reports.outcomes(self) -> Text { outcomes_of(@sheet) }
+fn Reports.rows(self) -> List<Row> { rows_of(@sheet) }
+
+fn Reports.row(self, account: Str) -> Row {
+  @rows().first_where(row => row.account == account) else panic("the account is listed")
 }
 
 // ## Tests
@@ -123,7 +212,7 @@ fn verdicts(run: CommandResult) -> Text {
 test "it audits every account, renewing tokens before they expire" {
   with_services(() => {
     run = run_command("--csv")
-    expect run.exit_code == 0 and run.stderr == "" and verdicts(run) == whole_audit
+    expect run.exit_code == 0 and run.stderr == "" and outcomes_of(run) == whole_audit
     expect Peers.tokens.size == 4 and Peers.refusals == 0
     expect run_command("").stdout.contains("total                     5                    20.00\n")
   })
@@ -133,8 +222,8 @@ test "each of an account's details is in its own column" {
   with_services(() => {
     cells = csv.rows(run_command("--csv").stdout, ',')
     expect cells[0].join("|") == "category|account|name|email|monthly_cost|possible_saving|evidence"
-    expect cells[2][..6].join("|") == "ownerless|who|Ann|who@x|10.00|10.00"
-    expect cells[3][..6].join("|") == "keep|ann||ann@x|10.00|0.00"
+    expect cells[2].join("|").starts_with("ownerless|who|Ann|who@x|10.00|10.00|")
+    expect cells[3].join("|").starts_with("keep|ann||ann@x|10.00|0.00|")
   })
 }
 
@@ -142,22 +231,22 @@ test "it carries on when tokens expire sooner than they said" {
   Peers.stated_lifetime = "{Int.max_value() >> 8}"
   with_services(() => {
     run = run_command("--csv")
-    expect run.exit_code == 0 and verdicts(run) == whole_audit and Peers.refusals == 2
+    expect run.exit_code == 0 and outcomes_of(run) == whole_audit and Peers.refusals == 2
   })
 }
 
 test "someone has left only once their last day is over everywhere" {
   with_services(() => {
-    expect verdicts(run_command("--csv")).contains("keep di")
+    expect outcomes_of(run_command("--csv")).contains("di keep 0.00")
     wait(3h)
-    expect verdicts(run_command("--csv")).contains("departed di")
+    expect outcomes_of(run_command("--csv")).contains("di departed 10.00")
   })
 }
 
 test "--idle-days sets when a place is unused" {
   with_services(() => {
-    expect verdicts(run_command("--csv --idle-days 26")).contains("unused ann")
-    expect verdicts(run_command("--csv --idle-days 27")) == whole_audit
+    expect outcomes_of(run_command("--csv --idle-days 26")).contains("ann unused 10.00")
+    expect outcomes_of(run_command("--csv --idle-days 27")) == whole_audit
   })
 }
 
@@ -165,7 +254,8 @@ test "with part of the directory, nobody is departed or ownerless" {
   Peers.broken = ("directory", 4)
   with_services(() => {
     run = run_command("--csv")
-    expect verdicts(run) == "needs_review bo, needs_review cy, needs_review who, keep ann, keep di"
+    expect outcomes_of(run)
+      == "bo needs_review 0.00, cy needs_review 0.00, who needs_review 0.00, ann keep 0.00, di keep 0.00"
     expect run.exit_code == 3 and run.stderr.contains("the directory gave 4 of 5 entries")
     expect run_command("").stdout.contains("\nINCOMPLETE: the directory gave 4 of 5 entries")
   })
@@ -176,8 +266,8 @@ test "an unreadable record or an empty directory counts as a partial read" {
   with_services(() => {
     run = run_command("--csv")
     expect run.exit_code == 3
-    expect verdicts(run).contains("needs_review bo, needs_review cy")
-    expect verdicts(run).contains("needs_review who")
+    expect outcomes_of(run).contains("bo needs_review 0.00, cy needs_review 0.00")
+    expect outcomes_of(run).contains("who needs_review 0.00")
   })
 }
 
@@ -185,7 +275,7 @@ test "with part of the account list, it reports that part and says so" {
   Peers.broken = ("app", 2)
   with_services(() => {
     run = run_command("--csv")
-    expect verdicts(run) == "departed bo, keep ann"
+    expect outcomes_of(run) == "bo departed 10.00, ann keep 0.00"
     expect run.exit_code == 3 and run.stderr.contains("the account list gave 2 of 5 entries")
   })
 }
@@ -194,7 +284,7 @@ test "an unreadable account is listed for review" {
   Peers.accounts = [`{"id": "odd"}`]
   with_services(() => {
     run = run_command("--csv")
-    expect run.exit_code == 3 and verdicts(run) == "needs_review odd"
+    expect run.exit_code == 3 and outcomes_of(run) == "odd needs_review 0.00"
   })
 }
 
@@ -246,11 +336,11 @@ test "whatever fails, the audit is right or says that it's incomplete" {
     set_peer("directory", :flaky(each(0, 70)), optional: true)
     run = simulate(() => run_command("--csv"))
     if run.exit_code == 0 {
-      expect verdicts(run) == whole_audit
+      expect outcomes_of(run) == whole_audit
     } else if run.exit_code == 3 {
-      found = verdicts(run)
+      found = outcomes_of(run)
       expect found.split_text(", ")
-        .all(one => whole_audit.contains(one) or one.starts_with("needs_review"))
+        .all(one => whole_audit.contains(one) or one.ends_with(" needs_review 0.00"))
       if run.stderr.contains("the directory gave") {
         expect not found.contains("departed") and not found.contains("ownerless")
       }
@@ -310,29 +400,13 @@ fn robot_entry(id: Str, sponsor: Str, used: Int) -> json.Writer {
     .raw("sponsor", json.object().put("employee_number", sponsor).finish())
 }
 
-// Runs a complete audit, and returns each row as "ACCOUNT CATEGORY SAVING: EVIDENCE".
-fn audited(people: [Text], accounts: [json.Writer], options: Str = "") -> List<Text> {
-  Peers.people = people
-  Peers.accounts = accounts.map(entry => entry.finish())
-  var found = List<Text>()
-  with_services(() => {
-    run = run_command("--csv {options}")
-    expect run.exit_code == 0 and run.stderr == ""
-    found =
-      csv.rows(run.stdout, ',')[1..].map(cells => "{cells[1]} {cells[0]} {cells[5]}: {cells[6]}")
-  })
-
-  expect found.size == accounts.size
-  found
-}
-
 test "a contractor who joined the staff before the contract ended keeps using her account" {
   people = [
     person_entry("C1", "Ann Lee", ["ann.ext"], 900, 100),
     person_entry("E9", "Ann Lee", ["ann"], 101),
   ]
   in_use = account_entry("a", "ann.ext@example.com", made: 890, used: 1).put("name", "Ann Lee")
-  expect audited(people, [in_use])[0].starts_with("a needs_review 0.00:")
+  expect audited(people, [in_use]).outcomes() == "a needs_review 0.00"
 }
 
 test "a rehire whose name is now spelled differently keeps using his account" {
@@ -341,7 +415,7 @@ test "a rehire whose name is now spelled differently keeps using his account" {
     person_entry("E9", "Jose Nunez", ["jose.n"], 100),
   ]
   in_use = account_entry("a", "jose@example.com", made: 1990, used: 1).put("name", "José Núñez")
-  expect audited(people, [in_use])[0].starts_with("a needs_review 0.00:")
+  expect audited(people, [in_use]).outcomes() == "a needs_review 0.00"
 }
 
 fn only_bob() -> List<Text> { [person_entry("E2", "Bob Ray", ["bob"], 1000, 200)] }
@@ -352,29 +426,29 @@ fn bobs_account(used: Int = 210, cost: Int = 10) -> json.Writer {
 
 test "a leaver's account is in use for --idle-days after its last use" {
   (used, options, expected) = each(
-    (90, "", "bob needs_review 0.00:"),
-    (91, "", "bob departed 10.00:"),
-    (90, "--idle-days 30", "bob departed 10.00:"),
+    (90, "", "bob needs_review 0.00"),
+    (91, "", "bob departed 10.00"),
+    (90, "--idle-days 30", "bob departed 10.00"),
   )
-  expect audited(only_bob(), [bobs_account(used)], options)[0].starts_with(expected)
+  expect audited(only_bob(), [bobs_account(used)], options).outcomes() == expected
 }
 
 test "only a use after the leaver's last day holds their account back" {
-  (used, expected) = each((200, "bob departed 10.00:"), (199, "bob needs_review 0.00:"))
-  expect audited(only_bob(), [bobs_account(used)], "--idle-days 365")[0].starts_with(expected)
+  (used, expected) = each((200, "bob departed 10.00"), (199, "bob needs_review 0.00"))
+  expect audited(only_bob(), [bobs_account(used)], "--idle-days 365").outcomes() == expected
 }
 
 test "a leaver's suspended account isn't in use" {
-  (cost, expected) = each((10, "bob departed 10.00:"), (0, "bob closed 0.00:"))
+  (cost, expected) = each((10, "bob departed 10.00"), (0, "bob closed 0.00"))
   suspended = bobs_account(used: 1, cost).put("suspended", true)
-  expect audited(only_bob(), [suspended])[0].starts_with(expected)
+  expect audited(only_bob(), [suspended]).outcomes() == expected
 }
 
 test "a leaver's robot that's in use still needs a sponsor" {
   robot = account_entry("a", "robot@example.com", made: 990, used: 1)
     .put("kind", "robot")
     .raw("sponsor", `{"employee_number": "E2"}`)
-  expect audited(only_bob(), [robot])[0].starts_with("a unsponsored_robot 0.00:")
+  expect audited(only_bob(), [robot]).outcomes() == "a unsponsored_robot 0.00"
 }
 
 // Ann Lee left, and Ann Roy has had her address for three days.
@@ -390,15 +464,15 @@ fn accounts_of_two_anns(old_name: Str) -> List<json.Writer> {
 }
 
 test "an old account that was renamed for a rehire is held back, and isn't her duplicate" {
-  rows = audited(two_anns(), accounts_of_two_anns("Ann Roy"))
-  expect rows[0].starts_with("old needs_review 0.00:")
-  expect rows[0].contains("Ann Lee (E1)") and rows[0].contains("Ann Roy (E9)")
-  expect rows[1].starts_with("new keep 0.00:")
+  run = audited(two_anns(), accounts_of_two_anns("Ann Roy"))
+  expect run.outcomes() == "old needs_review 0.00, new keep 0.00"
+  evidence = run.row("old").evidence
+  expect evidence.contains("Ann Lee (E1)") and evidence.contains("Ann Roy (E9)")
 }
 
 test "an old account that still bears the leaver's name is departed" {
-  rows = audited(two_anns(), accounts_of_two_anns("Ann Lee"))
-  expect rows[0].starts_with("old departed 10.00:") and rows[1].starts_with("new keep 0.00:")
+  run = audited(two_anns(), accounts_of_two_anns("Ann Lee"))
+  expect run.outcomes() == "old departed 10.00, new keep 0.00"
 }
 
 // ## Accounts that match nobody
@@ -408,30 +482,30 @@ fn anns_account() -> json.Writer { account_entry("ann", "ann@example.com", used:
 
 test "an account that matches nobody isn't ownerless for --idle-days after its last use" {
   (used, options, expected) = each(
-    (1, "", "a needs_review 0.00:"),
-    (90, "", "a needs_review 0.00:"),
-    (91, "", "a ownerless 10.00:"),
-    (90, "--idle-days 30", "a ownerless 10.00:"),
+    (1, "", "a needs_review 0.00"),
+    (90, "", "a needs_review 0.00"),
+    (91, "", "a ownerless 10.00"),
+    (90, "--idle-days 30", "a ownerless 10.00"),
   )
   unmatched = account_entry("a", "ann.lee@mail.example", used: used).put("name", "Ann Lee")
-  rows = audited(only_ann(), [unmatched, anns_account()], options)
-  expect rows[0].starts_with(expected) and rows[1].starts_with("ann keep 0.00:")
+  run = audited(only_ann(), [unmatched, anns_account()], options)
+  expect run.outcomes() == "{expected}, ann keep 0.00"
 }
 
 test "a newcomer's account isn't ownerless for --idle-days after it's made, unless it's suspended" {
   (made, is_suspended, expected) = each(
-    (2, false, "a needs_review 0.00:"),
-    (90, false, "a needs_review 0.00:"),
-    (91, false, "a ownerless 10.00:"),
-    (2, true, "a ownerless 10.00:"),
+    (2, false, "a needs_review 0.00"),
+    (90, false, "a needs_review 0.00"),
+    (91, false, "a ownerless 10.00"),
+    (2, true, "a ownerless 10.00"),
   )
   fresh = account_entry("a", "new@example.com", made, used: none).put("suspended", is_suspended)
-  expect audited(only_ann(), [fresh])[0].starts_with(expected)
+  expect audited(only_ann(), [fresh]).outcomes() == expected
 }
 
 test "a working robot with no sponsor is unsponsored" {
   robot = account_entry("a", "robot@example.com", used: 1).put("kind", "robot")
-  expect audited(only_ann(), [robot])[0].starts_with("a unsponsored_robot 0.00:")
+  expect audited(only_ann(), [robot]).outcomes() == "a unsponsored_robot 0.00"
 }
 
 // ## An address that passed to a colleague
@@ -456,25 +530,23 @@ test "an account whose address has passed on needs review, whatever its number, 
   unnamed = each(johns_old(), johns_old(number: none, used: 305))
   old_one = unnamed.put("name", each("Jane Stone", "John Smith"))
   janes = account_entry("third", "js@example.com", made: 199, used: 3).put("employee_number", "E3")
-  rows = audited([john(), jane(start: 200)], [old_one, johns_new(), janes])
-  expect rows[0].starts_with("old needs_review 0.00:")
-  expect rows[0].contains("John Smith (E1)") and rows[0].contains("Jane Stone (E3)")
-  expect rows[1].starts_with("new keep 0.00:") and rows[2].starts_with("third keep 0.00:")
+  run = audited([john(), jane(start: 200)], [old_one, johns_new(), janes])
+  expect run.outcomes() == "old needs_review 0.00, new keep 0.00, third keep 0.00"
+  evidence = run.row("old").evidence
+  expect evidence.contains("John Smith (E1)") and evidence.contains("Jane Stone (E3)")
 }
 
 test "an address is given up on the day after its `until`" {
-  rows = audited([john("js 1"), jane(start: 200)], [johns_old(), johns_new()])
-  expect rows[0].starts_with("old needs_review 0.00:") and rows[1].starts_with("new keep 0.00:")
+  run = audited([john("js 1"), jane(start: 200)], [johns_old(), johns_new()])
+  expect run.outcomes() == "old needs_review 0.00, new keep 0.00"
 }
 
 test "an address hasn't passed on if its first holder still has it" {
-  rows = audited([john(each("js 0", "js")), jane(start: 200)], [johns_old(), johns_new()])
-  expect rows[0].starts_with("new duplicate 10.00:") and rows[1].starts_with("old keep 0.00:")
+  run = audited([john(each("js 0", "js")), jane(start: 200)], [johns_old(), johns_new()])
+  expect run.outcomes() == "new duplicate 10.00, old keep 0.00"
 }
 
 // ## An account that was made well before its person started
-
-fn without_evidence(rows: [Text]) -> Text { rows.map(row => row.cut(':').0).join(", ") }
 
 // Amy's address went to Abe, who was here before her.
 fn amy_then_abe(abes_end: Int? = none) -> List<Text> {
@@ -492,13 +564,14 @@ fn hers_and_his(hers_made: Int = 831) -> List<json.Writer> {
 }
 
 test "an account that was made 31 days early doesn't go to a later holder of its address" {
-  rows = audited(amy_then_abe(), hers_and_his())
-  expect without_evidence(rows) == "hers needs_review 0.00, his keep 0.00"
-  expect rows[0].contains("Amy Fox (E5)") and rows[0].contains("Abe Orr (E6)")
+  run = audited(amy_then_abe(), hers_and_his())
+  expect run.outcomes() == "hers needs_review 0.00, his keep 0.00"
+  evidence = run.row("hers").evidence
+  expect evidence.contains("Amy Fox (E5)") and evidence.contains("Abe Orr (E6)")
 }
 
 test "nor is it departed when that holder leaves" {
-  expect without_evidence(audited(amy_then_abe(abes_end: 2), hers_and_his()))
+  expect audited(amy_then_abe(abes_end: 2), hers_and_his()).outcomes()
     == "his departed 10.00, hers needs_review 0.00"
 }
 
@@ -507,13 +580,13 @@ test "an account is the later holder's once it's made after the earlier one's ti
     (500, "hers needs_review 0.00, his keep 0.00"),
     (499, "his duplicate 10.00, hers keep 0.00"),
   )
-  expect without_evidence(audited(amy_then_abe(), hers_and_his(made))) == expected
+  expect audited(amy_then_abe(), hers_and_his(made)).outcomes() == expected
 }
 
 test "an owner settles which holder an early account was made for, and a hold sets it aside" {
-  expect deciding("hers,E5,,", hers_and_his(), amy_then_abe()).outcomes()
+  expect audited(amy_then_abe(), hers_and_his(), decided: "hers,E5,,").outcomes()
     == "hers keep 0.00, his keep 0.00"
-  expect deciding("hers,,{ago(-30)},", hers_and_his(), amy_then_abe()).outcomes()
+  expect audited(amy_then_abe(), hers_and_his(), decided: "hers,,{ago(-30)},").outcomes()
     == "hers held 0.00, his keep 0.00"
 }
 
@@ -529,18 +602,17 @@ test "a leaver's early account isn't kept in place of the colleague's who gets h
     account_entry("bob", "bob@example.com", made: 831, used: 1),
     account_entry("own", "ann@example.com", used: 5),
   ]
-  expect without_evidence(audited(bob_then_ann(1000), listed))
-    == "bob needs_review 0.00, own keep 0.00"
+  expect audited(bob_then_ann(1000), listed).outcomes() == "bob needs_review 0.00, own keep 0.00"
 }
 
 test "an early account links to nobody, so it's departed if it's given to the leaver" {
   bobs = account_entry("bob", "bob@example.com", made: 831, used: 210)
-  expect deciding("bob,E2,,", [bobs], bob_then_ann(1000)).outcomes() == "bob departed 10.00"
+  expect audited(bob_then_ann(1000), [bobs], decided: "bob,E2,,").outcomes() == "bob departed 10.00"
 }
 
 test "a later holder raises no doubt about whom an account was made for" {
   bobs = account_entry("bob", "bob@example.com", made: 810, used: 210)
-  expect without_evidence(audited(bob_then_ann(100), [bobs])) == "bob departed 10.00"
+  expect audited(bob_then_ann(100), [bobs]).outcomes() == "bob departed 10.00"
 }
 
 test "a robot's sponsor is in the same doubt, on the day that they became its sponsor" {
@@ -549,7 +621,7 @@ test "a robot's sponsor is in the same doubt, on the day that they became its sp
   sponsor =
     json.object().put("email", "desk@example.com").put("since", since.map(days => ago(days)))
   robot = account_entry("bot", "", used: 100).put("kind", "robot").raw("sponsor", sponsor.finish())
-  expect without_evidence(audited(amy_then_abe(), [robot])) == expected
+  expect audited(amy_then_abe(), [robot]).outcomes() == expected
 }
 
 // ## An address that changed hands and was given up again
@@ -559,18 +631,18 @@ const new_is_spare = "new duplicate 10.00, old keep 0.00"
 
 test "an account needs review though the colleague who took its address has given it up too" {
   number: Str? = each(none, "E1")
-  rows = audited([john(), jane("js 20")], [johns_old(number, used: each(1, 9)), johns_new(number)])
-  expect without_evidence(rows) == old_in_doubt and rows[0].contains("Jane Stone (E3)")
+  run = audited([john(), jane("js 20")], [johns_old(number, used: each(1, 9)), johns_new(number)])
+  expect run.outcomes() == old_in_doubt and run.row("old").evidence.contains("Jane Stone (E3)")
 }
 
 test "it also does if that colleague has left" {
-  rows = audited([john(), jane(end: 100)], [johns_old(used: each(1, 9)), johns_new()])
-  expect without_evidence(rows) == old_in_doubt and rows[0].contains("Jane Stone (E3)")
+  run = audited([john(), jane(end: 100)], [johns_old(used: each(1, 9)), johns_new()])
+  expect run.outcomes() == old_in_doubt and run.row("old").evidence.contains("Jane Stone (E3)")
 }
 
 test "an owner settles whose an account is once its address has been given up twice" {
-  expect deciding("old,E1,,", [johns_old(), johns_new()], [john(), jane("js 20")]).outcomes()
-    == new_is_spare
+  run = audited([john(), jane("js 20")], [johns_old(), johns_new()], decided: "old,E1,,")
+  expect run.outcomes() == new_is_spare
 }
 
 test "only a colleague whose time with the address ended later raises that doubt" {
@@ -580,7 +652,7 @@ test "only a colleague whose time with the address ended later raises that doubt
     ([john(), jane("js 301", start: 800)], new_is_spare),
     ([john()], new_is_spare),
   )
-  expect without_evidence(audited(people, [johns_old(), johns_new()])) == expected
+  expect audited(people, [johns_old(), johns_new()]).outcomes() == expected
 }
 
 // ## An address that may have passed to someone whose record wasn't read
@@ -594,9 +666,7 @@ fn without_janes_record(accounts: [json.Writer], decided: Str = "") -> Reports {
     [john(), jane().replace(`"Jane Stone"`, "null")]
   }
 
-  run = deciding(decided, accounts, people)
-  expect run.sheet.exit_code == 3
-  run
+  audited(people, accounts, decided: decided, exit_code: 3)
 }
 
 test "with part of the directory, an account needs review unless its address is still its owner's" {
@@ -604,32 +674,34 @@ test "with part of the directory, an account needs review unless its address is 
     johns_old(address: each("js@example.com", "jane@example.com")),
     johns_new(),
   ])
-  expect verdicts(run.sheet) == "needs_review old, keep new" and run.rows()[0][5] == "0.00"
-  expect run.evidence().contains("the directory is incomplete")
+  expect run.outcomes() == "old needs_review 0.00, new keep 0.00"
+  expect run.row("old").evidence.contains("the directory is incomplete")
 }
 
 test "it's compared as usual if the address is still theirs, it has none, or its owner is decided" {
   (address, decided) = each(("john@example.com", ""), ("", ""), ("js@example.com", "old,E1,,"))
-  expect verdicts(without_janes_record([johns_old(address: address), johns_new()], decided).sheet)
-    == "duplicate new, keep old"
+  expect without_janes_record([johns_old(address: address), johns_new()], decided).outcomes()
+    == "new duplicate 10.00, old keep 0.00"
 }
 
 test "with part of the directory, an idle account at an address that was given up isn't unused" {
-  expect verdicts(without_janes_record([johns_old(number: none, used: 100)]).sheet)
-    == "needs_review old"
+  expect without_janes_record([johns_old(number: none, used: 100)]).outcomes()
+    == "old needs_review 0.00"
 }
 
 // ## Services that bend the format
 
 test "a token's lifetime may be in quotes, a fraction or nonsense" {
   Peers.stated_lifetime = each(`"3599"`, "3599.5", `"soon"`, "-1")
-  expect audited(only_ann(), [anns_account()])[0].starts_with("ann keep 0.00:")
-  expect Peers.tokens.values().map(token => token.0) == ["app", "directory"]
+  expect audited(only_ann(), [anns_account()]).outcomes() == "ann keep 0.00"
+
+  // Each layout's run needed just one token for each service.
+  expect Peers.tokens.values().map(token => token.0) == ["app", "directory", "app", "directory"]
 }
 
 test "an account whose kind and suspended are null is a person's, and open" {
   nulls = anns_account().raw("kind", "null").raw("suspended", "null")
-  expect audited(only_ann(), [nulls])[0].starts_with("ann keep 0.00:")
+  expect audited(only_ann(), [nulls]).outcomes() == "ann keep 0.00"
 }
 
 test "an account whose cost is null is unreadable" {
@@ -637,7 +709,7 @@ test "an account whose cost is null is unreadable" {
   Peers.accounts = [anns_account().finish().replace(`"monthly_cost":10`, `"monthly_cost":null`)]
   with_services(() => {
     run = run_command("--csv")
-    expect run.exit_code == 3 and verdicts(run) == "needs_review ann"
+    expect run.exit_code == 3 and outcomes_of(run) == "ann needs_review 0.00"
   })
 }
 
@@ -656,7 +728,7 @@ test "an entry with no id is listed once, though the cursors go in a circle" {
   go_in_a_circle("app", [anns_account().finish()], [no_id])
   with_services(() => {
     run = run_command("--csv")
-    expect run.exit_code == 3 and verdicts(run) == "needs_review entry 2, keep ann"
+    expect run.exit_code == 3 and outcomes_of(run) == "entry 2 needs_review 0.00, ann keep 0.00"
     expect run.stderr.contains("the account list gave 2 of 6 entries: its cursors went in a circle")
     expect Peers.asked.count(cursor => cursor == "x") == 1
   })
@@ -667,7 +739,7 @@ test "a directory whose cursors go in a circle is incomplete" {
   go_in_a_circle("directory", only_ann(), [no_id])
   with_services(() => {
     run = run_command("--csv")
-    expect run.exit_code == 3 and verdicts(run) == "needs_review who, keep ann"
+    expect run.exit_code == 3 and outcomes_of(run) == "who needs_review 0.00, ann keep 0.00"
     expect run.stderr.contains("the directory gave 2 of 6 entries: its cursors went in a circle")
     expect Peers.asked.count(cursor => cursor == "x") == 1
   })
@@ -710,16 +782,17 @@ fn category_for(at: Int, seats: [Seat]) -> Text {
 test "both layouts print each account once, and the totals add up" (seats: Seats) {
   Peers.accounts = List.filled_by(seats.size, at => seat_entry(at, seats[at]))
   with_services(() => {
-    cells = csv.rows(run_command("--csv").stdout, ',')[1..]
+    rows = rows_of(run_command("--csv"))
     lines = run_command("").stdout.lines().map(line => line.words().list().join(" "))
-    expect cells.size == seats.size and lines.count(line => line.starts_with("seat")) == seats.size
+    expect rows.size == seats.size and lines.count(line => line.starts_with("seat")) == seats.size
 
     var totals = Map<Text, (Int, Int)>()
     for at, seat in seats {
       (category, saving) = (category_for(at, seats), as_amount(seat.cents))
-      expect cells.any(
-        row => "{row[0]} {row[1]} {row[4]} {row[5]}" == "{category} seat{at} {saving} {saving}"
-      )
+      row = rows.first_where(one => one.account == "seat{at}") else panic("it's listed")
+      expect row.category == category
+        and row.monthly_cost == saving
+        and row.possible_saving == saving
       expect lines.has(
         "seat{at}" + if seat.cents > 0 { " could save {saving} a month" } else { "" }
       )
@@ -759,7 +832,7 @@ test "each flaw in either list gives a warning, in the report and the log, and e
     expect text.exit_code == 3 and text.stderr.starts_with("account-audit: {source} {problem}")
     expect sheet.exit_code == 3 and sheet.stderr == text.stderr
     expect text.stdout.contains("\nINCOMPLETE: {source} {problem}")
-    expect verdicts(sheet).contains("departed") == (service == "app")
+    expect outcomes_of(sheet).contains("departed") == (service == "app")
   })
 }
 
@@ -774,7 +847,7 @@ fn expect_whole_audit_despite(hiccups: [List<u16>]) {
   with_services(() => {
     run = run_command("--csv")
     expect run.stderr == "" and run.exit_code == 0
-    expect verdicts(run).count("departed") == 2 * hiccups.size
+    expect outcomes_of(run).count("departed") == 2 * hiccups.size
   })
 }
 
@@ -804,64 +877,27 @@ test "however long a service stays busy, each page that comes within five tries 
 // ## Decisions
 // Ann works here, and Bob left 200 days ago.
 
-const all_headings = "account,owner,keep_until,note\n"
-
 fn ann_and_bob() -> List<Text> { only_ann() + only_bob() }
-
-data Reports { sheet: CommandResult, text: CommandResult }
-
-// Runs an audit in both layouts, with these rows in the file. Every such run also has to leave the
-// file alone, and give the same reports again when its CSV is used as the file.
-fn deciding(rows: Str, accounts: [json.Writer], people: [Text] = ann_and_bob()) -> Reports {
-  Peers.people = people
-  Peers.accounts = accounts.map(entry => entry.finish())
-  Peers.page_ms = 10
-  var runs = List<Reports>()
-  with_services(() => {
-    var file: Text = all_headings + rows
-    for _ in 0..2 {
-      write_file("mine.csv", file)
-      sheet = run_command("--decisions mine.csv --csv")
-      runs.push(Reports { sheet, text: run_command("--decisions mine.csv") })
-      expect read_file("mine.csv") == file
-      file = sheet.stdout
-    }
-  })
-
-  [first, again] = runs else panic("it ran twice")
-  expect again.sheet.stdout == first.sheet.stdout and again.text.stdout == first.text.stdout
-  expect again.sheet.exit_code == first.sheet.exit_code and first.text.stderr == first.sheet.stderr
-  expect not again.sheet.stderr.contains("has a decision")
-  first
-}
-
-fn Reports.rows(self) -> List<List<Text>> { csv.rows(@sheet.stdout, ',')[1..] }
-
-// Returns each row's account, category and saving, from an audit that has to be complete.
-fn Reports.outcomes(self) -> Text {
-  expect @sheet.exit_code == 0 and @text.exit_code == 0
-  @rows().map(cells => "{cells[1]} {cells[0]} {cells[5]}").join(", ")
-}
-
-fn Reports.evidence(self, at: Int = 0) -> Text { @rows()[at][6] }
 
 const legal_note = `"Legal hold, see ""Ray"""`
 
 test "a note is added to the evidence, and changes nothing else" {
-  run = deciding("bob,,,{legal_note}", [bobs_account()])
+  run = audited(ann_and_bob(), [bobs_account()], decided: "bob,,,{legal_note}")
   expect run.outcomes() == "bob departed 10.00" and run.sheet.stderr == ""
-  expect run.evidence().ends_with(`. Your note: Legal hold, see "Ray"`)
+  expect run.row("bob").evidence.ends_with(`. Your note: Legal hold, see "Ray"`)
   expect run.text.stdout.contains(`. Your note: Legal hold, see "Ray"`)
 }
 
 test "with decisions, the CSV has their three columns at its end" {
-  run = deciding("ann, e1 ,{ago(-30)},Hi", [anns_account(), bobs_account()])
-  expect csv.rows(run.sheet.stdout, ',').map(cells => cells[7..].join("|"))
-    == ["owner|keep_until|note", "||", "' e1 |{ago(-30)}|Hi"]
+  run = audited(ann_and_bob(), [anns_account(), bobs_account()], decided: "ann, e1 ,{ago(-30)},Hi")
+  expect run.sheet.stdout.lines()[0]
+    == "category,account,name,email,monthly_cost,possible_saving,evidence,owner,keep_until,note"
+  expect run.rows().map(row => "{row.owner}|{row.keep_until}|{row.note}")
+    == ["||", "' e1 |{ago(-30)}|Hi"]
 }
 
 test "a decision for an account that wasn't read is named, and the report is still complete" {
-  run = deciding("gone,E2,,\nANN,,,Hi\nundecided,,,", [anns_account()])
+  run = audited(ann_and_bob(), [anns_account()], decided: "gone,E2,,\nANN,,,Hi\nundecided,,,")
   expect run.outcomes() == "ann keep 0.00" and not run.text.stdout.contains("INCOMPLETE")
   expect run.sheet.stderr
     == "account-audit: account gone has a decision, but wasn't among those read\n"
@@ -869,15 +905,26 @@ test "a decision for an account that wasn't read is named, and the report is sti
 }
 
 test "an unreadable account needs review whatever is decided, and keeps its decision" {
-  run = deciding("odd,E1,{ago(-30)},Hi", [json.object().put("id", "odd")])
-  expect run.sheet.exit_code == 3 and verdicts(run.sheet) == "needs_review odd"
-  expect run.evidence().ends_with(" Your note: Hi") and run.rows()[0][8] == ago(-30)
+  run = audited(
+    ann_and_bob(),
+    [json.object().put("id", "odd")],
+    decided: "odd,E1,{ago(-30)},Hi",
+    exit_code: 3,
+  )
+  expect run.outcomes() == "odd needs_review 0.00"
+  expect run.row("odd").evidence.ends_with(" Your note: Hi")
+    and run.row("odd").keep_until == ago(-30)
   expect not run.sheet.stderr.contains("has a decision")
 }
 
 test "an entry with no id doesn't take the decision for an id that's spelled like its label" {
-  run = deciding("entry 1,,,Hi", [json.object(), account_entry("entry 1", "", used: 300)])
-  expect run.rows().map(cells => "{cells[0]} {cells[9]}") == ["ownerless Hi", "needs_review "]
+  run = audited(
+    ann_and_bob(),
+    [json.object(), account_entry("entry 1", "", used: 300)],
+    decided: "entry 1,,,Hi",
+    exit_code: 3,
+  )
+  expect run.rows().map(row => "{row.category} {row.note}") == ["ownerless Hi", "needs_review "]
 }
 
 test "a bad decisions file is refused before any call" {
@@ -913,10 +960,11 @@ fn work_and_home() -> List<json.Writer> {
 }
 
 test "an account that's given to an employee is compared with their others" {
-  expect deciding("", work_and_home()).outcomes() == "home needs_review 0.00, work keep 0.00"
-  run = deciding("home, e1 ,,", work_and_home())
+  expect audited(ann_and_bob(), work_and_home(), decided: "").outcomes()
+    == "home needs_review 0.00, work keep 0.00"
+  run = audited(ann_and_bob(), work_and_home(), decided: "home, e1 ,,")
   expect run.outcomes() == "work duplicate 10.00, home keep 0.00"
-  expect run.evidence(1).starts_with("Linked to Ann Lee (E1) by your decision.")
+  expect run.row("home").evidence.starts_with("Linked to Ann Lee (E1) by your decision.")
 }
 
 fn made_after_bob_left(used: Int? = none) -> json.Writer {
@@ -932,16 +980,16 @@ test "an owner settles the doubt about when an account was made" {
     ("E9", none, "old needs_review 0.00"),
     ("E1", none, "old unused 10.00"),
   )
-  run = deciding("old,{owner},,", [made_after_bob_left(used)])
+  run = audited(ann_and_bob(), [made_after_bob_left(used)], decided: "old,{owner},,")
   expect run.outcomes() == expected
-  expect run.evidence().contains("your decision") == (owner != "")
+  expect run.row("old").evidence.contains("your decision") == (owner != "")
 }
 
 test "an owner who has left isn't enough without the whole directory" {
   Peers.broken = ("directory", 2)
   people = ann_and_bob() + [person_entry("E3", "Cy", ["cy"], 10)]
-  run = deciding("old,E2,,", [made_after_bob_left()], people)
-  expect run.sheet.exit_code == 3 and verdicts(run.sheet) == "needs_review old"
+  run = audited(people, [made_after_bob_left()], decided: "old,E2,,", exit_code: 3)
+  expect run.outcomes() == "old needs_review 0.00"
 }
 
 test "an employee's account isn't departed because it's given to a leaver" {
@@ -949,22 +997,22 @@ test "an employee's account isn't departed because it's given to a leaver" {
     account_entry("a", "ann@example.com", used: 300),
     account_entry("a", "bob@example.com", used: 300).put("employee_number", "E1"),
   )
-  run = deciding("a,E2,,", [one])
+  run = audited(ann_and_bob(), [one], decided: "a,E2,,")
   expect run.outcomes() == "a needs_review 0.00"
-  expect run.evidence().contains("Ann Lee (E1), who works here")
+  expect run.row("a").evidence.contains("Ann Lee (E1), who works here")
 }
 
 test "a closed account stays closed, whatever is decided" {
   closed = account_entry("a", "ann@example.com", used: 300, cost: 0).put("suspended", true)
-  expect deciding("a,E2,{each("", ago(-30))},", [closed]).outcomes() == "a closed 0.00"
+  expect audited(ann_and_bob(), [closed], decided: "a,E2,{each("", ago(-30))},").outcomes()
+    == "a closed 0.00"
 }
 
 test "an owner settles whose an account is once its address has passed on" {
   (owner, expected) =
     each(("E3", "new keep 0.00, old keep 0.00"), ("E1", "new duplicate 10.00, old keep 0.00"))
-  expect deciding("old,{owner},,", [johns_old(), johns_new()], [john(), jane(start: 200)])
-      .outcomes()
-    == expected
+  run = audited([john(), jane(start: 200)], [johns_old(), johns_new()], decided: "old,{owner},,")
+  expect run.outcomes() == expected
 }
 
 test "a robot's owner is its sponsor" {
@@ -977,25 +1025,27 @@ test "a robot's owner is its sponsor" {
     ("E9", 91, "bot needs_review 0.00"),
   )
   robot = robot_entry("bot", sponsor: "E2", used)
-  expect deciding("bot,{owner},,", [robot, anns_account()]).outcomes()
+  expect audited(ann_and_bob(), [robot, anns_account()], decided: "bot,{owner},,").outcomes()
     == "{expected}, ann keep 0.00"
 }
 
 // ## Holds
 
 test "a duplicate can be held, and a hold doesn't choose which account is kept" {
-  run = deciding("home, e1 ,,\nwork,,{ago(-30)},", work_and_home())
+  run = audited(ann_and_bob(), work_and_home(), decided: "home, e1 ,,\nwork,,{ago(-30)},")
   expect run.outcomes() == "work held 0.00, home keep 0.00"
-  expect run.evidence().ends_with(" You're keeping it until {ago(-30)}, or it would be duplicate.")
+  expect run.row("work").evidence
+    .ends_with(" You're keeping it until {ago(-30)}, or it would be duplicate.")
   expect run.text.stdout.contains("\ntotal                     2                     0.00\n")
-  expect deciding("home, e1 ,{ago(-30)},", work_and_home()).outcomes()
+  expect audited(ann_and_bob(), work_and_home(), decided: "home, e1 ,{ago(-30)},").outcomes()
     == "work duplicate 10.00, home keep 0.00"
 }
 
 test "a hold lasts through its date, and has its line in the summary after needs_review" {
-  run = deciding("bob,,{ago(0)},{legal_note}", [bobs_account()])
+  run = audited(ann_and_bob(), [bobs_account()], decided: "bob,,{ago(0)},{legal_note}")
   expect run.outcomes() == "bob held 0.00"
-  expect run.evidence().ends_with(`or it would be departed. Your note: Legal hold, see "Ray"`)
+  expect run.row("bob").evidence
+    .ends_with(`or it would be departed. Your note: Legal hold, see "Ray"`)
   expect run.text.stdout.contains(
     "needs_review              0                     0.00\n"
       + "held                      1                     0.00\n"
@@ -1011,27 +1061,23 @@ test "a hold gives the same report however its heading is written" {
     "ACCOUNT,OWNER,KEEP-UNTIL,NOTE",
   )
   row: Text = "bob,,{ago(-30)},"
-  exact = deciding(row, [bobs_account()])
+  exact = audited(ann_and_bob(), [bobs_account()], decided: row)
   expect exact.outcomes() == "bob held 0.00"
-  with_services(() => {
-    write_file("mine.csv", "{header}\n{row}")
-    expect run_command("--decisions mine.csv --csv") == exact.sheet
-    expect run_command("--decisions mine.csv") == exact.text
-  })
+  expect run_both_layouts("", "{header}\n{row}") == exact
 }
 
 test "once a hold has run out, the evidence says when" {
-  run = deciding("bob,,{ago(1)},{legal_note}", [bobs_account()])
+  run = audited(ann_and_bob(), [bobs_account()], decided: "bob,,{ago(1)},{legal_note}")
   expect run.outcomes() == "bob departed 10.00"
-  expect run.evidence()
+  expect run.row("bob").evidence
     .ends_with(" Your hold ran out after {ago(1)}. Your note: Legal hold, see \"Ray\"")
 }
 
 test "an id that a spreadsheet would change is held by itself, and again next month" {
   listed = [account_entry("007", "", used: 300), account_entry("7", "", used: 300)]
-  run = deciding("007,E1,{ago(-30)},=ask Ann\ngone,E2,,", listed)
+  run = audited(ann_and_bob(), listed, decided: "007,E1,{ago(-30)},=ask Ann\ngone,E2,,")
   expect run.outcomes() == "7 ownerless 10.00, '007 held 0.00"
-  expect run.evidence(1).contains("or it would be unused.")
+  expect run.row("'007").evidence.contains("or it would be unused.")
   expect run.sheet.stderr.contains("account gone has a decision")
 }
 
@@ -1097,22 +1143,23 @@ fn decision_rows(seats: [DecidedSeat]) -> Text {
 test "a hold changes only its own account, and no decision does harm" (seats: DecidedSeats) {
   listed = List.filled_by(seats.size, at => seats[at].entry(at))
   unheld_seats = seats.map(seat => DecidedSeat { ..seat, kept_until: none, note: "" })
-  (held, unheld) =
-    (deciding(decision_rows(seats), listed), deciding(decision_rows(unheld_seats), listed))
+  (held, unheld) = (
+    audited(ann_and_bob(), listed, decided: decision_rows(seats)),
+    audited(ann_and_bob(), listed, decided: decision_rows(unheld_seats)),
+  )
   for at, seat in seats {
-    row = held.rows().first_where(cells => cells[1] == "'0{at}") else panic("it's listed")
-    usual = unheld.rows().first_where(cells => cells[1] == "'0{at}") else panic("it's listed")
+    (row, usual) = (held.row("'0{at}"), unheld.row("'0{at}"))
     is_kept = seat.kept_until is some(days) and days <= 0
-    if is_kept and usual[0] is not "keep" | "sponsored_robot" | "closed" {
-      expect row[0] == "held" and row[6].contains("it would be {usual[0]}.")
+    if is_kept and usual.category is not "keep" | "sponsored_robot" | "closed" {
+      expect row.category == "held" and row.evidence.contains("it would be {usual.category}.")
     } else {
-      expect row[0] == usual[0] and row[5] == usual[5]
+      expect row.category == usual.category and row.possible_saving == usual.possible_saving
     }
 
-    if is_kept { expect row[5] == "0.00" }
-    if seat.owner is not :undecided { expect usual[0] != "ownerless" }
+    if is_kept { expect row.possible_saving == "0.00" }
+    if seat.owner is not :undecided { expect usual.category != "ownerless" }
     if seat.owner is :employee | :stranger or (seat.is_in_use and not seat.is_suspended) {
-      expect usual[0] != "departed"
+      expect usual.category != "departed"
     }
   }
 }
@@ -1140,45 +1187,41 @@ fn one_of_each() -> List<json.Writer> {
   ]
 }
 
-const six_to_do = "departed bob, ownerless stranger, duplicate ann-old, unused sync, unsponsored_robot backup, needs_review guest"
+const six_to_do = "bob departed 10.00, stranger ownerless 10.00, ann-old duplicate 10.00, "
+  + "sync unused 10.00, backup unsponsored_robot 0.00, guest needs_review 0.00"
 
-data Compared { to_do: CommandResult, usual: CommandResult }
+data Compared { to_do: Reports, usual: Reports }
 
-// Runs an audit with --to-do and without it, which have to log the same and exit in the same way.
-// `decided` are the rows of mine.csv.
+// --to-do mustn't change what's logged, or the exit code.
 fn compared(
   accounts: [json.Writer],
   options: Str = "",
-  decided: Str = "",
+  decided: Str? = none,
   people: [Text] = ann_and_bob(),
+  exit_code: Int = 0,
 ) -> Compared {
-  Peers.people = people
-  Peers.accounts = accounts.map(entry => entry.finish())
-  Peers.page_ms = 10
-  var runs = List<CommandResult>()
-  with_services(() => {
-    write_file("mine.csv", all_headings + decided)
-    runs = [run_command("--to-do {options}"), run_command(options)]
-  })
-
-  [to_do, usual] = runs else panic("it ran twice")
-  expect to_do.stderr == usual.stderr and to_do.exit_code == usual.exit_code
+  to_do = audited(people, accounts, "--to-do {options}", decided, exit_code)
+  usual = audited(people, accounts, options, decided, exit_code)
+  expect to_do.text.stderr == usual.text.stderr
   Compared { to_do, usual }
 }
 
-// Returns each account's section and id. The sections to do come first, so up to its closing line
-// the text has to be the start of the usual one.
+// Returns the outcomes that the text lists. The sections to do come first, so up to its closing
+// line it has to be the start of the usual text.
 fn Compared.listed(self, left_out: Int) -> Text {
-  body =
-    @to_do.stdout.strip_suffix("\nNot listed: {left_out}\n") else panic("it has that closing line")
-  expect @usual.stdout.starts_with(body)
+  body = @to_do.text.stdout.strip_suffix("\nNot listed: {left_out}\n")
+    else panic("it has that closing line")
+  expect @usual.text.stdout.starts_with(body)
 
   var found = List<Text>()
   for section in body.split_text("\n\n")[2..] {
     lines = section.lines()
     expect lines.size > 1
+    (category, _) = lines[0].cut(':')
     for at in 1..lines.size by 2 {
-      found.push("{lines[0].cut(':').0} {lines[at].trim().cut(' ').0}")
+      (account, _) = lines[at].trim().cut(' ')
+      (_, saving) = lines[at].trim_suffix(" a month").cut_text("could save ")
+      found.push("{account} {category} {saving else "0.00"}")
     }
   }
 
@@ -1186,106 +1229,100 @@ fn Compared.listed(self, left_out: Int) -> Text {
 }
 
 fn Compared.summary_has(self, line: Str) -> Bool {
-  @to_do.stdout.lines().any(one => one.words().list().join(" ") == line)
+  @to_do.text.stdout.lines().any(one => one.words().list().join(" ") == line)
 }
 
 test "--to-do lists the accounts that need something, and counts the others" {
   run = compared(one_of_each())
-  expect run.to_do.exit_code == 0 and run.listed(left_out: 3) == six_to_do
+  expect run.listed(left_out: 3) == six_to_do
   expect run.summary_has("total 9 40.00")
-  expect run.to_do.stdout.contains("They also have account ann (")
+  expect run.to_do.text.stdout.contains("They also have account ann (")
 }
 
 test "with nothing to do, the text is its first line, the summary and the number left out" {
   run = compared(three_fine_accounts())
-  expect run.to_do.exit_code == 0 and run.listed(left_out: 3) == ""
+  expect run.listed(left_out: 3) == ""
   expect run.summary_has("total 3 0.00")
 }
 
 test "with nothing to leave out, --to-do changes nothing" {
   run = compared(each([bobs_account(), guests_account()], []))
-  expect run.to_do.exit_code == 0 and run.to_do.stdout == run.usual.stdout
+  expect run.to_do == run.usual
 }
 
 test "--to-do follows --idle-days" {
   run = compared(one_of_each(), "--idle-days 91")
-  expect run.to_do.exit_code == 0 and run.summary_has("total 9 30.00")
-  expect run.listed(left_out: 4) == six_to_do.replace("unused sync, ", "")
+  expect run.summary_has("total 9 30.00")
+  expect run.listed(left_out: 4) == six_to_do.replace("sync unused 10.00, ", "")
 }
 
 test "--to-do counts a held account without listing it" {
-  run = compared(one_of_each(), "--decisions mine.csv", "bob,,{ago(-30)},")
-  expect run.to_do.exit_code == 0
-    and run.summary_has("held 1 0.00")
-    and run.summary_has("total 9 30.00")
-  expect run.listed(left_out: 4) == six_to_do.replace("departed bob, ", "")
+  run = compared(one_of_each(), decided: "bob,,{ago(-30)},")
+  expect run.summary_has("held 1 0.00") and run.summary_has("total 9 30.00")
+  expect run.listed(left_out: 4) == six_to_do.replace("bob departed 10.00, ", "")
 }
 
 test "--to-do lists an account again once its hold has run out" {
-  run = compared(one_of_each(), "--decisions mine.csv", "bob,,{ago(1)},")
-  expect run.to_do.exit_code == 0 and run.listed(left_out: 3) == six_to_do
-  expect run.to_do.stdout.contains("Your hold ran out after {ago(1)}.")
+  run = compared(one_of_each(), decided: "bob,,{ago(1)},")
+  expect run.listed(left_out: 3) == six_to_do
+  expect run.to_do.text.stdout.contains("Your hold ran out after {ago(1)}.")
 }
 
 test "--to-do keeps the warnings about part of a directory" {
   Peers.broken = ("directory", 2)
-  run = compared(one_of_each(), people: ann_and_bob() + [person_entry("E3", "Cy", ["cy"], 10)])
-  expect run.to_do.exit_code == 3 and run.to_do.stdout.count("\nINCOMPLETE: ") == 2
+  run = compared(
+    one_of_each(),
+    people: ann_and_bob() + [person_entry("E3", "Cy", ["cy"], 10)],
+    exit_code: 3,
+  )
+  expect run.to_do.text.stdout.count("\nINCOMPLETE: ") == 2
   expect run.summary_has("total 9 20.00")
   expect run.listed(left_out: 3)
-    == "unused ann-old, unused sync, needs_review backup, needs_review bob, needs_review guest, needs_review stranger"
+    == "ann-old unused 10.00, sync unused 10.00, backup needs_review 0.00, "
+      + "bob needs_review 0.00, guest needs_review 0.00, stranger needs_review 0.00"
 }
 
 test "--to-do lists an unreadable account" {
   accounts = one_of_each() + [json.object().put("id", "broken").put("monthly_cost", 10)]
-  expected = six_to_do.replace("needs_review", "needs_review broken, needs_review")
-  run = compared(accounts)
-  expect run.to_do.exit_code == 3 and run.listed(left_out: 3) == expected
-  sheet = compared(accounts, "--csv").to_do
-  expect sheet.exit_code == 3 and verdicts(sheet) == expected
+  expected = six_to_do.replace("guest", "broken needs_review 0.00, guest")
+  run = compared(accounts, exit_code: 3)
+  expect run.listed(left_out: 3) == expected and run.to_do.outcomes() == expected
 }
 
 test "--to-do leaves the same rows out of the CSV, and the others as they are" {
-  run = compared(one_of_each(), "--csv")
-  expect run.to_do.exit_code == 0 and verdicts(run.to_do) == six_to_do
-  expect run.to_do.stdout.lines() == run.usual.stdout.lines()[..7]
+  run = compared(one_of_each())
+  expect run.to_do.outcomes() == six_to_do
+  expect run.to_do.sheet.stdout.lines() == run.usual.sheet.stdout.lines()[..7]
 }
 
 test "with nothing to do, the CSV is just the header" {
-  run = compared(three_fine_accounts(), each("--csv", "--csv --decisions mine.csv"))
-  expect run.to_do.exit_code == 0 and run.to_do.stdout.lines() == run.usual.stdout.lines()[..1]
+  run = compared(three_fine_accounts(), decided: each(none, ""))
+  expect run.to_do.sheet.stdout.lines() == run.usual.sheet.stdout.lines()[..1]
 }
 
 test "--to-do keeps a row that has a decision in the CSV, though not in the text" {
   decided = "bob,,{ago(-30)},\nbackup,E1,,\nann,,{ago(-30)},\ntrial,,,Ask Ann\ngone,E2,,"
-  expect compared(one_of_each(), "--decisions mine.csv", decided).listed(left_out: 5)
-    == "ownerless stranger, duplicate ann-old, unused sync, needs_review guest"
-  run = compared(one_of_each(), "--decisions mine.csv --csv", decided)
-  expect run.to_do.exit_code == 0 and run.to_do.stderr.contains("account gone has a decision")
-  expect run.to_do.stdout.lines()
-    == run.usual.stdout.lines().filter(line => not line.starts_with("sponsored_robot,deploy,"))
+  run = compared(one_of_each(), decided: decided)
+  expect run.listed(left_out: 5)
+    == "stranger ownerless 10.00, ann-old duplicate 10.00, sync unused 10.00, guest needs_review 0.00"
+  expect run.to_do.sheet.stderr.contains("account gone has a decision")
+  expect run.to_do.sheet.stdout.lines() == run.usual.sheet.stdout.lines()
+    .filter(line => not line.starts_with("sponsored_robot,deploy,"))
 }
 
 test "a CSV made with --to-do, given back as the file, yields the same reports" (
   seats: DecidedSeats,
 ) {
-  Peers.people = ann_and_bob()
-  Peers.accounts = List.filled_by(seats.size, at => seats[at].entry(at).finish())
-  Peers.page_ms = 10
-  with_services(() => {
-    write_file("mine.csv", all_headings + decision_rows(seats))
-    (to_do, usual) =
-      (run_command("--decisions mine.csv --csv --to-do"), run_command("--decisions mine.csv --csv"))
-    expect to_do.exit_code == 0
-    expect csv.rows(to_do.stdout, ',') == csv.rows(usual.stdout, ',').filter(
-      cells => cells[0] is not "held" | "sponsored_robot" | "keep" | "closed"
-        or cells[7..] != ["", "", ""]
-    )
+  listed = List.filled_by(seats.size, at => seats[at].entry(at))
+  run = compared(listed, decided: decision_rows(seats))
+  expect run.to_do.sheet.stdout.lines()[0] == run.usual.sheet.stdout.lines()[0]
+  expect run.to_do.rows() == run.usual.rows().filter(
+    row => row.category is not "held" | "sponsored_robot" | "keep" | "closed"
+      or (row.owner, row.keep_until, row.note) != ("", "", "")
+  )
 
-    write_file("mine.csv", to_do.stdout)
-    expect run_command("--decisions mine.csv --csv --to-do") == to_do
-    expect run_command("--decisions mine.csv --csv") == usual
-  })
+  // `audited` has already given the CSV back with --to-do.
+  expect run_both_layouts("", run.to_do.sheet.stdout) == run.usual
 }
 
 test "the help describes --to-do" {
