@@ -1,5 +1,5 @@
 import ./directory { Record }
-import ./samples { account, complete, day, given_to, numbered, record, today }
+import ./samples { account, complete, day, given_to, numbered, policy, record }
 
 fn staff(is_complete: Bool = true) -> Directory {
   Directory.new(
@@ -13,7 +13,7 @@ fn staff(is_complete: Bool = true) -> Directory {
 }
 
 fn outcomes(listed: [Account], is_complete: Bool = true) -> List<Text> {
-  audit(listed, staff(is_complete), Policy { today: today(), idle_days: 90 })
+  audit(listed, staff(is_complete), policy())
     .map(finding => "{finding.category.name} {finding.saving}")
 }
 
@@ -127,7 +127,7 @@ test "robots, closed accounts and a leaver's accounts aren't duplicates" {
 fn bos(name: Str) -> Account { last_used(account("a", "E2", "bo@x", name), "2020-06-30") }
 
 fn finding_beside(others: [Record], one: Account) -> Finding {
-  audit([one], complete(staff().records + others), Policy { today: today(), idle_days: 90 })[0]
+  audit([one], complete(staff().records + others), policy())[0]
 }
 
 fn di(email: Str = "bo@x", jobs: [Str] = ["2024-01-01.."]) -> Record {
@@ -191,7 +191,7 @@ fn smiths() -> List<Record> { [john(["js@x 2022-12-31", "john@x"]), jane()] }
 // Both accounts were made before Jane's time, and John last used his on 2027-02-27.
 fn smiths_outcomes(old_one: Account, people: Directory = complete(smiths())) -> List<Text> {
   johns = last_used(account("john", "E7", "john@x"), "2027-02-27")
-  audit([old_one, johns], people, Policy { today: today(), idle_days: 90 })
+  audit([old_one, johns], people, policy())
     .map(finding => "{finding.category.name} {finding.saving}")
 }
 
@@ -395,7 +395,7 @@ fn company(workers: [Worker]) -> (List<Record>, List<Account>) {
 }
 
 fn categories(records: [Record], listed: [Account]) -> Map<Text, Category> {
-  findings = audit(listed, complete(records), Policy { today: today(), idle_days: 90 })
+  findings = audit(listed, complete(records), policy())
   Map.of(findings, finding => (finding.account.id, finding.category))
 }
 
@@ -454,15 +454,14 @@ test "an account that's given to an employee is judged as if it had just their n
   (records, listed) = company(workers)
   number = "E{owner}"
   people = Directory.new(records + [record(number, "Owner", [], ["2026-12-15.."])], is_complete)
-  policy = Policy { today: today(), idle_days: 90 }
   var decided = copy listed, renumbered = copy listed
   for at in 0..listed.size by 2 {
     decided[at] = given_to(number, listed[at])
     renumbered[at].clues = account("", number).clues
   }
 
-  expect audit(decided, people, policy).map(one => (one.category, one.saving, one.kept))
-    == audit(renumbered, people, policy).map(one => (one.category, one.saving, one.kept))
+  expect audit(decided, people, policy()).map(one => (one.category, one.saving, one.kept))
+    == audit(renumbered, people, policy()).map(one => (one.category, one.saving, one.kept))
 }
 
 // ## An address that goes from hand to hand
@@ -517,7 +516,7 @@ test "however early it was made, an account is never taken for another holder's"
   findings = audit(
     listed.map(one => Account { ..one, kind }),
     complete(each(records, records.reversed())),
-    Policy { today: today(), idle_days: 90 },
+    policy(),
   )
   for at, finding in findings {
     if finding.ownership is :employed(owner, _) | :left(owner, _) {
@@ -543,8 +542,7 @@ fn accounts_after_handovers(turns: [Turn]) -> List<Account> {
 }
 
 fn expect_only_the_handed_on_account_in_doubt(turns: [Turn], people: Directory) {
-  policy = Policy { today: today(), idle_days: 90 }
-  for finding in audit(accounts_after_handovers(turns), people, policy) {
+  for finding in audit(accounts_after_handovers(turns), people, policy()) {
     expect finding.saving == 0
     expect finding.category == if finding.account.id == "js" { :needs_review } else { :keep }
   }
@@ -561,8 +559,7 @@ test "however often an account changes hands, nobody is told to remove their onl
 test "nor are they, whichever records go unread" (turns: Turns, last_keeps_it: Bool) {
   read = holders_in_turn(turns, last_keeps_it).filter(_ => each(true, false))
   people = Directory.new(read, is_complete: false)
-  policy = Policy { today: today(), idle_days: 90 }
-  for finding in audit(accounts_after_handovers(turns), people, policy) {
+  for finding in audit(accounts_after_handovers(turns), people, policy()) {
     expect finding.saving == 0 and finding.category is :keep | :needs_review
   }
 }

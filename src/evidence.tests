@@ -1,4 +1,4 @@
-import ./samples { account, complete, day, given_to, record, today }
+import ./samples { account, complete, day, given_to, policy, record }
 
 fn staff() -> List<Record> {
   [
@@ -12,7 +12,7 @@ fn staff() -> List<Record> {
 // Returns the evidence for the last of these accounts.
 fn evidence_for(listed: [Account], records: List<Record>? = none) -> Text {
   people = complete(records else staff())
-  findings = audit.audit(listed, people, audit.Policy { today: today(), idle_days: 90 })
+  findings = audit.audit(listed, people, policy())
   explain(findings[findings.size - 1], findings, people)
 }
 

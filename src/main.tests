@@ -6,6 +6,7 @@ import server/scenarios {
   CommandResult, FakeResponse, PeerRequest, Peers, peer_address, read_file, run_command, set_peer,
   wait, write_file,
 }
+import ./accounts { Money }
 import ./samples { day }
 
 with scenarios
@@ -384,7 +385,7 @@ fn account_entry(
   address: Str,
   made: Int = 900,
   used: Int? = none,
-  cost: Int = 10,
+  cost: Money = 10,
 ) -> json.Writer {
   json.object()
     .put("id", id)
@@ -420,7 +421,7 @@ test "a rehire whose name is now spelled differently keeps using his account" {
 
 fn only_bob() -> List<Text> { [person_entry("E2", "Bob Ray", ["bob"], 1000, 200)] }
 
-fn bobs_account(used: Int = 210, cost: Int = 10) -> json.Writer {
+fn bobs_account(used: Int = 210, cost: Money = 10) -> json.Writer {
   account_entry("bob", "bob@example.com", used: used, cost: cost)
 }
 
@@ -439,7 +440,7 @@ test "only a use after the leaver's last day holds their account back" {
 }
 
 test "a leaver's suspended account isn't in use" {
-  (cost, expected) = each((10, "bob departed 10.00"), (0, "bob closed 0.00"))
+  (cost, expected): (Money, Str) = each((10, "bob departed 10.00"), (0, "bob closed 0.00"))
   suspended = bobs_account(used: 1, cost).put("suspended", true)
   expect audited(only_bob(), [suspended]).outcomes() == expected
 }
@@ -706,7 +707,7 @@ test "an account whose kind and suspended are null is a person's, and open" {
 
 test "an account whose cost is null is unreadable" {
   Peers.people = only_ann()
-  Peers.accounts = [anns_account().finish().replace(`"monthly_cost":10`, `"monthly_cost":null`)]
+  Peers.accounts = [anns_account().finish().replace(`"monthly_cost":10.00`, `"monthly_cost":null`)]
   with_services(() => {
     run = run_command("--csv")
     expect run.exit_code == 3 and outcomes_of(run) == "ann needs_review 0.00"
@@ -748,24 +749,28 @@ test "a directory whose cursors go in a circle is incomplete" {
 // ## From the services' lists to what's printed
 
 type Flaw = unreadable_entry | repeated_entry | broken_page
-data Seat { holder: Holder, cents: u16 }
-type Holder = leaver | stranger | employee
-type Seats = List<Seat> where 3 <= it.size <= 8
 
-fn seat_entry(at: Int, seat: Seat) -> Text {
-  number = match seat.holder {
-    :employee => "E1"
-    :leaver => "E2"
-    :stranger => "E0"
-  }
+// An account that has only an employee number to link it by. Ann is the employee and Bob the
+// leaver.
+data Seat { holder: Holder, price: Price }
+type Price = free | cents(u16)
 
-  json.object()
-    .put("id", "seat{at}")
-    .put("employee_number", number)
-    .put("created", "2016-01-01")
-    .raw("monthly_cost", as_amount(seat.cents))
-    .finish()
+table Holder | number: Str {
+  leaver     | "E2"
+  stranger   | "E0"
+  employee   | "E1"
 }
+
+fn Seat.cents(self) -> Int {
+  if @price is :cents(cents) { cents } else { 0 }
+}
+
+fn Seat.entry(self, id: Str, used: Int? = none) -> json.Writer {
+  account_entry(id, "", used: used, cost: Money.units(@cents()))
+    .put("employee_number", @holder.number)
+}
+
+type Seats = List<Seat> where 3 <= it.size <= 8
 
 fn as_amount(cents: Int) -> Text { "{cents / 100}.{(cents % 100).zero_pad(2)}" }
 
@@ -775,37 +780,33 @@ fn category_for(at: Int, seats: [Seat]) -> Text {
     :leaver => "departed"
     :stranger => "ownerless"
     :employee if seats[..at].any(seat => seat.holder is :employee) => "duplicate"
-    :employee => if seats[at].cents > 0 { "unused" } else { "keep" }
+    :employee => if seats[at].cents() > 0 { "unused" } else { "keep" }
   }
 }
 
 test "both layouts print each account once, and the totals add up" (seats: Seats) {
-  Peers.accounts = List.filled_by(seats.size, at => seat_entry(at, seats[at]))
-  with_services(() => {
-    rows = rows_of(run_command("--csv"))
-    lines = run_command("").stdout.lines().map(line => line.words().list().join(" "))
-    expect rows.size == seats.size and lines.count(line => line.starts_with("seat")) == seats.size
+  run = audited(ann_and_bob(), List.filled_by(seats.size, at => seats[at].entry("seat{at}")))
+  lines = run.text.stdout.lines().map(line => line.words().list().join(" "))
+  expect run.rows().size == seats.size
+    and lines.count(line => line.starts_with("seat")) == seats.size
 
-    var totals = Map<Text, (Int, Int)>()
-    for at, seat in seats {
-      (category, saving) = (category_for(at, seats), as_amount(seat.cents))
-      row = rows.first_where(one => one.account == "seat{at}") else panic("it's listed")
-      expect row.category == category
-        and row.monthly_cost == saving
-        and row.possible_saving == saving
-      expect lines.has(
-        "seat{at}" + if seat.cents > 0 { " could save {saving} a month" } else { "" }
-      )
-      for title in [category, "total"] {
-        edit total = totals.get_or_insert(title, (0, 0))
-        total = (total.0 + 1, total.1 + seat.cents)
-      }
+  var totals = Map<Text, (Int, Int)>()
+  for at, seat in seats {
+    (category, saving) = (category_for(at, seats), as_amount(seat.cents()))
+    row = run.row("seat{at}")
+    expect row.category == category and row.monthly_cost == saving and row.possible_saving == saving
+    expect lines.has(
+      "seat{at}" + if seat.cents() > 0 { " could save {saving} a month" } else { "" }
+    )
+    for title in [category, "total"] {
+      edit total = totals.get_or_insert(title, (0, 0))
+      total = (total.0 + 1, total.1 + seat.cents())
     }
+  }
 
-    for title, (count, cents) in totals {
-      expect lines.has("{title} {count} {as_amount(cents).with_commas()}")
-    }
-  })
+  for title, (count, cents) in totals {
+    expect lines.has("{title} {count} {as_amount(cents).with_commas()}")
+  }
 }
 
 test "each flaw in either list gives a warning, in the report and the log, and exit 3" {
@@ -842,8 +843,9 @@ test "each flaw in either list gives a warning, in the report and the log, and e
 fn expect_whole_audit_despite(hiccups: [List<u16>]) {
   Peers.page_ms = 10
   Peers.hiccups = hiccups.flat_map(statuses => statuses + [200])
-  Peers.accounts =
-    List.filled_by(2 * hiccups.size, at => seat_entry(at, Seat { holder: :leaver, cents: 1 }))
+  Peers.people = ann_and_bob()
+  seat = Seat { holder: :leaver, price: :cents(1) }
+  Peers.accounts = List.filled_by(2 * hiccups.size, at => seat.entry("seat{at}").finish())
   with_services(() => {
     run = run_command("--csv")
     expect run.stderr == "" and run.exit_code == 0
@@ -1092,12 +1094,12 @@ test "without the option, nothing mentions a hold" {
 type DrawnOwner = undecided | employee | leaver | stranger
 type DrawnDays = Int where -1 <= it <= 1
 
+// A seat, how it's used, and its row in the decisions file.
 data DecidedSeat {
-  holder: Holder,
+  seat: Seat,
   is_robot: Bool,
   is_in_use: Bool,
   is_suspended: Bool,
-  is_paid: Bool,
   owner: DrawnOwner,
   kept_until: DrawnDays?,
   note: Text,
@@ -1105,23 +1107,15 @@ data DecidedSeat {
 
 type DecidedSeats = List<DecidedSeat> where 2 <= it.size <= 6
 
-fn DecidedSeat.entry(self, at: Int) -> json.Writer {
-  number = match @holder {
-    :employee => "E1"
-    :leaver => "E2"
-    :stranger => "E0"
-  }
-
-  account_entry(
-    "0{at}",
-    "",
-    used: if @is_in_use { 1 } else { 300 },
-    cost: if @is_paid { 10 } else { 0 },
-  )
-    .put("kind", if @is_robot { "robot" } else { "person" })
-    .put("employee_number", number)
-    .raw("sponsor", json.object().put("employee_number", number).finish())
-    .put("suspended", @is_suspended)
+// Each id needs a ' in the report.
+fn entries_of(seats: [DecidedSeat]) -> List<json.Writer> {
+  List.filled_by(seats.size, at => {
+    drawn = seats[at]
+    drawn.seat.entry("0{at}", used: if drawn.is_in_use { 1 } else { 300 })
+      .put("kind", if drawn.is_robot { "robot" } else { "person" })
+      .raw("sponsor", json.object().put("employee_number", drawn.seat.holder.number).finish())
+      .put("suspended", drawn.is_suspended)
+  })
 }
 
 fn decision_rows(seats: [DecidedSeat]) -> Text {
@@ -1141,7 +1135,7 @@ fn decision_rows(seats: [DecidedSeat]) -> Text {
 }
 
 test "a hold changes only its own account, and no decision does harm" (seats: DecidedSeats) {
-  listed = List.filled_by(seats.size, at => seats[at].entry(at))
+  listed = entries_of(seats)
   unheld_seats = seats.map(seat => DecidedSeat { ..seat, kept_until: none, note: "" })
   (held, unheld) = (
     audited(ann_and_bob(), listed, decided: decision_rows(seats)),
@@ -1313,8 +1307,7 @@ test "--to-do keeps a row that has a decision in the CSV, though not in the text
 test "a CSV made with --to-do, given back as the file, yields the same reports" (
   seats: DecidedSeats,
 ) {
-  listed = List.filled_by(seats.size, at => seats[at].entry(at))
-  run = compared(listed, decided: decision_rows(seats))
+  run = compared(entries_of(seats), decided: decision_rows(seats))
   expect run.to_do.sheet.stdout.lines()[0] == run.usual.sheet.stdout.lines()[0]
   expect run.to_do.rows() == run.usual.rows().filter(
     row => row.category is not "held" | "sponsored_robot" | "keep" | "closed"

@@ -1,6 +1,7 @@
 // Short ways to write the people and accounts that tests need.
 import time { Date }
 import ./accounts { Account }
+import ./audit { Policy }
 import ./linking { Clues }
 import ./directory {
   Address, Details, Directory, Email, EmployeeNumber, Employment, NameKey, PersonId, Record,
@@ -8,6 +9,7 @@ import ./directory {
 
 pub fn day(text: Str) -> Date { Date.parse(text) else panic("a test has a bad date") }
 pub fn today() -> Date { day("2027-03-01") }
+pub fn policy() -> Policy { Policy { today: today(), idle_days: 90 } }
 
 pub fn numbered(number: Str) -> PersonId {
   :numbered(EmployeeNumber.read(number) else panic("a test has a blank number"))
