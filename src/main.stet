@@ -212,7 +212,7 @@ fn name_stray(id: Str) {
 
 fn read_decisions(file: cli.File?) -> Decisions? { decisions.parse(io.read(try file?.path())) }
 
-fn main() -> u8 {
+pub fn main() -> u8 {
   // Once it has a report, it prints just that and logs each warning. It exits with 3 if there are
   // any. If it can't get the report or print it, it exits with 1.
   claim not review returned _
