@@ -3,9 +3,9 @@ import json
 import server/scenarios { Peers, run_command, write_file }
 import ./entries {
   DecidedSeat, DecidedSeats, account_entry, ago, ann_and_bob, anns_account, bobs_account,
-  decision_rows, entries_of, jane, john, johns_new, johns_old, person_entry, robot_entry,
+  decision_rows, entries_of, jane, john, johns_new, johns_old, only_bob, person_entry, robot_entry,
 }
-import ./runs { audited, run_both_layouts, with_services }
+import ./runs { audited, outcomes_of, run_both_layouts, with_services }
 import ./services { Services }
 
 with scenarios
@@ -81,6 +81,21 @@ test "a bad decisions file is refused before any call" {
     expect run.exit_code == 2 and run.stdout == ""
     expect run.stderr.starts_with("account-audit: {message}")
     expect Peers.tokens.is_empty() and Peers.asked.is_empty()
+  })
+}
+
+test "only the last --decisions is read" {
+  Peers.people = only_bob()
+  Peers.accounts = [bobs_account().finish()]
+  (first, last, expected) = each(
+    ("empty.csv", "hold.csv", "bob held 0.00"),
+    ("hold.csv", "empty.csv", "bob departed 10.00"),
+  )
+  with_services(() => {
+    write_file("empty.csv", "account,keep_until\n")
+    write_file("hold.csv", "account,keep_until\nbob,{ago(-30)}\n")
+    run = run_command("--csv --decisions {first} --decisions {last}")
+    expect run.exit_code == 0 and run.stderr == "" and outcomes_of(run) == expected
   })
 }
 

@@ -72,8 +72,10 @@ pub fn bobs_account(used: Int = 210, cost: Money = 10) -> json.Writer {
 
 // ## John and Jane have had the same address
 
-// John works here, and has given up js@example.com.
-pub fn john(js: Str = "js 300") -> Text { person_entry("E1", "John Smith", [js, "john"], 1000) }
+// John has given up js@example.com.
+pub fn john(js: Str = "js 300", end: Int? = none) -> Text {
+  person_entry("E1", "John Smith", [js, "john"], 1000, end)
+}
 
 // Jane has had it after him.
 pub fn jane(js: Str = "js", start: Int = 290, end: Int? = none) -> Text {

@@ -2,7 +2,9 @@
 import json
 import server/scenarios { Peers }
 import /src/accounts { Money }
-import ./entries { account_entry, anns_account, bobs_account, only_ann, only_bob, person_entry }
+import ./entries {
+  account_entry, ago, anns_account, bobs_account, only_ann, only_bob, person_entry,
+}
 import ./runs { audited }
 import ./services { Services }
 
@@ -78,6 +80,38 @@ test "an old account that was renamed for a rehire is held back, and isn't her d
 test "an old account that still bears the leaver's name is departed" {
   run = audited(two_anns(), accounts_of_two_anns("Ann Lee"))
   expect run.outcomes() == "old departed 10.00, new keep 0.00"
+}
+
+test "a likely rehire is the only reason given, until a decided owner leaves just the recent use" {
+  people = only_bob() + [person_entry("E9", "Bob Ray", ["bob.ray"], 100)]
+  (decided, basis, reason): (Str?, Str, Text) = each(
+    (
+      none,
+      "the address bob@example.com and their employment dates",
+      "Bob Ray (E9) may be the same person, rehired",
+    ),
+    ("bob,E2,,", "your decision", "it was used on {ago(1)}, so find out who is using it"),
+  )
+  run = audited(people, [bobs_account(used: 1)], decided: decided)
+  expect run.outcomes() == "bob needs_review 0.00"
+  expect run.row("bob").evidence
+    == "Linked to Bob Ray (E2) by {basis}. Their last day was {ago(200)}. But {reason}. "
+      + "Made {ago(900)}, last used {ago(1)}."
+}
+
+// ## Dates that are backward
+
+test "an employment that ends before it starts is current through its end date" {
+  (end, expected) = each(
+    (-10, "b duplicate 10.00, a keep 0.00"),
+    (0, "b duplicate 10.00, a keep 0.00"),
+    (1, "a needs_review 0.00, b needs_review 0.00"),
+  )
+  listed = [
+    account_entry("a", "ann@example.com", used: 400),
+    account_entry("b", "ann@example.com", used: 500),
+  ]
+  expect audited([person_entry("E1", "Ann Lee", ["ann"], -60, end)], listed).outcomes() == expected
 }
 
 // ## Accounts that match nobody

@@ -1,7 +1,7 @@
 // Reading from services that bend the format, or are busy.
 import json
 import server/scenarios { Peers, run_command }
-import ./entries { Seat, ann_and_bob, anns_account, only_ann }
+import ./entries { Seat, ago, ann_and_bob, anns_account, bobs_account, only_ann, only_bob }
 import ./runs { audited, outcomes_of, with_services }
 import ./services { Services, accounts_json }
 
@@ -30,6 +30,30 @@ test "an account whose cost is null is unreadable" {
     run = run_command("--csv")
     expect run.exit_code == 3 and outcomes_of(run) == "ann needs_review 0.00"
   })
+}
+
+test "an account whose date has a time is unreadable" {
+  timed = json.object()
+    .put("id", "bob")
+    .put("email", "bob@example.com")
+    .put("created", ago(900))
+    .put("last_used", "{ago(210)}T09:00:00Z")
+    .put("monthly_cost", 10)
+  run = audited(only_bob(), [timed], exit_code: 3)
+  expect run.outcomes() == "bob needs_review 0.00"
+  expect run.row("bob").evidence.starts_with("The application's entry can't be read")
+}
+
+test "a record whose name, emails or employments is null makes the directory incomplete" {
+  null_field = each("name", "emails", "employments")
+  var record = json.object().put("id", "odd")
+  for (field, value) in [("name", `"Odd"`), ("emails", "[]"), ("employments", "[]")] {
+    record = record.raw(field, if field == null_field { "null" } else { value })
+  }
+
+  run = audited(only_bob() + [record.finish()], [bobs_account()], exit_code: 3)
+  expect run.outcomes() == "bob needs_review 0.00"
+  expect run.sheet.stderr.contains("the directory has 1 unreadable entry, starting with odd")
 }
 
 // The service's first page leads to a second, which leads to itself.
@@ -101,4 +125,26 @@ test "however long a service stays busy, each page that comes within five tries 
   expect_whole_audit_despite(
     List.filled_by(60, at => pattern[at % pattern.size].map(one => one.status))
   )
+}
+
+test "a later page that gets a 408 isn't asked for again, so the rest of the list is lost" {
+  Peers.people = only_bob()
+  Peers.accounts = [bobs_account().finish(), anns_account().finish()]
+  Peers.canned[("app", "0")] =
+    json.object().raw_list("items", Peers.accounts[..1]).put("next", "1").put("total", 2).finish()
+  Peers.hiccups = [408]
+  with_services(() => {
+    run = run_command("--csv")
+    expect run.exit_code == 3 and outcomes_of(run) == "bob departed 10.00"
+    expect run.stderr.contains("the account list gave 1 of 2 entries")
+    expect Peers.asked.count(cursor => cursor == "1") == 1
+  })
+}
+
+test "nor is a first page, so there's no report" {
+  Peers.hiccups = [408]
+  with_services(() => {
+    run = run_command("--csv")
+    expect run.exit_code == 1 and run.stdout == "" and Peers.asked == ["0"]
+  })
 }

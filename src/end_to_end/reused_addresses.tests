@@ -59,6 +59,22 @@ test "nor is it departed when that holder leaves" {
     == "his departed 10.00, hers needs_review 0.00"
 }
 
+test "of several earlier holders, the evidence names the first in the directory" {
+  people: List<Text> = [
+    person_entry("E1", "Ann Lee", ["desk"], 1000),
+    person_entry("E5", "Amy Fox", ["desk 600"], 800),
+    person_entry("E6", "Abe Orr", ["desk 400"], 700),
+  ]
+  (listed, named, unnamed): (List<Text>, Str, Str) = each(
+    (people, "Amy Fox (E5), Ann Lee (E1).", "Abe"),
+    (people.reversed(), "Abe Orr (E6), Ann Lee (E1).", "Amy"),
+  )
+  run = audited(listed, [account_entry("desk", "desk@example.com", used: 1)])
+  evidence = run.row("desk").evidence
+  expect run.outcomes() == "desk needs_review 0.00"
+  expect evidence.contains(named) and not evidence.contains(unnamed)
+}
+
 test "an account is the later holder's once it's made after the earlier one's time" {
   (made, expected) = each(
     (500, "hers needs_review 0.00, his keep 0.00"),
@@ -171,4 +187,56 @@ test "it's compared as usual if the address is still theirs, it has none, or its
 test "with part of the directory, an idle account at an address that was given up isn't unused" {
   expect without_janes_record([johns_old(number: none, used: 100)]).outcomes()
     == "old needs_review 0.00"
+}
+
+test "a colleague who was read is the only reason given, and an unread owner is said to be unread" {
+  Peers.broken = ("directory", 2)
+  (decided, reason): (Str?, Text) = each(
+    (
+      none,
+      "Linked to John Smith (E1) by the address js@example.com and their employment dates. "
+        + "But they've given up its address, and Jane Stone (E3) has it now.",
+    ),
+    (
+      "old,E2,,",
+      "By your decision its owner is E2. But nobody in the part that was read has that number. "
+        + "The directory is incomplete.",
+    ),
+  )
+  run = audited(
+    [john(), jane()] + only_bob(),
+    [johns_old(number: none)],
+    decided: decided,
+    exit_code: 3,
+  )
+  expect run.outcomes() == "old needs_review 0.00"
+  expect run.row("old").evidence == "{reason} Made {ago(900)}, last used {ago(1)}."
+}
+
+// ## A leaver's address that went to a colleague
+
+// John gave the address up, and left 50 days ago.
+fn after_john_left(account: json.Writer) -> Reports { audited([john(end: 50), jane()], [account]) }
+
+test "a leaver's account is departed though a colleague has had its address, and says so" {
+  run = after_john_left(johns_old(number: none, used: 50))
+  expect run.outcomes() == "old departed 10.00"
+  expect run.row("old").evidence.ends_with("Its address has also belonged to Jane Stone (E3).")
+}
+
+test "it needs review if it bears that colleague's name" {
+  run = after_john_left(johns_old(number: none, used: 50).put("name", "Jane Stone"))
+  expect run.outcomes() == "old needs_review 0.00"
+  expect run.row("old").evidence.contains("But it bears the name of Jane Stone (E3)")
+}
+
+test "a use since the leaver's last day is the only reason given, whatever its name" {
+  name: Str? = each(none, "Jane Stone")
+  run = after_john_left(johns_old(number: none, used: 49).put("name", name))
+  expect run.outcomes() == "old needs_review 0.00"
+  expect run.row("old").evidence.ends_with(
+    "Their last day was {ago(50)}. "
+      + "But it has been used since, and Jane Stone (E3) has had its address too. "
+      + "Made {ago(900)}, last used {ago(49)}."
+  )
 }
