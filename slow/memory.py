@@ -6,8 +6,8 @@ import os
 import sys
 
 sys.path.insert(0, os.path.join(os.path.dirname(os.path.abspath(__file__)), "..", "test"))
-import collectors
-import services
+import many_addresses
+from harness import run_cleanly
 
 program, count = sys.argv[1], int(sys.argv[2]) if len(sys.argv) > 2 else 4000
 limit_mb = 300 * count / 4000
@@ -20,9 +20,8 @@ print(resource.getrusage(resource.RUSAGE_CHILDREN).ru_maxrss // 1024)
 """
 
 peaks = []
-for reason, company in collectors.companies(count).items():
-    done = services.run([sys.executable, "-c", MEASURE, program], *company, 1000, capture_output=True)
-    assert done.returncode == 0, done.stderr
+for reason, company in many_addresses.companies(count).items():
+    done = run_cleanly(*company, timeout=None, command=[sys.executable, "-c", MEASURE, program])
     peaks.append(int(done.stdout))
     print(f"{peaks[-1]:6} MB  {reason}")
 

@@ -4,31 +4,21 @@
 import collections
 import csv
 import io
-import os
 import pathlib
-import sys
 import tempfile
 
-sys.path.insert(0, os.path.join(os.path.dirname(os.path.abspath(__file__)), "..", "demo"))
-import services
-from services import account, person
+from harness import ACCOUNTS, PEOPLE, account, ago, person, rows_of, run
 
 
-def audit(contents, people=services.PEOPLE, accounts=services.ACCOUNTS, options=("--csv",)):
+def run_with_file(contents, people=PEOPLE, accounts=ACCOUNTS, options=("--csv",)):
     """Runs with these bytes as the file, or with no such file if they're None."""
     with tempfile.TemporaryDirectory() as folder:
         file = pathlib.Path(folder, "decisions.csv")
         if contents is not None:
             file.write_bytes(contents)
-        command = [os.environ["PROGRAM"], *options, "--decisions", str(file)]
-        done = services.run(command, people, accounts, 1000, capture_output=True, timeout=120)
+        done = run(people, accounts, *options, "--decisions", str(file))
         assert contents is None or file.read_bytes() == contents
         return done
-
-
-def rows_of(done):
-    assert done.returncode == 0, done.stderr
-    return list(csv.DictReader(io.StringIO(done.stdout.decode("utf-8-sig"), newline="")))
 
 
 def file_of(rows):
@@ -40,14 +30,15 @@ def file_of(rows):
 
 
 for contents, message in (None, b"can't read the decisions"), (b"account,note\na,Jos\xe9", b"row 2"):
-    done = audit(contents)
+    done = run_with_file(contents)
     assert (done.returncode, done.stdout) == (2, b"") and message in done.stderr, done
 
-rows = {row["account"]: row for row in rows_of(audit(b"account,owner,keep_until,note\n"))}
+rows = {row["account"]: row for row in rows_of(run_with_file(b"account,owner,keep_until,note\n"))}
 rows["li"]["owner"] = "E6"
 rows["backup"]["owner"] = "E1"
-rows["john"].update(keep_until=services.ago(-30), note="Legal hold")
-found = {row["account"]: row["category"] for row in rows_of(audit(file_of(list(rows.values()))))}
+rows["john"].update(keep_until=ago(-30), note="Legal hold")
+next_month = run_with_file(file_of(list(rows.values())))
+found = {row["account"]: row["category"] for row in rows_of(next_month)}
 changed = {id: category for id, category in found.items() if category != rows[id]["category"]}
 assert changed == {"li": "departed", "backup": "sponsored_robot", "john": "held"}, changed
 
@@ -57,16 +48,16 @@ COUNT = 100_000
 people = [person(f"E{n}", f"Name {n}", [f"user{n}"], (2000, 500 if n % 4 == 0 else None)) for n in range(COUNT)]
 accounts = [account(f"0{n}", "", f"other{n}", 1990, 510 if n % 4 == 0 else 2) for n in range(COUNT)]
 decisions = [
-    {"account": f"0{n}", "owner": f"E{n}", "keep_until": services.ago(-30 if n % 8 == 0 else 30), "note": f"={n}"}
+    {"account": f"0{n}", "owner": f"E{n}", "keep_until": ago(-30 if n % 8 == 0 else 30), "note": f"={n}"}
     for n in range(COUNT + 10_000)
 ]
 
-first = audit(file_of(decisions), people, accounts)
+first = run_with_file(file_of(decisions), people, accounts)
 counts = collections.Counter(row["category"] for row in rows_of(first))
 assert counts == {"departed": 12_500, "held": 12_500, "keep": 75_000}, counts
 assert len(first.stderr.splitlines()) == 10_000
 
-again = audit(first.stdout, people, accounts)
+again = run_with_file(first.stdout, people, accounts)
 assert (again.returncode, again.stderr) == (0, b"") and again.stdout == first.stdout
 
 # With --to-do and only the leavers' decisions, the employees' own accounts are left out of the CSV.
@@ -75,9 +66,9 @@ for n in range(COUNT):
     if n % 4 != 0:
         accounts[n]["employee_number"] = f"E{n}"
 
-to_do = audit(file_of(decisions[:COUNT:4]), people, accounts, ["--csv", "--to-do"])
+to_do = run_with_file(file_of(decisions[:COUNT:4]), people, accounts, ["--csv", "--to-do"])
 assert rows_of(to_do) == rows_of(first)[:25_000]
 
-text = audit(to_do.stdout, people, accounts, ["--to-do"])
+text = run_with_file(to_do.stdout, people, accounts, ["--to-do"])
 assert (text.returncode, text.stderr) == (0, b"") and text.stdout.endswith(b"\n\nNot listed: 87500\n")
 assert text.stdout.count(b"\n    ") == text.stdout.count(b"could save") == 12_500

@@ -2,15 +2,11 @@
 # Checks that what records have in common doesn't slow the audit. Each company is timed against one
 # of the same size in which nothing is shared, so the speed of the machine doesn't matter.
 import math
-import os
 import resource
 import subprocess
-import sys
 
-sys.path.insert(0, os.path.join(os.path.dirname(os.path.abspath(__file__)), "..", "demo"))
-import collectors
-import services
-from services import account, person
+import many_addresses
+from harness import account, person, run_cleanly
 
 COUNT = 6000
 
@@ -21,12 +17,10 @@ def cpu_seconds(people, accounts):
         return usage.ru_utime + usage.ru_stime
 
     before = used()
-    command = [os.environ["PROGRAM"]]
     try:
-        done = services.run(command, people, accounts, COUNT, capture_output=True, timeout=30)
+        run_cleanly(people, accounts, page_size=COUNT, timeout=30)
     except subprocess.TimeoutExpired:
         return math.inf
-    assert (done.returncode, done.stderr) == (0, b""), (done.returncode, done.stderr)
     return used() - before
 
 
@@ -61,7 +55,7 @@ companies = {
         [person("E0", "Name 0", ["user0"], (2000, None))],
         [{**own_account(0), "id": f"a{n}"} for n in everyone],
     ),
-    **collectors.companies(COUNT),
+    **many_addresses.companies(COUNT),
 }
 
 times = {title: round(cpu_seconds(*company), 1) for title, company in companies.items()}

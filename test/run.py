@@ -1,25 +1,11 @@
 #!/usr/bin/env python3
 # Runs the built program over real sockets, on the demo's company and on a very large one.
 import collections
-import csv
-import io
-import os
-import sys
 
-sys.path.insert(0, os.path.join(os.path.dirname(os.path.abspath(__file__)), "..", "demo"))
-import collectors
-import services
-from services import account, person
+import many_addresses
+from harness import ACCOUNTS, PEOPLE, account, ago, person, rows_of, run_cleanly
 
-
-def audit(people, accounts, page_size):
-    command = [os.environ["PROGRAM"], "--csv"]
-    done = services.run(command, people, accounts, page_size, capture_output=True, timeout=120)
-    assert (done.returncode, done.stderr) == (0, b""), (done.returncode, done.stderr)
-    return list(csv.DictReader(io.StringIO(done.stdout.decode("utf-8-sig"))))
-
-
-rows = audit(services.PEOPLE, services.ACCOUNTS, page_size=3)
+rows = rows_of(run_cleanly(PEOPLE, ACCOUNTS, "--csv", page_size=3))
 assert [(row["category"], row["account"], row["possible_saving"]) for row in rows] == [
     ("departed", "john", "12.50"),
     ("ownerless", "stranger", "12.50"),
@@ -42,8 +28,8 @@ for n in range(COUNT):
     people.append(person(f"E{n}", name, [email], (2000, 500 if n % 4 == 0 else None)))
     accounts.append(account(f"a{n}", name, email, 1990, 510 if n % 4 == 0 else 2))
 
-rows = audit(people, accounts, page_size=1000)
-assert audit(people, accounts, page_size=COUNT) == rows
+rows = rows_of(run_cleanly(people, accounts, "--csv"))
+assert rows_of(run_cleanly(people, accounts, "--csv", page_size=COUNT)) == rows
 assert len({row["account"] for row in rows}) == COUNT
 counts = collections.Counter(row["category"] for row in rows)
 assert counts == {"needs_review": 1000, "departed": 24_750, "keep": 74_250}, counts
@@ -52,20 +38,22 @@ assert counts == {"needs_review": 1000, "departed": 24_750, "keep": 74_250}, cou
 # of a colleague who has had it too. Another 250 leavers' accounts are still in use.
 for n in range(1000):
     accounts[n]["employee_number"] = f"E{n}"
-    accounts[1000 + n]["last_used"] = services.ago(2)
+    accounts[1000 + n]["last_used"] = ago(2)
 
-counts = collections.Counter(row["category"] for row in audit(people, accounts, page_size=1000))
+rows = rows_of(run_cleanly(people, accounts, "--csv"))
+counts = collections.Counter(row["category"] for row in rows)
 assert counts == {"needs_review": 500, "departed": 24_500, "keep": 75_000}, counts
 
 # Everyone but its last holder, who works here, has given up the shared address. That sends the other
 # 749 employees' accounts to review.
 for n in range(999):
-    people[n]["emails"][0]["until"] = services.ago(300)
+    people[n]["emails"][0]["until"] = ago(300)
 
-counts = collections.Counter(row["category"] for row in audit(people, accounts, page_size=1000))
+rows = rows_of(run_cleanly(people, accounts, "--csv"))
+counts = collections.Counter(row["category"] for row in rows)
 assert counts == {"needs_review": 1249, "departed": 24_500, "keep": 74_251}, counts
 
-for reason, company in collectors.companies(4000).items():
-    rows = audit(*company, page_size=1000)
+for reason, company in many_addresses.companies(4000).items():
+    rows = rows_of(run_cleanly(*company, "--csv"))
     counts = collections.Counter((row["category"], reason in row["evidence"]) for row in rows)
     assert counts == {("needs_review", True): 4000}, (reason, counts)

@@ -1,9 +1,5 @@
 """Companies in which one person, Cat, has had all of the others' addresses."""
-import os
-import sys
-
-sys.path.insert(0, os.path.join(os.path.dirname(os.path.abspath(__file__)), "..", "demo"))
-from services import account, ago, person
+from harness import account, ago, person
 
 
 def companies(count):
