@@ -289,27 +289,46 @@ fn Report.in_order(self) -> List<Row> {
   listed
 }
 
-const usual_headings: List<Text> = [
-  "category", "account", "name", "email", "monthly_cost", "possible_saving", "evidence",
-]
-
-fn csv_header(shows_decisions: Bool) -> List<Text> {
-  if shows_decisions { usual_headings + ["owner", "keep_until", "note"] } else { usual_headings }
+// The CSV's columns, in order. A case's name is its heading. :words stops a spreadsheet from
+// changing a cell that looks like a number, such as the owner 007, which has to come back as it
+// was.
+table Column      | format: csv.ColumnFormat | is_decision: Bool {
+  category        | :general                 | false
+  account         | :words                   | false
+  name            | :words                   | false
+  email           | :general                 | false
+  monthly_cost    | :general                 | false
+  possible_saving | :general                 | false
+  evidence        | :general                 | false
+  owner           | :words                   | true
+  keep_until      | :general                 | true
+  note            | :words                   | true
 }
 
-// A spreadsheet mustn't change what comes back as a decision, such as the owner 007.
-const csv_formats: List<csv.ColumnFormat> = [
-  :general,
-  :words,
-  :words,
-  :general,
-  :general,
-  :general,
-  :general,
-  :words,
-  :general,
-  :words,
-]
+const usual_columns: List<Column> = Column.all.filter(column => not column.is_decision)
+
+fn csv_columns(shows_decisions: Bool) -> [Column] {
+  if shows_decisions { Column.all } else { usual_columns }
+}
+
+fn csv_header(shows_decisions: Bool) -> List<Text> {
+  csv_columns(shows_decisions).map(column => column.name)
+}
+
+fn Row.cell(self, column: Column) -> Text {
+  match column {
+    :category => @category.name
+    :account => @id
+    :name => @name
+    :email => @email
+    :monthly_cost => if @cost is some(cost) { "{cost}" } else { "" }
+    :possible_saving => "{@saving}"
+    :evidence => @evidence
+    :owner => @decision.owner
+    :keep_until => if @decision.keep_until is some(day) { "{day}" } else { "" }
+    :note => @decision.note
+  }
+}
 
 fn Row.cells(self, shows_decisions: Bool) -> List<Text> {
   // What an administrator acts on is under the right heading.
@@ -327,12 +346,7 @@ fn Row.cells(self, shows_decisions: Bool) -> List<Text> {
       and result[9] == @decision.note
   }
 
-  cost: Text = if @cost is some(known) { "{known}" } else { "" }
-  usual: List<Text> = [@category.name, @id, @name, @email, cost, "{@saving}", @evidence]
-  if not shows_decisions { return usual }
-
-  keep_until: Text = if @decision.keep_until is some(day) { "{day}" } else { "" }
-  usual + [@decision.owner, keep_until, @decision.note]
+  csv_columns(shows_decisions).map(column => @cell(column))
 }
 
 // The CSV may be next month's decisions file, so a row that has a decision is never left out of it.
@@ -368,7 +382,7 @@ pub fn Report.csv(self, to_do: Bool = false) -> Text {
   listed = @csv_rows(to_do)
   header = csv_header(@shows_decisions)
   spec lines = [header] + listed.map(row => row.cells(@shows_decisions))
-  var out = csv.Writer.for_people(',', csv_formats)
+  var out = csv.Writer.for_people(',', csv_columns(@shows_decisions).map(column => column.format))
   out.write_row(header)
   proof csv.written_table_grows(out.pending_text(), [], lines, 0, out)
   for at, row in listed {
