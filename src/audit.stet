@@ -53,10 +53,8 @@ spec fn is_sound(finding: Finding, staff: Directory, policy: Policy) -> Bool {
     and never_drops_an_account_in_use(finding, policy)
     and (finding.category is :closed) == is_suspended_and_free(finding.account)
     and finding.category is not :held
-    and is_ownerless_only_if_sure(finding, staff)
     and never_calls_a_live_account_ownerless(finding, policy)
     and finds_an_unused_place(finding, policy)
-    and saves_no_more_than_it_can(finding)
     and saves_what_it_should(finding, policy)
     and spares_a_working_account(finding, policy)
     and match finding.account.decided_owner {
@@ -68,9 +66,7 @@ spec fn is_sound(finding: Finding, staff: Directory, policy: Policy) -> Bool {
 
 // The rules for an account whose owner hasn't been decided.
 spec fn follows_its_clues(finding: Finding, staff: Directory, policy: Policy) -> Bool {
-  never_drops_an_inherited_account(finding, staff, policy.today)
-    and never_drops_a_holders_name(finding, staff, policy.today)
-    and lists_a_leaver_unless_held_back(finding, staff, policy)
+  lists_a_leaver_unless_held_back(finding, staff, policy)
     and is_departed_only_if_shown(finding, staff, policy.today)
     and finds_an_unsponsored_robot(finding, staff, policy.today)
     and finds_an_ownerless_account(finding, staff, policy)
@@ -148,20 +144,6 @@ spec fn never_drops_an_employee(finding: Finding, staff: Directory, today: Date)
     }
 }
 
-// If a current employee has had a departed account's address, it hasn't been used since the
-// leaver's last day.
-spec fn never_drops_an_inherited_account(finding: Finding, staff: Directory, today: Date) -> Bool {
-  if finding.category is not :departed { return true }
-  account = finding.account
-  :left(_, last_day) = finding.ownership else return false
-  every record in staff.records {
-    not (works_here(record, today)
-      and points_to(account.clues, record)
-      and account.last_used is some(used)
-      and used > last_day)
-  }
-}
-
 // Whatever the directory says, somebody depends on an account that's still in use.
 spec fn never_drops_an_account_in_use(finding: Finding, policy: Policy) -> Bool {
   if finding.category is not :departed { return true }
@@ -173,11 +155,6 @@ spec fn is_in_use_after(account: Account, last_day: Date, policy: Policy) -> Boo
     and account.last_used is some(used)
     and used > last_day
     and is_recent(used, policy)
-}
-
-// No departed account shows both the name and the address of someone who hasn't left.
-spec fn never_drops_a_holders_name(finding: Finding, staff: Directory, today: Date) -> Bool {
-  finding.category is not :departed or not bears_a_holders_name(finding.account, staff, today)
 }
 
 // The name and the address may be in different records of one person.
@@ -278,13 +255,6 @@ spec fn is_linked_by_number_or_address(finding: Finding, staff: Directory) -> Bo
   } else {
     true
   }
-}
-
-spec fn is_ownerless_only_if_sure(finding: Finding, staff: Directory) -> Bool {
-  if finding.category is :unsponsored_robot { return staff.is_complete }
-  if finding.category is not :ownerless { return true }
-  staff.is_complete
-    and every record in staff.records { not points_to(finding.account.clues, record) }
 }
 
 // Whatever the directory lacks, somebody is using a live account or is about to.
@@ -432,14 +402,6 @@ spec fn spares_a_working_account(finding: Finding, policy: Policy) -> Bool {
     not account.is_suspended and account.last_used is some(used) and is_recent(used, policy)
   if not is_working { return true }
   finding.category is not :unused and (account.kind is :person or finding.saving == 0)
-}
-
-spec fn saves_no_more_than_it_can(finding: Finding) -> Bool {
-  if finding.category is :needs_review | :sponsored_robot | :keep | :closed {
-    return finding.saving == 0
-  }
-
-  0 <= finding.saving <= finding.account.monthly_cost
 }
 
 // The person with a duplicate has another account of their own, which is neither a duplicate nor

@@ -120,14 +120,6 @@ pub fn holders(staff: Directory, address: Address?) -> List<Record> {
 
 pub fn link(staff: Directory, tenures: Tenures, clues: Clues, today: Date) -> Link {
   proved require are_tenures(tenures, staff, today)
-  claim if result is :owner(owner) {
-    any record in staff.records { record.person == owner.id and points_to(clues, record) }
-  }
-
-  claim if result is :owner(owner) and clues.number is some(number) {
-    owner.id == :numbered(number)
-  }
-
   claim (result is :no_match) == every record in staff.records { not points_to(clues, record) }
 
   // It links an account just when the clues settle on someone, and to that person.

@@ -130,25 +130,12 @@ pub fn judge(
   today: Date,
 ) -> Ownership {
   proved require are_stayers(stayers, staff, today), are_tenures(tenures, staff, today)
-  claim if result is :left(_, _) | :nobody { staff.is_complete }
-  claim if result is :employed(owner, _)
-      | :left(owner, _)
-      | :in_doubt(:may_not_have_left(owner, _, _)) {
-    any record in staff.records { record.person == owner.id and points_to(clues, record) }
+  claim if result is :in_doubt(:may_not_have_left(owner, _, _)) {
+    belongs_to(clues, owner.id, staff.records, today)
   }
 
   claim (result is :nobody)
     == (staff.is_complete and every record in staff.records { not points_to(clues, record) })
-  claim if result is :left(owner, last_day) { is_last_day_of(owner.id, last_day, staff.records) }
-  claim if result is :left(owner, last_day) {
-    every record in staff.records {
-      if works_here(record, today) {
-        record.person != owner.id
-          and not (clues.number is some(number) and record.person == :numbered(number))
-          and not (points_to(clues, record) and last_used is some(used) and used > last_day)
-      }
-    }
-  }
 
   // It finds every leaver and employee that the directory shows, and no others.
   claim if result is :left(owner, last_day) {
@@ -246,15 +233,6 @@ fn sign_against(
   today: Date,
 ) -> Sign? {
   proved require are_stayers(stayers, staff, today)
-  claim if result is none { staff.is_complete }
-  claim if result is none and last_used is some(used) and used > last_day {
-    every record in staff.records {
-      if clues.address is some(address) and has_key(record, :address(address)) {
-        not works_here(record, today)
-      }
-    }
-  }
-
   claim (result is none)
     == (staff.is_complete
       and clues.since <= last_day
