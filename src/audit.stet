@@ -252,15 +252,14 @@ fn doubt_about_address(
 
   address = try account.clues.address
   if linking.heir(staff, tenures, address, owner.id, today) is some(heir) {
-    end = tenures.end(heir.person, address)
-    return :passed_on(owner, heir, until: if end < today { end } else { none })
+    return :passed_on(owner, heir, tenures.of_holder(heir.person, address))
   }
 
   if linking.later_holder(staff, account.clues, owner.id, account.last_used) is some(holder) {
     return :may_have_passed_on(owner, holder)
   }
 
-  if staff.is_complete or tenures.find(owner.id, address) == today { return none }
+  if staff.is_complete or tenures.find(owner.id, address) == :ongoing { return none }
   :address_not_shown(owner)
 }
 

@@ -7,6 +7,7 @@ import ./directory { Directory, NameKey, PersonId, Record }
 import ./holds
 import ./linking { Candidates, Clues, Conflict, Owner }
 import ./ownership { Doubt, Sign }
+import ./tenures { Tenure }
 
 pub fn explain(finding: Finding, findings: [Finding], staff: Directory) -> Text {
   account = finding.account
@@ -112,16 +113,19 @@ fn about_doubt(doubt: Doubt, account: Account, staff: Directory) -> Text {
       "{linked(owner, clues)} Their employment dates are missing or backward."
     :may_not_have_left(owner, last_day, sign) =>
       "{left(owner, clues, last_day)} {about_sign(sign, clues.since)}"
-    :passed_on(owner, heir, until) =>
-      "{linked(owner, clues)} But they've given up its address, and {about_heir(heir, until)}."
+    :passed_on(owner, heir, tenure) =>
+      "{linked(owner, clues)} But they've given up its address, and {about_heir(heir, tenure)}."
     :may_have_passed_on(owner, holder) => "{linked(owner, clues)} But {label(holder.name, holder.person)} may have had its address when it was last used."
     :address_not_shown(owner) => "{linked(owner, clues)} But the directory is incomplete, and the part that was read doesn't show that its address is still theirs."
   }
 }
 
-fn about_heir(heir: Record, until: Date?) -> Text {
-  tenure: Text = if until is some(day) { "had it until {day}, after them" } else { "has it now" }
-  "{label(heir.name, heir.person)} {tenure}"
+fn about_heir(heir: Record, tenure: Tenure) -> Text {
+  name = label(heir.name, heir.person)
+  match tenure {
+    :ended(last_day) => "{name} had it until {last_day}, after them"
+    :ongoing => "{name} has it now"
+  }
 }
 
 fn about_unknown_owner(staff: Directory) -> Text {

@@ -162,11 +162,11 @@ fn earlier_holder(
   proved require are_tenures(tenures, staff, today)
   claim (result is not none) == has_an_earlier_holder(person, address, since, staff.records, today)
 
-  end = tenures.end(person, address)
-  staff.first_record(
-    :address(address),
-    holder => since <= tenures.end(holder.person, address) < end,
-  )
+  own = tenures.of_holder(person, address)
+  staff.first_record(:address(address), holder => {
+    theirs = tenures.of_holder(holder.person, address)
+    theirs is :ended(last_day) and last_day >= since and own.ends_after(theirs)
+  })
 }
 
 // A number settles who owns a reused address, but it can't overrule an address that has only ever
@@ -213,18 +213,18 @@ pub fn heir(
   proved require are_tenures(tenures, staff, today)
   claim (result is not none) == has_passed_on(address, owner, staff.records, today)
 
-  end = try tenures.find(owner, address)
-  proof compares_by_ends(tenures, staff, owner, address, end, today)
+  own = try tenures.find(owner, address)
+  proof compares_by_ends(tenures, staff, owner, address, own, today)
   prove every holder in staff.records {
     if has_had(holder, address) { has_key(holder, :address(address)) }
   }
 
-  prove every holder in staff.records {
-    if tenures.find(holder.person, address) is some(later) { later <= today }
-  }
-
-  if end == today { return none }
-  staff.first_record(:address(address), holder => tenures.end(holder.person, address) > end)
+  // Nobody's time can end after one that's ongoing, so this saves a search.
+  if own is :ongoing { return none }
+  staff.first_record(
+    :address(address),
+    holder => tenures.of_holder(holder.person, address).ends_after(own),
+  )
 }
 
 fn has_on(record: Record, address: Address, day: Date) -> Bool {

@@ -6,7 +6,7 @@ import ./directory {
   is_last_day_of, is_leaver, works_here,
 }
 import ./linking { Candidates, Clues, Conflict, Owner, belongs_to, has_had, points_to }
-import ./tenures { Tenures, are_tenures }
+import ./tenures { Tenure, Tenures, are_tenures }
 
 pub type Ownership =
   | employed(Owner, since: Date)
@@ -21,7 +21,7 @@ pub type Doubt =
   | unknown_owner(EmployeeNumber)
   | unusable_dates(Owner)
   | may_not_have_left(Owner, last_day: Date, Sign)
-  | passed_on(Owner, to: Record, until: Date?)
+  | passed_on(Owner, to: Record, Tenure)
   | may_have_passed_on(Owner, to: Record)
   | address_not_shown(Owner)
 

@@ -4,8 +4,8 @@ fn ann(emails: [Str], jobs: [Str] = ["2015-01-01.."]) -> Record {
   record("E1", "Ann", emails, jobs)
 }
 
-fn end_of(records: [Record]) -> Date {
-  Tenures(complete(records), today()).end(numbered("E1"), address("a@x"))
+fn tenure_in(records: [Record]) -> Tenure {
+  Tenures(complete(records), today()).of_holder(numbered("E1"), address("a@x"))
 }
 
 const left_in_2020: List<Text> = ["2015-01-01..2020-06-30"]
@@ -21,12 +21,13 @@ test "someone's time ends when they give up the address or leave, whichever is e
     ([ann(["a@x 2018-01-01", "b@x", "a@x 2016-01-01"]), ann(["a@x 2017-01-01"])], "2018-01-01"),
     ([ann(["a@x"], left_in_2020), ann([], ["2022-01-01..2023-01-01"])], "2023-01-01"),
   )
-  expect end_of(each(records, records.reversed())) == day(end)
+  expect tenure_in(each(records, records.reversed())) == :ended(day(end))
 }
 
-test "otherwise it runs to today" {
+test "otherwise it's ongoing" {
   records: List<Record> = each(
     [ann(["a@x"])],
+    [ann(["a@x 2027-03-01"])],
     [ann(["a@x 9999-12-31"])],
     [ann(["a@x 2018-01-01"]), ann(["a@x"])],
     [ann(["a@x"], ["2015-01-01..2028-01-01"])],
@@ -34,5 +35,5 @@ test "otherwise it runs to today" {
     [ann(["a@x"], [])],
     [ann(["a@x"], ["2024-01-01..2020-01-01"])],
   )
-  expect end_of(each(records, records.reversed())) == today()
+  expect tenure_in(each(records, records.reversed())) == :ongoing
 }
