@@ -2,9 +2,10 @@
 // safeguards.stet define the terms in its claims.
 import time { Date }
 import ./accounts { Account, Cost, Kind }
-import ./directory { Directory, EmployeeNumber, NameKey, PersonId, Record, are_stayers, works_here }
+import ./directory { Directory, EmployeeNumber, NameKey, PersonId, Record, works_here }
 import ./linking { Owner, may_have_changed_hands }
 import ./ownership { Doubt, Ownership, Sign }
+import ./roster { Roster }
 import ./rules {
   are_one_persons, bears_a_holders_name, follows_its_clues, follows_its_decision, follows_the_rules,
   is_as_good_to_keep, may_have_lost_its_address,
@@ -12,7 +13,6 @@ import ./rules {
 import ./safeguards {
   does_no_harm, is_at_a_doubtful_address, is_duplicate_only_if_sure, leaves_an_account,
 }
-import ./tenures { Tenures, are_tenures }
 
 // In the order of the report. Only a hold makes an account `held`, once the audit is done.
 pub type Category =
@@ -146,35 +146,25 @@ fn assess_each(accounts: [Account], staff: Directory, policy: Policy) -> List<Fi
       and does_no_harm(finding, staff, policy)
   }
 
-  stayers = staff.without_leavers(policy.today)
-  tenures = Tenures(staff, policy.today)
+  roster = Roster(staff, policy.today)
   var findings = List<Finding>()
-  for account in accounts {
-    findings.push(assess(account, staff, stayers, tenures, policy))
-  }
+  for account in accounts { findings.push(assess(account, roster, policy.idle_days)) }
 
   findings
 }
 
-fn assess(
-  account: Account,
-  staff: Directory,
-  stayers: Directory,
-  tenures: Tenures,
-  policy: Policy,
-) -> Finding {
-  proved require are_stayers(stayers, staff, policy.today),
-    are_tenures(tenures, staff, policy.today)
+fn assess(account: Account, roster: Roster, idle_days: Int) -> Finding {
+  spec policy = Policy { today: roster.today, idle_days }
   claim result.account == account and result.category is not :duplicate
-  claim follows_the_rules(result, staff, policy)
-  claim does_no_harm(result, staff, policy)
+  claim follows_the_rules(result, roster.staff, policy)
+  claim does_no_harm(result, roster.staff, policy)
 
   owned = match account.decided_owner {
-    some(number) => decided_ownership_of(account, number, staff, tenures, policy)
-    none => ownership_of(account, staff, stayers, tenures, policy)
+    some(number) => decided_ownership_of(account, number, roster, idle_days)
+    none => ownership_of(account, roster, idle_days)
   }
 
-  is_wasted = account.monthly_cost > 0 and is_idle(account, owned, policy)
+  is_wasted = account.monthly_cost > 0 and is_idle(account, owned, roster, idle_days)
   category = if account.is_closed() {
     Category.closed
   } else {
@@ -191,9 +181,9 @@ fn assess(
   finding = Finding { account, ownership: owned, category, saving }
 
   // Taking the two kinds of account in turn keeps the proof quick.
-  prove if account.decided_owner is none { follows_its_clues(finding, staff, policy) }
+  prove if account.decided_owner is none { follows_its_clues(finding, roster.staff, policy) }
   prove if account.decided_owner is some(number) {
-    follows_its_decision(finding, :numbered(number), staff, policy)
+    follows_its_decision(finding, :numbered(number), roster.staff, policy)
   }
 
   finding
@@ -202,64 +192,47 @@ fn assess(
 // The directory may lack a person or an address, and can't always tell a rehire from a newcomer, or
 // show that an account changed hands. So a person's open account is also held back by what it shows
 // itself.
-fn ownership_of(
-  account: Account,
-  staff: Directory,
-  stayers: Directory,
-  tenures: Tenures,
-  policy: Policy,
-) -> Ownership {
-  proved require are_stayers(stayers, staff, policy.today),
-    are_tenures(tenures, staff, policy.today)
-
-  owned = ownership.judge(staff, stayers, tenures, account.clues, account.last_used, policy.today)
+fn ownership_of(account: Account, roster: Roster, idle_days: Int) -> Ownership {
+  owned = ownership.judge(roster, account.clues, account.last_used)
   if account.kind is :robot or account.is_closed() { return owned }
-  if owned is :nobody and not is_idle(account, owned, policy) {
+  if owned is :nobody and not is_idle(account, owned, roster, idle_days) {
     return :in_doubt(:no_match_but_live)
   }
 
   if owned is :employed(owner, _) {
-    return :in_doubt(
-      doubt_about_address(account, owner, staff, tenures, policy.today) else return owned
-    )
+    return :in_doubt(doubt_about_address(account, owner, roster) else return owned)
   }
 
   :left(leaver, last_day) = owned else return owned
-  if sign_of_use(account, last_day, policy) is some(sign) {
+  if sign_of_use(account, last_day, roster, idle_days) is some(sign) {
     return :in_doubt(:may_not_have_left(leaver, last_day, sign))
   }
 
-  holder = holder_with_its_name(account, staff, stayers, policy.today) else return owned
+  holder = holder_with_its_name(account, roster) else return owned
   :in_doubt(:may_not_have_left(leaver, last_day, :named_for_holder(holder)))
 }
 
 // Looks for a reason to think that a colleague has this employee's account now.
-fn doubt_about_address(
-  account: Account,
-  owner: Owner,
-  staff: Directory,
-  tenures: Tenures,
-  today: Date,
-) -> Doubt? {
-  proved require are_tenures(tenures, staff, today)
-  proved require any record in staff.records {
-    record.person == owner.id and works_here(record, today)
+fn doubt_about_address(account: Account, owner: Owner, roster: Roster) -> Doubt? {
+  proved require any record in roster.staff.records {
+    record.person == owner.id and works_here(record, roster.today)
   }
 
   claim (result is not none)
-    == (may_have_lost_its_address(owner.id, account, staff, today)
-      or may_have_changed_hands(account.clues, owner.id, account.last_used, staff.records))
+    == (may_have_lost_its_address(owner.id, account, roster.staff, roster.today)
+      or may_have_changed_hands(account.clues, owner.id, account.last_used, roster.staff.records))
 
   address = try account.clues.address
-  if linking.heir(staff, tenures, address, owner.id, today) is some(heir) {
-    return :passed_on(owner, heir, tenures.of_holder(heir.person, address))
+  if linking.heir(roster, address, owner.id) is some(heir) {
+    return :passed_on(owner, heir, roster.tenures.of_holder(heir.person, address))
   }
 
-  if linking.later_holder(staff, account.clues, owner.id, account.last_used) is some(holder) {
+  if linking.later_holder(roster.staff, account.clues, owner.id, account.last_used)
+      is some(holder) {
     return :may_have_passed_on(owner, holder)
   }
 
-  if staff.is_complete or tenures.find(owner.id, address) == :ongoing { return none }
+  if roster.staff.is_complete or roster.tenures.find(owner.id, address) == :ongoing { return none }
   :address_not_shown(owner)
 }
 
@@ -267,43 +240,32 @@ fn doubt_about_address(
 fn decided_ownership_of(
   account: Account,
   number: EmployeeNumber,
-  staff: Directory,
-  tenures: Tenures,
-  policy: Policy,
+  roster: Roster,
+  idle_days: Int,
 ) -> Ownership {
-  proved require are_tenures(tenures, staff, policy.today)
-
-  owned = ownership.judge_decided(staff, number, policy.today)
+  owned = ownership.judge_decided(roster, number)
   if account.kind is :robot or account.is_closed() { return owned }
 
   :left(leaver, last_day) = owned else return owned
-  sign = sign_of_use(account, last_day, policy)
-    else ownership.sign_of_an_employee(staff, tenures, account.clues, policy.today)
+  sign = sign_of_use(account, last_day, roster, idle_days)
+    else ownership.sign_of_an_employee(roster, account.clues)
   :in_doubt(:may_not_have_left(leaver, last_day, sign else return owned))
 }
 
-fn sign_of_use(account: Account, last_day: Date, policy: Policy) -> Sign? {
+fn sign_of_use(account: Account, last_day: Date, roster: Roster, idle_days: Int) -> Sign? {
   used = try account.last_used
-  is_in_use = not account.is_suspended
-    and used > last_day
-    and time.days_between(used, policy.today) <= policy.idle_days
+  is_in_use = not account.is_suspended and used > last_day and roster.days_since(used) <= idle_days
   if is_in_use { :still_in_use(used) } else { none }
 }
 
 // Looks for someone who hasn't left and has had the account's address, and returns their record
 // that has its name.
-fn holder_with_its_name(
-  account: Account,
-  staff: Directory,
-  stayers: Directory,
-  today: Date,
-) -> Record? {
-  proved require are_stayers(stayers, staff, today)
-  claim (result is not none) == bears_a_holders_name(account, staff, today)
+fn holder_with_its_name(account: Account, roster: Roster) -> Record? {
+  claim (result is not none) == bears_a_holders_name(account, roster.staff, roster.today)
 
   name = try NameKey.read(account.name)
-  for holder in linking.holders(stayers, account.clues.address) {
-    records = staff.find(:person(holder.person))
+  for holder in roster.find_stayers(:address(try account.clues.address)) {
+    records = roster.staff.find(:person(holder.person))
     if records.first_where(record => record.name_key == name) is some(named) { return named }
   }
 
@@ -321,9 +283,9 @@ table category_of(kind: Kind, owned: Ownership, is_wasted: Bool) -> Category {
 }
 
 // The idle days can't begin before the account was made, or before its person started or came back.
-fn is_idle(account: Account, owned: Ownership, policy: Policy) -> Bool {
+fn is_idle(account: Account, owned: Ownership, roster: Roster, idle_days: Int) -> Bool {
   var latest = account.created
   if account.last_used is some(used) { latest = max(latest, used) }
   if account.kind is :person and owned is :employed(_, since) { latest = max(latest, since) }
-  account.is_suspended or time.days_between(latest, policy.today) > policy.idle_days
+  account.is_suspended or roster.days_since(latest) > idle_days
 }

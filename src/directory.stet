@@ -214,33 +214,3 @@ pub fn Directory.standing(self, person: PersonId, today: Date) -> Standing {
 
   :unknown
 }
-
-// `stayers` has the records of everyone in `staff` who hasn't left, and no others.
-pub spec fn are_stayers(stayers: Directory, staff: Directory, today: Date) -> Bool {
-  (every record in stayers.records {
-    staff.records.has(record) and not is_leaver(record.person, staff.records, today)
-  })
-    and every record in staff.records {
-      is_leaver(record.person, staff.records, today) or stayers.records.has(record)
-    }
-}
-
-// Rehires are looked for in this, so that the search doesn't pass over every leaver with the name.
-// Where leavers' names are erased, that would be all of them.
-pub fn Directory.without_leavers(self, today: Date) -> Directory {
-  claim are_stayers(result, self, today)
-
-  var has_left = Map<PersonId, Bool>(), kept = List<Record>()
-  for record in @records {
-    invariant every person, left in has_left { left == is_leaver(person, @records, today) }
-    invariant every one in kept {
-      @records.has(one) and not is_leaver(one.person, @records, today)
-    }
-
-    left =
-      has_left.get_or_insert_by(record.person, () => @standing(record.person, today) is :left(_))
-    if not left { kept.push(record) }
-  }
-
-  Directory.new(kept, @is_complete)
-}

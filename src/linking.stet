@@ -1,7 +1,8 @@
 // Links an account to the person who answers for it.
 import time { Date }
 import ./directory { Address, Directory, EmployeeNumber, NameKey, PersonId, Record, has_key }
-import ./tenures { Tenures, are_tenures, compares_by_ends, outlasts, runs_to }
+import ./roster { Roster }
+import ./tenures { compares_by_ends, outlasts, runs_to }
 
 // Accounts are often set up ahead of someone's first day.
 const lead_days = 30
@@ -118,31 +119,34 @@ pub fn holders(staff: Directory, address: Address?) -> List<Record> {
   if address is some(known) { staff.find(:address(known)) } else { [] }
 }
 
-pub fn link(staff: Directory, tenures: Tenures, clues: Clues, today: Date) -> Link {
-  proved require are_tenures(tenures, staff, today)
-  claim (result is :no_match) == every record in staff.records { not points_to(clues, record) }
+pub fn link(roster: Roster, clues: Clues) -> Link {
+  claim (result is :no_match)
+    == every record in roster.staff.records { not points_to(clues, record) }
 
   // It links an account just when the clues settle on someone, and to that person.
-  claim if result is :owner(owner) { belongs_to(clues, owner.id, staff.records, today) }
+  claim if result is :owner(owner) {
+    belongs_to(clues, owner.id, roster.staff.records, roster.today)
+  }
+
   claim every person: PersonId {
-    if belongs_to(clues, person, staff.records, today) {
+    if belongs_to(clues, person, roster.staff.records, roster.today) {
       result is :owner(owner) and owner.id == person
     }
   }
 
-  by_address = holders(staff, clues.address)
-  if clues.number is some(number) { return link_by_number(staff, number, by_address) }
+  by_address = holders(roster.staff, clues.address)
+  if clues.number is some(number) { return link_by_number(roster.staff, number, by_address) }
 
   address = clues.address else return :no_match
   if by_address.is_empty() { return :no_match }
 
-  fitting = by_address.filter(record => could_own(staff, record, address, clues.since))
+  fitting = by_address.filter(record => could_own(roster.staff, record, address, clues.since))
   chosen = fitting.last() else return :unclear(:dates_fit_nobody, Candidates.of(by_address))
   if fitting.any(record => record.person != chosen.person) {
     return :unclear(:dates_fit_several, Candidates.of(fitting))
   }
 
-  if earlier_holder(staff, tenures, chosen.person, address, clues.since, today) is some(holder) {
+  if earlier_holder(roster, chosen.person, address, clues.since) is some(holder) {
     return :unclear(:earlier_holder, Candidates.of([holder, chosen]))
   }
 
@@ -151,20 +155,13 @@ pub fn link(staff: Directory, tenures: Tenures, clues: Clues, today: Date) -> Li
 
 // An account can be made long before its person starts, and the directory doesn't say when anyone
 // got an address. This looks for someone who may have had it first.
-fn earlier_holder(
-  staff: Directory,
-  tenures: Tenures,
-  person: PersonId,
-  address: Address,
-  since: Date,
-  today: Date,
-) -> Record? {
-  proved require are_tenures(tenures, staff, today)
-  claim (result is not none) == has_an_earlier_holder(person, address, since, staff.records, today)
+fn earlier_holder(roster: Roster, person: PersonId, address: Address, since: Date) -> Record? {
+  claim (result is not none)
+    == has_an_earlier_holder(person, address, since, roster.staff.records, roster.today)
 
-  own = tenures.of_holder(person, address)
-  staff.first_record(:address(address), holder => {
-    theirs = tenures.of_holder(holder.person, address)
+  own = roster.tenures.of_holder(person, address)
+  roster.staff.first_record(:address(address), holder => {
+    theirs = roster.tenures.of_holder(holder.person, address)
     theirs is :ended(last_day) and last_day >= since and own.ends_after(theirs)
   })
 }
@@ -203,27 +200,20 @@ pub spec fn has_passed_on(
 }
 
 // If the owner has given up the address, this looks for a colleague who has had it since.
-pub fn heir(
-  staff: Directory,
-  tenures: Tenures,
-  address: Address,
-  owner: PersonId,
-  today: Date,
-) -> Record? {
-  proved require are_tenures(tenures, staff, today)
-  claim (result is not none) == has_passed_on(address, owner, staff.records, today)
+pub fn heir(roster: Roster, address: Address, owner: PersonId) -> Record? {
+  claim (result is not none) == has_passed_on(address, owner, roster.staff.records, roster.today)
 
-  own = try tenures.find(owner, address)
-  proof compares_by_ends(tenures, staff, owner, address, own, today)
-  prove every holder in staff.records {
+  own = try roster.tenures.find(owner, address)
+  proof compares_by_ends(roster.tenures, roster.staff, owner, address, own, roster.today)
+  prove every holder in roster.staff.records {
     if has_had(holder, address) { has_key(holder, :address(address)) }
   }
 
   // Nobody's time can end after one that's ongoing, so this saves a search.
   if own is :ongoing { return none }
-  staff.first_record(
+  roster.staff.first_record(
     :address(address),
-    holder => tenures.of_holder(holder.person, address).ends_after(own),
+    holder => roster.tenures.of_holder(holder.person, address).ends_after(own),
   )
 }
 

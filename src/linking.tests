@@ -14,9 +14,7 @@ fn clues(number: Str, address: Str, since: Str) -> Clues {
   Clues { number: EmployeeNumber.read(number), address: Address.read(address), since: day(since) }
 }
 
-fn link_in(people: Directory, given: Clues) -> Link {
-  link(people, Tenures(people, today()), given, today())
-}
+fn link_in(people: Directory, given: Clues) -> Link { link(Roster(people, today()), given) }
 
 fn owner_of(number: Str, address: Str, since: Str) -> PersonId? {
   if link_in(staff(), clues(number, address, since)) is :owner(owner) { owner.id } else { none }

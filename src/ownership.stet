@@ -2,11 +2,12 @@
 // account removed, so anything short of sure is a doubt for a person to review.
 import time { Date }
 import ./directory {
-  Directory, EmployeeNumber, PersonId, Record, are_stayers, has_key, is_current, is_employed_since,
+  Directory, EmployeeNumber, PersonId, Record, has_key, is_current, is_employed_since,
   is_last_day_of, is_leaver, works_here,
 }
 import ./linking { Candidates, Clues, Conflict, Owner, belongs_to, has_had, points_to }
-import ./tenures { Tenure, Tenures, are_tenures }
+import ./roster { Roster }
+import ./tenures { Tenure }
 
 pub type Ownership =
   | employed(Owner, since: Date)
@@ -121,58 +122,49 @@ spec fn have_shared_an_address(one: PersonId, other: PersonId, records: [Record]
   }
 }
 
-pub fn judge(
-  staff: Directory,
-  stayers: Directory,
-  tenures: Tenures,
-  clues: Clues,
-  last_used: Date?,
-  today: Date,
-) -> Ownership {
-  proved require are_stayers(stayers, staff, today), are_tenures(tenures, staff, today)
+pub fn judge(roster: Roster, clues: Clues, last_used: Date?) -> Ownership {
   claim if result is :in_doubt(:may_not_have_left(owner, _, _)) {
-    belongs_to(clues, owner.id, staff.records, today)
+    belongs_to(clues, owner.id, roster.staff.records, roster.today)
   }
 
   claim (result is :nobody)
-    == (staff.is_complete and every record in staff.records { not points_to(clues, record) })
+    == (roster.staff.is_complete
+      and every record in roster.staff.records { not points_to(clues, record) })
 
   // It finds every leaver and employee that the directory shows, and no others.
   claim if result is :left(owner, last_day) {
-    shows_a_leaver(staff, owner.id, last_day, clues, last_used, today)
+    shows_a_leaver(roster.staff, owner.id, last_day, clues, last_used, roster.today)
   }
 
   claim every person: PersonId {
     every day: Date {
-      if shows_a_leaver(staff, person, day, clues, last_used, today) {
+      if shows_a_leaver(roster.staff, person, day, clues, last_used, roster.today) {
         result is :left(owner, last_day) and owner.id == person and last_day == day
       }
     }
   }
 
   claim if result is :employed(owner, since) {
-    shows_an_employee(staff, owner.id, clues, today)
-      and is_employed_since(owner.id, since, staff.records, today)
+    shows_an_employee(roster.staff, owner.id, clues, roster.today)
+      and is_employed_since(owner.id, since, roster.staff.records, roster.today)
   }
 
   claim every person: PersonId {
-    if shows_an_employee(staff, person, clues, today) {
+    if shows_an_employee(roster.staff, person, clues, roster.today) {
       result is :employed(owner, _) and owner.id == person
     }
   }
 
-  owner = match linking.link(staff, tenures, clues, today) {
+  owner = match linking.link(roster, clues) {
     :owner(found) => found
-    :no_match => return if staff.is_complete { :nobody } else { :in_doubt(:no_match_so_far) }
+    :no_match => return if roster.staff.is_complete { :nobody } else { :in_doubt(:no_match_so_far) }
     :unclear(conflict, candidates) => return :in_doubt(:conflict(conflict, candidates))
   }
 
-  match staff.standing(owner.id, today) {
+  match roster.standing(owner.id) {
     :employed(since) => :employed(owner, since)
     :unknown => :in_doubt(:unusable_dates(owner))
-    :left(last_day) => match sign_against(
-      staff, stayers, owner, last_day, clues, last_used, today,
-    ) {
+    :left(last_day) => match sign_against(roster, owner, last_day, clues, last_used) {
       some(sign) => :in_doubt(:may_not_have_left(owner, last_day, sign))
       none => :left(owner, last_day)
     }
@@ -180,14 +172,14 @@ pub fn judge(
 }
 
 // A decision says who the person is, so it's only left to see whether they're still here.
-pub fn judge_decided(staff: Directory, number: EmployeeNumber, today: Date) -> Ownership {
-  named =
-    staff.find(:person(:numbered(number))).last() else return :in_doubt(:unknown_owner(number))
+pub fn judge_decided(roster: Roster, number: EmployeeNumber) -> Ownership {
+  named = roster.staff.find(:person(:numbered(number))).last()
+    else return :in_doubt(:unknown_owner(number))
   owner = Owner { id: named.person, name: named.name, basis: :decision }
-  match staff.standing(owner.id, today) {
+  match roster.standing(owner.id) {
     :employed(since) => :employed(owner, since)
     :unknown => :in_doubt(:unusable_dates(owner))
-    :left(last_day) if staff.is_complete => :left(owner, last_day)
+    :left(last_day) if roster.staff.is_complete => :left(owner, last_day)
     :left(last_day) => :in_doubt(:may_not_have_left(owner, last_day, :directory_partly_read))
   }
 }
@@ -202,91 +194,80 @@ pub spec fn suggests_an_employee(clues: Clues, staff: Directory, today: Date) ->
 }
 
 // A decision can be mistaken, or out of date. This looks for an employee who may have the account.
-pub fn sign_of_an_employee(staff: Directory, tenures: Tenures, clues: Clues, today: Date) -> Sign? {
-  proved require are_tenures(tenures, staff, today)
-  claim (result is not none) == suggests_an_employee(clues, staff, today)
+pub fn sign_of_an_employee(roster: Roster, clues: Clues) -> Sign? {
+  claim (result is not none) == suggests_an_employee(clues, roster.staff, roster.today)
 
   if clues.number is some(number) {
     return :has_an_employees_number(
-      try staff.first_record(
+      try roster.staff.first_record(
         :person(:numbered(number)),
-        record => record.employments.any(job => job.is_open(today)),
+        record => record.employments.any(job => job.is_open(roster.today)),
       )
     )
   }
 
-  :owner(linked) = linking.link(staff, tenures, clues, today) else return none
-  if staff.standing(linked.id, today) is :employed(_) {
-    :links_to_an_employee(linked)
-  } else {
-    none
-  }
+  :owner(linked) = linking.link(roster, clues) else return none
+  if roster.standing(linked.id) is :employed(_) { :links_to_an_employee(linked) } else { none }
 }
 
 fn sign_against(
-  staff: Directory,
-  stayers: Directory,
+  roster: Roster,
   leaver: Owner,
   last_day: Date,
   clues: Clues,
   last_used: Date?,
-  today: Date,
 ) -> Sign? {
-  proved require are_stayers(stayers, staff, today)
   claim (result is none)
-    == (staff.is_complete
+    == (roster.staff.is_complete
       and clues.since <= last_day
       and not (last_used is some(used)
         and used > last_day
-        and has_a_successor(clues, staff.records, today))
-      and not may_be_rehired(leaver.id, last_day, staff.records, today))
+        and has_a_successor(clues, roster.staff.records, roster.today))
+      and not may_be_rehired(leaver.id, last_day, roster.staff.records, roster.today))
 
-  if not staff.is_complete { return :directory_partly_read }
+  if not roster.staff.is_complete { return :directory_partly_read }
   if clues.since > last_day { return :given_after_leaving }
 
   // Whoever inherits an address can reset the password, and so inherit the account.
   if last_used is some(used)
       and used > last_day
-      and linking.holders(stayers, clues.address).first() is some(holder) {
+      and clues.address is some(address)
+      and roster.find_stayers(:address(address)).first() is some(holder) {
     return :used_by_successor(holder)
   }
 
-  :possible_rehire(try possible_rehire(staff, stayers, leaver, last_day, today))
+  :possible_rehire(try possible_rehire(roster, leaver, last_day))
 }
 
 // Looks for the leaver under a new employee number. A name never links an account, but it can hold
 // one back for review. A namesake who was already working here, at another address, is someone
 // else.
-fn possible_rehire(
-  staff: Directory,
-  stayers: Directory,
-  leaver: Owner,
-  last_day: Date,
-  today: Date,
-) -> Record? {
-  proved require are_stayers(stayers, staff, today)
-  claim (result is not none) == may_be_rehired(leaver.id, last_day, staff.records, today)
+fn possible_rehire(roster: Roster, leaver: Owner, last_day: Date) -> Record? {
+  claim (result is not none)
+    == may_be_rehired(leaver.id, last_day, roster.staff.records, roster.today)
 
-  records = staff.find(:person(leaver.id))
+  records = roster.staff.find(:person(leaver.id))
   for at, record in records {
     invariant every earlier in records[..at] {
-      not has_a_likely_namesake(earlier, last_day, staff.records, today)
+      not has_a_likely_namesake(earlier, last_day, roster.staff.records, roster.today)
     }
 
     name = record.name_key else continue
-    namesakes = stayers.find(:name(name))
+    namesakes = roster.find_stayers(:name(name))
     for n, namesake in namesakes {
       invariant every earlier in namesakes[..n] {
-        not could_be(earlier.person, leaver.id, last_day, staff.records, today)
+        not could_be(earlier.person, leaver.id, last_day, roster.staff.records, roster.today)
       }
 
-      may_be_them = match staff.standing(namesake.person, today) {
-        :employed(since) => since >= last_day or shares_an_address(staff, namesake.person, records)
+      may_be_them = match roster.standing(namesake.person) {
+        :employed(since) =>
+          since >= last_day or shares_an_address(roster.staff, namesake.person, records)
         :unknown => true
         :left(_) => panic("a stayer hasn't left")
       }
 
-      prove may_be_them == could_be(namesake.person, leaver.id, last_day, staff.records, today)
+      prove may_be_them
+        == could_be(namesake.person, leaver.id, last_day, roster.staff.records, roster.today)
       if may_be_them { return namesake }
     }
   }

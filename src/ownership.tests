@@ -8,14 +8,7 @@ fn john() -> Record {
 // Judges an account for js@x that was made in John's time.
 fn judged(staff: Directory, last_used: Str = "2020-06-30") -> Ownership {
   clues = Clues { number: none, address: address("js@x"), since: day("2016-01-01") }
-  judge(
-    staff,
-    staff.without_leavers(today()),
-    Tenures(staff, today()),
-    clues,
-    day(last_used),
-    today(),
-  )
+  judge(Roster(staff, today()), clues, day(last_used))
 }
 
 fn sign(ownership: Ownership) -> Sign? {
@@ -66,8 +59,7 @@ test "an account with a reused address is the leaver's until it's used again" {
 test "an account that was made for someone after they left is in doubt" {
   clues = Clues { number: EmployeeNumber.read("E1"), address: none, since: day("2020-07-01") }
   staff = complete([john()])
-  expect sign(judge(staff, complete([]), Tenures(staff, today()), clues, none, today()))
-    == :given_after_leaving
+  expect sign(judge(Roster(staff, today()), clues, none)) == :given_after_leaving
 }
 
 test "someone with no employment dates is in doubt" {
