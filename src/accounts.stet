@@ -1,7 +1,6 @@
 // An account in the application.
 import time { Date }
-import ./directory { EmployeeNumber }
-import ./linking { Clues }
+import ./directory { Address, EmployeeNumber }
 
 pub type Money = Decimal(2)
 
@@ -9,6 +8,10 @@ pub type Money = Decimal(2)
 pub type Cost = Money where 0 <= it <= 1_000_000_000
 
 pub type Kind = person | robot
+
+// What an account says about its person. There's deliberately no name here. `since` is the day that
+// the account became theirs.
+pub data Clues { number: EmployeeNumber?, address: Address?, since: Date }
 
 // `email` is as the application spells it, for the report. A robot's `clues` are about its sponsor.
 // `last_used` is none if it never was. `decided_owner` is the administrator's word on whose it is,
@@ -27,3 +30,10 @@ pub data Account {
 }
 
 pub fn Account.is_closed(self) -> Bool { @is_suspended and @monthly_cost == 0 }
+
+// Most of the doubts about whose an account is are only for these.
+pub fn Account.is_personal_and_open(self) -> Bool { @kind is :person and not @is_closed() }
+
+pub spec fn is_suspended_and_free(account: Account) -> Bool {
+  account.is_suspended and account.monthly_cost == 0
+}

@@ -2,16 +2,16 @@
 // safeguards.stet define the terms in its claims.
 import time { Date }
 import ./accounts { Account, Cost, Kind }
-import ./directory { Directory, EmployeeNumber, NameKey, PersonId, Record, works_here }
-import ./linking { Owner, may_have_changed_hands }
-import ./ownership { Doubt, Ownership, Sign }
+import ./addresses
+import ./directory { Directory, EmployeeNumber, NameKey, PersonId, Record }
+import ./ownership { Ownership, Sign }
 import ./roster { Roster }
 import ./rules {
   are_one_persons, bears_a_holders_name, follows_its_clues, follows_its_decision, follows_the_rules,
-  is_as_good_to_keep, may_have_lost_its_address,
+  is_as_good_to_keep,
 }
 import ./safeguards {
-  does_no_harm, is_at_a_doubtful_address, is_duplicate_only_if_sure, leaves_an_account,
+  does_no_harm, is_duplicate_only_if_sure, leaves_an_account, may_be_another_holders,
 }
 
 // In the order of the report. Only a hold makes an account `held`, once the audit is done.
@@ -53,7 +53,7 @@ pub fn audit(accounts: [Account], staff: Directory, policy: Policy) -> List<Find
     if finding.category is :duplicate and finding.kept is some(at) {
       at < accounts.size
         and (accounts[at].decided_owner is not none
-          or not is_at_a_doubtful_address(accounts[at], staff, policy.today))
+          or not may_be_another_holders(accounts[at], staff, policy.today))
     }
   }
 
@@ -200,7 +200,8 @@ fn ownership_of(account: Account, roster: Roster, idle_days: Int) -> Ownership {
   }
 
   if owned is :employed(owner, _) {
-    return :in_doubt(doubt_about_address(account, owner, roster) else return owned)
+    handover = addresses.sign_of_a_handover(roster, account, owner.id) else return owned
+    return :in_doubt(:may_be_handed_over(owner, handover))
   }
 
   :left(leaver, last_day) = owned else return owned
@@ -210,30 +211,6 @@ fn ownership_of(account: Account, roster: Roster, idle_days: Int) -> Ownership {
 
   holder = holder_with_its_name(account, roster) else return owned
   :in_doubt(:may_not_have_left(leaver, last_day, :named_for_holder(holder)))
-}
-
-// Looks for a reason to think that a colleague has this employee's account now.
-fn doubt_about_address(account: Account, owner: Owner, roster: Roster) -> Doubt? {
-  proved require any record in roster.staff.records {
-    record.person == owner.id and works_here(record, roster.today)
-  }
-
-  claim (result is not none)
-    == (may_have_lost_its_address(owner.id, account, roster.staff, roster.today)
-      or may_have_changed_hands(account.clues, owner.id, account.last_used, roster.staff.records))
-
-  address = try account.clues.address
-  if linking.heir(roster, address, owner.id) is some(heir) {
-    return :passed_on(owner, heir, roster.tenures.of_holder(heir.person, address))
-  }
-
-  if linking.later_holder(roster.staff, account.clues, owner.id, account.last_used)
-      is some(holder) {
-    return :may_have_passed_on(owner, holder)
-  }
-
-  if roster.staff.is_complete or roster.tenures.find(owner.id, address) == :ongoing { return none }
-  :address_not_shown(owner)
 }
 
 // A decision settles the doubts above, but it can't remove an account that someone may depend on.

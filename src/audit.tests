@@ -1,3 +1,4 @@
+import ./accounts { Clues }
 import ./directory { Record }
 import ./samples { account, complete, day, given_to, numbered, policy, record }
 
@@ -377,7 +378,7 @@ fn accounts_of(at: Int, worker: Worker) -> List<Account> {
     base = account("{at}/{n}", number, email, name)
     Account {
       ..base,
-      clues: linking.Clues { ..base.clues, since: created },
+      clues: Clues { ..base.clues, since: created },
       created,
       last_used: max(created, day("{2027 - 5 * login.idle_years}-02-01")),
     }
@@ -499,7 +500,7 @@ fn holders_in_turn(turns: [Turn], last_keeps_it: Bool) -> List<Record> {
 }
 
 fn made_on(created: Date, base: Account) -> Account {
-  Account { ..base, clues: linking.Clues { ..base.clues, since: created }, created }
+  Account { ..base, clues: Clues { ..base.clues, since: created }, created }
 }
 
 test "however early it was made, an account is never taken for another holder's" (

@@ -1,13 +1,13 @@
 // Explains a finding in sentences that an administrator can check.
 import time { Date }
-import ./accounts { Account }
+import ./accounts { Account, Clues }
+import ./addresses { Handover }
 import ./audit { Category, Finding }
 import ./decisions { Decision }
 import ./directory { Directory, NameKey, PersonId, Record }
 import ./holds
-import ./linking { Candidates, Clues, Conflict, Owner }
+import ./linking { Candidates, Conflict, Owner }
 import ./ownership { Doubt, Sign }
-import ./tenures { Tenure }
 
 pub fn explain(finding: Finding, findings: [Finding], staff: Directory) -> Text {
   account = finding.account
@@ -25,7 +25,7 @@ pub fn explain(finding: Finding, findings: [Finding], staff: Directory) -> Text 
       sentences.push("It was used after they left, so find out by whom.")
     }
 
-    others = linking.holders(staff, account.clues.address).filter(one => one.person != leaver.id)
+    others = addresses.holders(staff, account.clues.address).filter(one => one.person != leaver.id)
     if not others.is_empty() {
       sentences.push("Its address has also belonged to {labels(Candidates.of(others))}.")
     }
@@ -104,7 +104,8 @@ fn namesakes(account: Account, staff: Directory) -> Text {
 fn about_doubt(doubt: Doubt, account: Account, staff: Directory) -> Text {
   clues = account.clues
   match doubt {
-    :conflict(conflict, candidates) => "It has {identifiers(clues, "and")}. {about_conflict(conflict, clues.since)}: {labels(candidates)}."
+    :conflict(conflict) =>
+      "It has {identifiers(clues, "and")}. {about_conflict(conflict, clues.since)}."
     :no_match_so_far => "{unmatched(clues, "the part that was read")} The directory is incomplete."
     :no_match_but_live =>
       "{about_nobody(account, staff)} But it's new or in use, so find out whose account it is."
@@ -113,18 +114,18 @@ fn about_doubt(doubt: Doubt, account: Account, staff: Directory) -> Text {
       "{linked(owner, clues)} Their employment dates are missing or backward."
     :may_not_have_left(owner, last_day, sign) =>
       "{left(owner, clues, last_day)} {about_sign(sign, clues.since)}"
-    :passed_on(owner, heir, tenure) =>
-      "{linked(owner, clues)} But they've given up its address, and {about_heir(heir, tenure)}."
-    :may_have_passed_on(owner, holder) => "{linked(owner, clues)} But {label(holder.name, holder.person)} may have had its address when it was last used."
-    :address_not_shown(owner) => "{linked(owner, clues)} But the directory is incomplete, and the part that was read doesn't show that its address is still theirs."
+    :may_be_handed_over(owner, handover) => "{linked(owner, clues)} {about_handover(handover)}"
   }
 }
 
-fn about_heir(heir: Record, tenure: Tenure) -> Text {
-  name = label(heir.name, heir.person)
-  match tenure {
-    :ended(last_day) => "{name} had it until {last_day}, after them"
-    :ongoing => "{name} has it now"
+fn about_handover(handover: Handover) -> Text {
+  match handover {
+    :later_holder(holder, :ongoing) =>
+      "But they've given up its address, and {label_of(holder)} has it now."
+    :later_holder(holder, :ended(last_day)) => "But they've given up its address, and {label_of(holder)} had it until {last_day}, after them."
+    :holder_at_last_use(holder) =>
+      "But {label_of(holder)} may have had its address when it was last used."
+    :unconfirmed_address => "But the directory is incomplete, and the part that was read doesn't show that its address is still theirs."
   }
 }
 
@@ -135,11 +136,13 @@ fn about_unknown_owner(staff: Directory) -> Text {
 
 fn about_conflict(conflict: Conflict, since: Date) -> Text {
   match conflict {
-    :number_and_address_differ => "Those belong to different people"
-    :unknown_number => "That number wasn't found, but the address was"
-    :dates_fit_nobody => "The dates of those who have had it don't fit {since}"
-    :dates_fit_several => "The dates of several who have had it fit {since}"
-    :earlier_holder => "It may be the first of these people's, whose time with the address ended on or after {since}, and before the second's"
+    :number_and_address_differ(people) => "Those belong to different people: {labels(people)}"
+    :unknown_number(people) => "That number wasn't found, but the address was: {labels(people)}"
+    :dates_fit_nobody(people) =>
+      "The dates of those who have had it don't fit {since}: {labels(people)}"
+    :dates_fit_several(people) =>
+      "The dates of several who have had it fit {since}: {labels(people)}"
+    :earlier_holder(earlier, fitting) => "It may be the first of these people's, whose time with the address ended on or after {since}, and before the second's: {label_of(earlier)}, {label_of(fitting)}"
   }
 }
 
@@ -148,14 +151,13 @@ fn about_sign(sign: Sign, since: Date) -> Text {
     :directory_partly_read => "But the directory is incomplete, and the rest may show a rehire."
     :given_after_leaving => "But it became theirs on {since}, so they may be back."
     :used_by_successor(holder) =>
-      "But it has been used since, and {label(holder.name, holder.person)} has had its address too."
-    :possible_rehire(namesake) =>
-      "But {label(namesake.name, namesake.person)} may be the same person, rehired."
+      "But it has been used since, and {label_of(holder)} has had its address too."
+    :possible_rehire(namesake) => "But {label_of(namesake)} may be the same person, rehired."
     :still_in_use(last_used) => "But it was used on {last_used}, so find out who is using it."
     :named_for_holder(holder) =>
-      "But it bears the name of {label(holder.name, holder.person)}, who has had its address too."
+      "But it bears the name of {label_of(holder)}, who has had its address too."
     :has_an_employees_number(employee) =>
-      "But it has the number of {label(employee.name, employee.person)}, who works here."
+      "But it has the number of {label_of(employee)}, who works here."
     :links_to_an_employee(employee) =>
       "But its address links it to {label(employee.name, employee.id)}, who works here."
   }
@@ -169,10 +171,12 @@ fn identifiers(clues: Clues, conjunction: Str = "or") -> Text {
 }
 
 fn labels(people: Candidates) -> Text {
-  named = people.first.map(one => label(one.name, one.person)).join(", ")
+  named = people.first.map(one => label_of(one)).join(", ")
   rest = people.count - people.first.size
   if rest == 0 { named } else { "{named} and {rest} more" }
 }
+
+fn label_of(record: Record) -> Text { label(record.name, record.person) }
 
 fn label(name: Str, person: PersonId) -> Text {
   match person {

@@ -1,11 +1,10 @@
 // Turns the two services' JSON into people and accounts.
 import json { Json }
 import time { Date }
-import ./accounts { Account, Cost, Kind }
+import ./accounts { Account, Clues, Cost, Kind }
 import ./directory {
   Address, Details, Directory, Email, EmployeeNumber, Employment, NameKey, Record,
 }
-import ./linking { Clues }
 import ./listing { Entry, Listing }
 
 // `position` counts from 1, and identifies an entry that has no id.

@@ -26,7 +26,7 @@ test "a number links an account, whatever address of theirs or of nobody's it ha
 
 test "a past address links an account that was made while it was theirs" {
   expect owner_of("", "LEE@x", "2018-01-01") == numbered("E3")
-  expect link_in(staff(), clues("", "lee@x", "2018-01-02")) is :unclear(:dates_fit_nobody, _)
+  expect link_in(staff(), clues("", "lee@x", "2018-01-02")) is :unclear(:dates_fit_nobody(_))
 }
 
 test "a rehire's address links an account from either employment" {
@@ -36,7 +36,7 @@ test "a rehire's address links an account from either employment" {
 test "a reused address goes to whoever worked here when the account was made" {
   expect owner_of("", "js@x", "2020-06-30") == numbered("E1")
   expect owner_of("", "js@x", "2023-02-01") == numbered("E2")
-  expect link_in(staff(), clues("", "js@x", "2020-07-01")) is :unclear(:dates_fit_nobody, _)
+  expect link_in(staff(), clues("", "js@x", "2020-07-01")) is :unclear(:dates_fit_nobody(_))
 }
 
 test "an account may be made up to 30 days before the first day" {
@@ -48,7 +48,7 @@ test "a reused address is unclear if both may have worked here then, unless ther
   john = record("E1", "John Smith", ["js@x"], ["2015-01-01..2020-06-30"])
   jobs: List<Str> = each(["2010-01-01.."], ["2024-01-01..2012-01-01"], [])
   both = complete([john, record("E2", "Jane Smith", ["js@x"], jobs)])
-  expect link_in(both, clues("", "js@x", "2016-01-01")) is :unclear(:dates_fit_several, _)
+  expect link_in(both, clues("", "js@x", "2016-01-01")) is :unclear(:dates_fit_several(_))
   expect link_in(both, clues("E1", "js@x", "2016-01-01"))
     == :owner(Owner { id: numbered("E1"), name: "John Smith", basis: :number })
 }
@@ -67,14 +67,14 @@ test "only a holder whose time ended before the linked person's is an earlier on
     record("E2", "Jane Smith", [janes], ["2017-01-01.."]),
   ])
   found = link_in(both, clues("", "js@x", "2016-01-01"))
-  expect if is_earlier { found is :unclear(:earlier_holder, _) } else { found is :owner(_) }
+  expect if is_earlier { found is :unclear(:earlier_holder(_, _)) } else { found is :owner(_) }
   expect link_in(both, clues("E1", "js@x", "2016-01-01")) is :owner(_)
 }
 
 test "a number and an address that disagree link nobody" {
   expect link_in(staff(), clues("E1", "roy@x", "2016-01-01"))
-    is :unclear(:number_and_address_differ, _)
-  expect link_in(staff(), clues("E9", "roy@x", "2024-01-01")) is :unclear(:unknown_number, _)
+    is :unclear(:number_and_address_differ(_))
+  expect link_in(staff(), clues("E9", "roy@x", "2024-01-01")) is :unclear(:unknown_number(_))
 }
 
 test "clues that nobody has match nothing" {

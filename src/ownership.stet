@@ -1,13 +1,14 @@
 // Decides whether an account's person is still here. Wrongly saying that they aren't gets a working
 // account removed, so anything short of sure is a doubt for a person to review.
 import time { Date }
+import ./accounts { Clues }
+import ./addresses { Handover, has_had }
 import ./directory {
   Directory, EmployeeNumber, PersonId, Record, has_key, is_current, is_employed_since,
   is_last_day_of, is_leaver, works_here,
 }
-import ./linking { Candidates, Clues, Conflict, Owner, belongs_to, has_had, points_to }
+import ./linking { Conflict, Owner, belongs_to, points_to }
 import ./roster { Roster }
-import ./tenures { Tenure }
 
 pub type Ownership =
   | employed(Owner, since: Date)
@@ -16,15 +17,13 @@ pub type Ownership =
   | in_doubt(Doubt)
 
 pub type Doubt =
-  | conflict(Conflict, Candidates)
+  | conflict(Conflict)
   | no_match_so_far
   | no_match_but_live
   | unknown_owner(EmployeeNumber)
   | unusable_dates(Owner)
   | may_not_have_left(Owner, last_day: Date, Sign)
-  | passed_on(Owner, to: Record, Tenure)
-  | may_have_passed_on(Owner, to: Record)
-  | address_not_shown(Owner)
+  | may_be_handed_over(Owner, Handover)
 
 // Why an account may be a current employee's, though it links to a leaver.
 pub type Sign =
@@ -158,7 +157,7 @@ pub fn judge(roster: Roster, clues: Clues, last_used: Date?) -> Ownership {
   owner = match linking.link(roster, clues) {
     :owner(found) => found
     :no_match => return if roster.staff.is_complete { :nobody } else { :in_doubt(:no_match_so_far) }
-    :unclear(conflict, candidates) => return :in_doubt(:conflict(conflict, candidates))
+    :unclear(conflict) => return :in_doubt(:conflict(conflict))
   }
 
   match roster.standing(owner.id) {

@@ -1,15 +1,15 @@
 // The exact rules for each account's category and saving. `audit` claims these, and the safeguards
 // in safeguards.stet. They're only for the prover, and share no code with what they check.
 import time { Date }
-import ./accounts { Account }
+import ./accounts { Account, is_suspended_and_free }
+import ./addresses { suggests_a_handover }
 import ./audit { Finding, Policy }
 import ./directory {
   Directory, EmployeeNumber, NameKey, PersonId, has_key, is_employed_since, is_last_day_of,
   is_leaver, works_here,
 }
-import ./linking { has_passed_on, may_have_changed_hands, points_to }
+import ./linking { points_to }
 import ./ownership { shows_a_leaver, shows_an_employee, suggests_an_employee }
-import ./tenures { still_has }
 
 pub spec fn follows_the_rules(finding: Finding, staff: Directory, policy: Policy) -> Bool {
   (finding.category is :closed) == is_suspended_and_free(finding.account)
@@ -58,10 +58,6 @@ spec fn saves_what_it_should(finding: Finding, policy: Policy) -> Bool {
   can_go = finding.category is :departed | :ownerless | :duplicate | :unused
     or (finding.category is :unsponsored_robot and is_wasted_place(finding, policy))
   if can_go { finding.saving == finding.account.monthly_cost } else { finding.saving == 0 }
-}
-
-pub spec fn is_suspended_and_free(account: Account) -> Bool {
-  account.is_suspended and account.monthly_cost == 0
 }
 
 pub spec fn is_recent(day: Date, policy: Policy) -> Bool {
@@ -177,37 +173,15 @@ spec fn finds_an_employee(finding: Finding, staff: Directory, today: Date) -> Bo
   if finding.ownership is :employed(owner, since) {
     shows_an_employee(staff, owner.id, clues, today)
       and is_employed_since(owner.id, since, staff.records, today)
-      and not is_contested(finding.account, owner.id, staff, today)
+      and not suggests_a_handover(finding.account, owner.id, staff, today)
   } else {
     every person: PersonId {
       if shows_an_employee(staff, person, clues, today) {
-        is_contested(finding.account, person, staff, today) and finding.category is :needs_review
+        suggests_a_handover(finding.account, person, staff, today)
+          and finding.category is :needs_review
       }
     }
   }
-}
-
-spec fn is_contested(account: Account, owner: PersonId, staff: Directory, today: Date) -> Bool {
-  account.kind is :person
-    and not is_suspended_and_free(account)
-    and (may_have_lost_its_address(owner, account, staff, today)
-      or may_have_changed_hands(account.clues, owner, account.last_used, staff.records))
-}
-
-// The account's address has passed to a colleague, or else the directory is incomplete and doesn't
-// show that it's still the owner's.
-pub spec fn may_have_lost_its_address(
-  owner: PersonId,
-  account: Account,
-  staff: Directory,
-  today: Date,
-) -> Bool {
-  address = account.clues.address else return false
-  is_still_theirs = any record in staff.records {
-    record.person == owner and still_has(record, address, today)
-  }
-
-  has_passed_on(address, owner, staff.records, today) or not (staff.is_complete or is_still_theirs)
 }
 
 // ## An account with a decided owner

@@ -2,14 +2,13 @@
 // rules.stet, and stay on purpose: they don't share those rules' wording, so they'd catch a mistake
 // in a change to one. NOTES.md lists them among the rules that must always hold.
 import time { Date }
-import ./accounts { Account }
+import ./accounts { Account, is_suspended_and_free }
+import ./addresses { has_an_earlier_holder, suggests_a_handover }
 import ./audit { Finding, Policy }
 import ./directory { Directory, PersonId, is_current, is_last_day_of, works_here }
-import ./linking { has_an_earlier_holder, is_only_fit, points_to }
+import ./linking { is_only_fit, points_to }
 import ./ownership { shows_an_employee }
-import ./rules {
-  is_in_use_after, is_live, is_recent, is_suspended_and_free, may_have_lost_its_address, number_of,
-}
+import ./rules { is_in_use_after, is_live, is_recent, number_of }
 
 pub spec fn does_no_harm(finding: Finding, staff: Directory, policy: Policy) -> Bool {
   never_drops_an_employee(finding, staff, policy.today)
@@ -20,7 +19,7 @@ pub spec fn does_no_harm(finding: Finding, staff: Directory, policy: Policy) -> 
       some(number) => is_not_harmed_by_its_decision(finding, :numbered(number), staff, policy)
       none => is_linked_by_number_or_address(finding, staff)
         and never_takes_a_colleagues_account(finding, staff)
-        and never_saves_on_a_doubtful_address(finding, staff, policy.today)
+        and never_saves_on_a_reused_address(finding, staff, policy.today)
     }
 }
 
@@ -84,12 +83,7 @@ spec fn is_not_harmed_by_its_decision(
 spec fn is_linked_by_number_or_address(finding: Finding, staff: Directory) -> Bool {
   if finding.ownership is :employed(owner, _)
       | :left(owner, _)
-      | :in_doubt(
-        :may_not_have_left(owner, _, _)
-          | :passed_on(owner, _, _)
-          | :may_have_passed_on(owner, _)
-          | :address_not_shown(owner)
-      ) {
+      | :in_doubt(:may_not_have_left(owner, _, _) | :may_be_handed_over(owner, _)) {
     any record in staff.records {
       record.person == owner.id and points_to(finding.account.clues, record)
     }
@@ -115,33 +109,28 @@ spec fn never_takes_a_colleagues_account(finding: Finding, staff: Directory) -> 
   }
 }
 
-// Whatever its name or last use, another holder of its address may depend on it.
-spec fn never_saves_on_a_doubtful_address(finding: Finding, staff: Directory, today: Date) -> Bool {
-  not is_at_a_doubtful_address(finding.account, staff, today)
+// Another holder of its address may depend on such an account.
+spec fn never_saves_on_a_reused_address(finding: Finding, staff: Directory, today: Date) -> Bool {
+  not may_be_another_holders(finding.account, staff, today)
     or (finding.category is :needs_review and finding.saving == 0)
 }
 
-pub spec fn is_at_a_doubtful_address(account: Account, staff: Directory, today: Date) -> Bool {
-  not is_suspended_and_free(account)
-    and (may_be_an_earlier_holders(account, staff, today)
-      or may_be_a_colleagues(account, staff, today))
-}
-
-// It has no number, and the one person whose dates fit may have got its address from someone else.
-spec fn may_be_an_earlier_holders(account: Account, staff: Directory, today: Date) -> Bool {
+// It's open, and one of the four rules in addresses.stet puts it in doubt.
+pub spec fn may_be_another_holders(account: Account, staff: Directory, today: Date) -> Bool {
   clues = account.clues
-  clues.number is none and clues.address is some(address) and any person: PersonId {
-    is_only_fit(person, address, clues.since, staff.records)
-      and has_an_earlier_holder(person, address, clues.since, staff.records, today)
-  }
-}
+  has_an_earlier_one = clues.number is none
+    and clues.address is some(address)
+    and any person: PersonId {
+      is_only_fit(person, address, clues.since, staff.records)
+        and has_an_earlier_holder(person, address, clues.since, staff.records, today)
+    }
 
-// It's an employee's own account, and its address has or may have passed to a colleague.
-spec fn may_be_a_colleagues(account: Account, staff: Directory, today: Date) -> Bool {
-  account.kind is :person and any person: PersonId {
-    shows_an_employee(staff, person, account.clues, today)
-      and may_have_lost_its_address(person, account, staff, today)
+  may_be_handed_over = any person: PersonId {
+    shows_an_employee(staff, person, clues, today)
+      and suggests_a_handover(account, person, staff, today)
   }
+
+  not is_suspended_and_free(account) and (has_an_earlier_one or may_be_handed_over)
 }
 
 // ## Duplicates

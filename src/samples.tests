@@ -1,8 +1,7 @@
 // Short ways to write the people and accounts that tests need.
 import time { Date }
-import ./accounts { Account }
+import ./accounts { Account, Clues }
 import ./audit { Policy }
-import ./linking { Clues }
 import ./directory {
   Address, Details, Directory, Email, EmployeeNumber, Employment, NameKey, PersonId, Record,
 }
