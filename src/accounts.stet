@@ -37,3 +37,27 @@ pub fn Account.is_personal_and_open(self) -> Bool { @kind is :person and not @is
 pub spec fn is_suspended_and_free(account: Account) -> Bool {
   account.is_suspended and account.monthly_cost == 0
 }
+
+// ## Recent use
+
+// An account is idle if it has gone unused for more than `idle_days`.
+pub data Policy { today: Date, idle_days: Int }
+
+pub fn Account.last_active(self) -> Date { max(@created, @last_used else @created) }
+
+pub spec fn is_recent(day: Date, policy: Policy) -> Bool {
+  policy.today.day_number() - day.day_number() <= policy.idle_days
+}
+
+pub spec fn is_live(account: Account, policy: Policy) -> Bool {
+  not account.is_suspended
+    and (is_recent(account.created, policy)
+      or (account.last_used is some(used) and is_recent(used, policy)))
+}
+
+pub spec fn is_in_use_after(account: Account, last_day: Date, policy: Policy) -> Bool {
+  not account.is_suspended
+    and account.last_used is some(used)
+    and used > last_day
+    and is_recent(used, policy)
+}

@@ -1,14 +1,12 @@
 // Puts each account in one category, and says what removing it could save. rules.stet and
 // safeguards.stet define the terms in its claims.
 import time { Date }
-import ./accounts { Account, Cost, Kind }
-import ./addresses
-import ./directory { Directory, EmployeeNumber, NameKey, PersonId, Record }
-import ./ownership { Ownership, Sign }
+import ./accounts { Account, Cost, Kind, Policy }
+import ./directory { Directory, PersonId }
+import ./ownership { Ownership }
 import ./roster { Roster }
 import ./rules {
-  are_one_persons, bears_a_holders_name, follows_its_clues, follows_its_decision, follows_the_rules,
-  is_as_good_to_keep,
+  are_one_persons, follows_its_clues, follows_its_decision, follows_the_rules, is_as_good_to_keep,
 }
 import ./safeguards {
   does_no_harm, is_duplicate_only_if_sure, leaves_an_account, may_be_another_holders,
@@ -26,9 +24,6 @@ pub type Category =
   | sponsored_robot
   | keep
   | closed
-
-// An account is idle if it has gone unused for more than `idle_days`.
-pub data Policy { today: Date, idle_days: Int }
 
 // A duplicate's `kept` is the position of the account that its person keeps.
 pub data Finding {
@@ -159,11 +154,7 @@ fn assess(account: Account, roster: Roster, idle_days: Int) -> Finding {
   claim follows_the_rules(result, roster.staff, policy)
   claim does_no_harm(result, roster.staff, policy)
 
-  owned = match account.decided_owner {
-    some(number) => decided_ownership_of(account, number, roster, idle_days)
-    none => ownership_of(account, roster, idle_days)
-  }
-
+  owned = ownership.judge(roster, account, idle_days)
   is_wasted = account.monthly_cost > 0 and is_idle(account, owned, roster, idle_days)
   category = if account.is_closed() {
     Category.closed
@@ -189,66 +180,6 @@ fn assess(account: Account, roster: Roster, idle_days: Int) -> Finding {
   finding
 }
 
-// The directory may lack a person or an address, and can't always tell a rehire from a newcomer, or
-// show that an account changed hands. So a person's open account is also held back by what it shows
-// itself.
-fn ownership_of(account: Account, roster: Roster, idle_days: Int) -> Ownership {
-  owned = ownership.judge(roster, account.clues, account.last_used)
-  if account.kind is :robot or account.is_closed() { return owned }
-  if owned is :nobody and not is_idle(account, owned, roster, idle_days) {
-    return :in_doubt(:no_match_but_live)
-  }
-
-  if owned is :employed(owner, _) {
-    handover = addresses.sign_of_a_handover(roster, account, owner.id) else return owned
-    return :in_doubt(:may_be_handed_over(owner, handover))
-  }
-
-  :left(leaver, last_day) = owned else return owned
-  if sign_of_use(account, last_day, roster, idle_days) is some(sign) {
-    return :in_doubt(:may_not_have_left(leaver, last_day, sign))
-  }
-
-  holder = holder_with_its_name(account, roster) else return owned
-  :in_doubt(:may_not_have_left(leaver, last_day, :named_for_holder(holder)))
-}
-
-// A decision settles the doubts above, but it can't remove an account that someone may depend on.
-fn decided_ownership_of(
-  account: Account,
-  number: EmployeeNumber,
-  roster: Roster,
-  idle_days: Int,
-) -> Ownership {
-  owned = ownership.judge_decided(roster, number)
-  if account.kind is :robot or account.is_closed() { return owned }
-
-  :left(leaver, last_day) = owned else return owned
-  sign = sign_of_use(account, last_day, roster, idle_days)
-    else ownership.sign_of_an_employee(roster, account.clues)
-  :in_doubt(:may_not_have_left(leaver, last_day, sign else return owned))
-}
-
-fn sign_of_use(account: Account, last_day: Date, roster: Roster, idle_days: Int) -> Sign? {
-  used = try account.last_used
-  is_in_use = not account.is_suspended and used > last_day and roster.days_since(used) <= idle_days
-  if is_in_use { :still_in_use(used) } else { none }
-}
-
-// Looks for someone who hasn't left and has had the account's address, and returns their record
-// that has its name.
-fn holder_with_its_name(account: Account, roster: Roster) -> Record? {
-  claim (result is not none) == bears_a_holders_name(account, roster.staff, roster.today)
-
-  name = try NameKey.read(account.name)
-  for holder in roster.find_stayers(:address(try account.clues.address)) {
-    records = roster.staff.find(:person(holder.person))
-    if records.first_where(record => record.name_key == name) is some(named) { return named }
-  }
-
-  none
-}
-
 table category_of(kind: Kind, owned: Ownership, is_wasted: Bool) -> Category {
   _       | :in_doubt(_)           | _     => :needs_review
   :person | :left(_, _)            | _     => :departed
@@ -261,8 +192,7 @@ table category_of(kind: Kind, owned: Ownership, is_wasted: Bool) -> Category {
 
 // The idle days can't begin before the account was made, or before its person started or came back.
 fn is_idle(account: Account, owned: Ownership, roster: Roster, idle_days: Int) -> Bool {
-  var latest = account.created
-  if account.last_used is some(used) { latest = max(latest, used) }
+  var latest = account.last_active()
   if account.kind is :person and owned is :employed(_, since) { latest = max(latest, since) }
   account.is_suspended or roster.days_since(latest) > idle_days
 }

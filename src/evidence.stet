@@ -6,8 +6,9 @@ import ./audit { Category, Finding }
 import ./decisions { Decision }
 import ./directory { Directory, NameKey, PersonId, Record }
 import ./holds
+import ./leavers { Sign }
 import ./linking { Candidates, Conflict, Owner }
-import ./ownership { Doubt, Sign }
+import ./ownership { Doubt }
 
 pub fn explain(finding: Finding, findings: [Finding], staff: Directory) -> Text {
   account = finding.account

@@ -8,7 +8,8 @@ import settings
 import system
 import time
 import web
-import ./audit { Policy }
+import ./accounts { Policy }
+import ./audit
 import ./decisions { Decisions, Mistake }
 import ./formats { Unreadable }
 import ./listing { Listing }

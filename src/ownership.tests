@@ -1,24 +1,38 @@
-import ./directory { EmployeeNumber }
-import ./samples { address, complete, day, record, today }
+import ./accounts { Kind }
+import ./directory { Record }
+import ./samples { account, complete, day, policy, record, today }
 
 fn john() -> Record {
   record("E1", "John Smith", ["js@x"], ["2015-01-01..2020-06-30"])
 }
 
+fn judge_in(staff: Directory, one: Account) -> Ownership {
+  judge(Roster(staff, today()), one, policy().idle_days)
+}
+
 // Judges an account for js@x that was made in John's time.
-fn judged(staff: Directory, last_used: Str = "2020-06-30") -> Ownership {
-  clues = Clues { number: none, address: address("js@x"), since: day("2016-01-01") }
-  judge(Roster(staff, today()), clues, day(last_used))
+fn judged(staff: Directory, last_used: Str = "2020-06-30", kind: Kind = :person) -> Ownership {
+  judge_in(staff, Account { ..account("a", email: "js@x"), kind, last_used: day(last_used) })
 }
 
 fn sign(ownership: Ownership) -> Sign? {
   if ownership is :in_doubt(:may_not_have_left(_, _, found)) { found } else { none }
 }
 
-test "a leaver has left, even if someone still uses the account" {
-  expect judged(complete([john()]), each("2020-06-30", "2027-02-01")) is :left(owner, last_day)
+test "a leaver has left, though their account was used long ago or their robot is still working" {
+  (last_used, kind): (Str, Kind) =
+    each(("2020-06-30", :person), ("2026-11-30", :person), ("2027-02-01", :robot))
+  expect judged(complete([john()]), last_used, kind) is :left(owner, last_day)
     and owner.name == "John Smith"
     and last_day == day("2020-06-30")
+}
+
+test "a leaver's own account is in doubt while someone still uses it" {
+  expect judged(complete([john()]), "2027-02-01")
+      is :in_doubt(:may_not_have_left(owner, last_day, found))
+    and owner.name == "John Smith"
+    and last_day == day("2020-06-30")
+    and found == :still_in_use(day("2027-02-01"))
 }
 
 test "a rehire with the same number is employed" {
@@ -58,8 +72,8 @@ test "an account with a reused address is the leaver's until it's used again" {
 
 test "an account that was made for someone after they left is in doubt" {
   clues = Clues { number: EmployeeNumber.read("E1"), address: none, since: day("2020-07-01") }
-  staff = complete([john()])
-  expect sign(judge(Roster(staff, today()), clues, none)) == :given_after_leaving
+  late = Account { ..account("a"), clues, last_used: none }
+  expect sign(judge_in(complete([john()]), late)) == :given_after_leaving
 }
 
 test "someone with no employment dates is in doubt" {

@@ -1,15 +1,14 @@
 // The exact rules for each account's category and saving. `audit` claims these, and the safeguards
 // in safeguards.stet. They're only for the prover, and share no code with what they check.
 import time { Date }
-import ./accounts { Account, is_suspended_and_free }
+import ./accounts { Account, Policy, is_in_use_after, is_live, is_recent, is_suspended_and_free }
 import ./addresses { suggests_a_handover }
-import ./audit { Finding, Policy }
+import ./audit { Finding }
 import ./directory {
-  Directory, EmployeeNumber, NameKey, PersonId, has_key, is_employed_since, is_last_day_of,
-  is_leaver, works_here,
+  Directory, EmployeeNumber, PersonId, is_employed_since, is_last_day_of, is_leaver, works_here,
 }
-import ./linking { points_to }
-import ./ownership { shows_a_leaver, shows_an_employee, suggests_an_employee }
+import ./leavers { bears_a_holders_name, suggests_an_employee }
+import ./ownership { matches_nobody, shows_a_leaver, shows_an_employee }
 
 pub spec fn follows_the_rules(finding: Finding, staff: Directory, policy: Policy) -> Bool {
   (finding.category is :closed) == is_suspended_and_free(finding.account)
@@ -60,23 +59,6 @@ spec fn saves_what_it_should(finding: Finding, policy: Policy) -> Bool {
   if can_go { finding.saving == finding.account.monthly_cost } else { finding.saving == 0 }
 }
 
-pub spec fn is_recent(day: Date, policy: Policy) -> Bool {
-  policy.today.day_number() - day.day_number() <= policy.idle_days
-}
-
-pub spec fn is_live(account: Account, policy: Policy) -> Bool {
-  not account.is_suspended
-    and (is_recent(account.created, policy)
-      or (account.last_used is some(used) and is_recent(used, policy)))
-}
-
-pub spec fn is_in_use_after(account: Account, last_day: Date, policy: Policy) -> Bool {
-  not account.is_suspended
-    and account.last_used is some(used)
-    and used > last_day
-    and is_recent(used, policy)
-}
-
 // ## An account whose owner hasn't been decided
 
 pub spec fn follows_its_clues(finding: Finding, staff: Directory, policy: Policy) -> Bool {
@@ -107,17 +89,6 @@ spec fn lists_a_leaver_unless_held_back(
         }
       }
     }
-  }
-}
-
-// The name and the address may be in different records of one person.
-pub spec fn bears_a_holders_name(account: Account, staff: Directory, today: Date) -> Bool {
-  name = NameKey.read(account.name) else return false
-  address = account.clues.address else return false
-  any holder in staff.records {
-    has_key(holder, :address(address))
-      and not is_leaver(holder.person, staff.records, today)
-      and any named in staff.records { named.person == holder.person and named.name_key == name }
   }
 }
 
@@ -160,10 +131,6 @@ spec fn finds_an_ownerless_account(finding: Finding, staff: Directory, policy: P
   } else {
     finding.category is :ownerless and finding.saving == account.monthly_cost
   }
-}
-
-spec fn matches_nobody(account: Account, staff: Directory) -> Bool {
-  staff.is_complete and every record in staff.records { not points_to(account.clues, record) }
 }
 
 // An account is an employee's just when the directory shows that, unless it may have passed on with

@@ -2,13 +2,13 @@
 // rules.stet, and stay on purpose: they don't share those rules' wording, so they'd catch a mistake
 // in a change to one. NOTES.md lists them among the rules that must always hold.
 import time { Date }
-import ./accounts { Account, is_suspended_and_free }
+import ./accounts { Account, Policy, is_in_use_after, is_live, is_recent, is_suspended_and_free }
 import ./addresses { has_an_earlier_holder, suggests_a_handover }
-import ./audit { Finding, Policy }
+import ./audit { Finding }
 import ./directory { Directory, PersonId, is_current, is_last_day_of, works_here }
 import ./linking { is_only_fit, points_to }
 import ./ownership { shows_an_employee }
-import ./rules { is_in_use_after, is_live, is_recent, number_of }
+import ./rules { number_of }
 
 pub spec fn does_no_harm(finding: Finding, staff: Directory, policy: Policy) -> Bool {
   never_drops_an_employee(finding, staff, policy.today)

@@ -1,7 +1,6 @@
 // Short ways to write the people and accounts that tests need.
 import time { Date }
-import ./accounts { Account, Clues }
-import ./audit { Policy }
+import ./accounts { Account, Clues, Policy }
 import ./directory {
   Address, Details, Directory, Email, EmployeeNumber, Employment, NameKey, PersonId, Record,
 }
