@@ -5,7 +5,7 @@
 // - `later_holder`, `holder_at_last_use` and `unconfirmed_address` doubt that an employee still has
 //   the account that's linked to them. Each is a sign of a `Handover`.
 //
-// A rule's function, its case and the spec function that defines it all have the rule's name.
+// A rule's function, its case and the spec function that defines it are all named after it.
 import time { Date }
 import ./accounts { Account, is_suspended_and_free }
 import ./directory { Address, Directory, PersonId, Record, has_key, works_here }

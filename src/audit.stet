@@ -9,7 +9,8 @@ import ./rules {
   are_one_persons, follows_its_clues, follows_its_decision, follows_the_rules, is_as_good_to_keep,
 }
 import ./safeguards {
-  does_no_harm, is_duplicate_only_if_sure, leaves_an_account, may_be_another_holders,
+  does_no_harm, is_duplicate_only_if_sure, is_not_harmed_by_its_clues,
+  is_not_harmed_by_its_decision, leaves_an_account, may_be_another_holders,
 }
 
 // In the order of the report. Only a hold makes an account `held`, once the audit is done.
@@ -133,6 +134,7 @@ fn merit(finding: Finding) -> (Bool, Bool, Bool, Int) {
 }
 
 fn assess_each(accounts: [Account], staff: Directory, policy: Policy) -> List<Finding> {
+  // These, and the claims on `assess`, are steps in the proof of those on `audit`.
   claim result.size == accounts.size
   claim every at, finding in result {
     finding.account == accounts[at]
@@ -144,7 +146,6 @@ fn assess_each(accounts: [Account], staff: Directory, policy: Policy) -> List<Fi
   roster = Roster(staff, policy.today)
   var findings = List<Finding>()
   for account in accounts { findings.push(assess(account, roster, policy.idle_days)) }
-
   findings
 }
 
@@ -173,8 +174,13 @@ fn assess(account: Account, roster: Roster, idle_days: Int) -> Finding {
 
   // Taking the two kinds of account in turn keeps the proof quick.
   prove if account.decided_owner is none { follows_its_clues(finding, roster.staff, policy) }
+  prove if account.decided_owner is none {
+    is_not_harmed_by_its_clues(finding, roster.staff, policy.today)
+  }
+
   prove if account.decided_owner is some(number) {
     follows_its_decision(finding, :numbered(number), roster.staff, policy)
+      and is_not_harmed_by_its_decision(finding, :numbered(number), roster.staff, policy)
   }
 
   finding

@@ -1,5 +1,5 @@
-// Looks for a reason not to call an account a leaver's, once it's known that its person has left.
-// Only the first reason is given, so their order here decides what the evidence says.
+// Once an account's person has left, this looks for a reason to think that someone still needs it.
+// The evidence gives only the first that's found, so the order of the checks matters.
 import time { Date }
 import ./accounts { Account, Clues }
 import ./addresses { has_had }
@@ -28,10 +28,7 @@ pub fn sign_against_a_link(
   last_day: Date,
   idle_days: Int,
 ) -> Sign? {
-  if sign_in_the_directory(roster, leaver, last_day, account.clues, account.last_used)
-      is some(sign) {
-    return sign
-  }
+  if sign_in_the_directory(roster, account, leaver, last_day) is some(sign) { return sign }
 
   // The directory can't always tell a rehire from a newcomer, or show that an account changed
   // hands.
@@ -52,23 +49,18 @@ pub fn sign_against_a_decision(
   sign_of_use(roster, account, last_day, idle_days) else sign_of_an_employee(roster, account.clues)
 }
 
-fn sign_in_the_directory(
-  roster: Roster,
-  leaver: Owner,
-  last_day: Date,
-  clues: Clues,
-  last_used: Date?,
-) -> Sign? {
-  claim (result is none)
-    == raises_no_doubt(roster.staff, leaver.id, last_day, clues, last_used, roster.today)
+fn sign_in_the_directory(roster: Roster, account: Account, leaver: Owner, last_day: Date) -> Sign? {
+  claim (result is none) == raises_no_doubt(
+    roster.staff, leaver.id, last_day, account.clues, account.last_used, roster.today,
+  )
 
   if not roster.staff.is_complete { return :directory_partly_read }
-  if clues.since > last_day { return :given_after_leaving }
+  if account.clues.since > last_day { return :given_after_leaving }
 
   // Whoever inherits an address can reset the password, and so inherit the account.
-  if last_used is some(used)
+  if account.last_used is some(used)
       and used > last_day
-      and clues.address is some(address)
+      and account.clues.address is some(address)
       and roster.find_stayers(:address(address)).first() is some(holder) {
     return :used_by_successor(holder)
   }

@@ -25,7 +25,7 @@ pub type Doubt =
   | may_not_have_left(Owner, last_day: Date, Sign)
   | may_be_handed_over(Owner, Handover)
 
-// Nothing overrules this. It has the last word on whose an account is, or who sponsors a robot.
+// This has the last word on whose an account is, or who sponsors a robot.
 pub fn judge(roster: Roster, account: Account, idle_days: Int) -> Ownership {
   match account.decided_owner {
     some(number) => judge_by_decision(roster, account, number, idle_days)
@@ -55,53 +55,13 @@ fn judge_by_decision(
 }
 
 fn judge_by_clues(roster: Roster, account: Account, idle_days: Int) -> Ownership {
-  // These are steps toward the audit's claims, whose rules are in rules.stet and safeguards.stet.
-  spec staff = roster.staff
-  spec today = roster.today
-  spec policy = Policy { today, idle_days }
-  spec is_personal_and_open = account.kind is :person and not is_suspended_and_free(account)
-  claim (result is :nobody)
-    == (matches_nobody(account, staff) and not (is_personal_and_open and is_live(account, policy)))
-  claim if matches_nobody(account, staff) { result is :nobody | :in_doubt(:no_match_but_live) }
+  // These are steps in the proof of the audit's claims. The rules themselves are in rules.stet.
+  spec policy = Policy { today: roster.today, idle_days }
+  claim is_right_about_nobody(result, account, roster.staff, policy)
+  claim is_right_about_leavers(result, account, roster.staff, policy)
+  claim is_right_about_employees(result, account, roster.staff, roster.today)
   claim if result is :in_doubt(:may_not_have_left(owner, _, _) | :may_be_handed_over(owner, _)) {
-    belongs_to(account.clues, owner.id, staff.records, today)
-  }
-
-  // It finds every leaver and employee that the directory shows, and no others, unless the account
-  // itself puts that in doubt.
-  claim if result is :left(owner, last_day) {
-    shows_a_leaver(staff, owner.id, last_day, account.clues, account.last_used, today)
-  }
-
-  claim every person: PersonId {
-    every day: Date {
-      if shows_a_leaver(staff, person, day, account.clues, account.last_used, today) {
-        if is_personal_and_open
-            and (is_in_use_after(account, day, policy)
-              or bears_a_holders_name(account, staff, today)) {
-          result is :in_doubt(:may_not_have_left(owner, last_day, _))
-            and owner.id == person
-            and last_day == day
-        } else {
-          result is :left(owner, last_day) and owner.id == person and last_day == day
-        }
-      }
-    }
-  }
-
-  claim if result is :employed(owner, since) {
-    shows_an_employee(staff, owner.id, account.clues, today)
-      and is_employed_since(owner.id, since, staff.records, today)
-  }
-
-  claim every person: PersonId {
-    if shows_an_employee(staff, person, account.clues, today) {
-      if suggests_a_handover(account, person, staff, today) {
-        result is :in_doubt(:may_be_handed_over(owner, _)) and owner.id == person
-      } else {
-        result is :employed(owner, _) and owner.id == person
-      }
-    }
+    belongs_to(account.clues, owner.id, roster.staff.records, roster.today)
   }
 
   owner = match linking.link(roster, account.clues) {
@@ -133,6 +93,78 @@ fn judge_unmatched(roster: Roster, account: Account, idle_days: Int) -> Ownershi
 }
 
 // ## The terms in the claims
+
+// An account is nobody's just when it matches nobody, unless it's a person's and live.
+spec fn is_right_about_nobody(
+  owned: Ownership,
+  account: Account,
+  staff: Directory,
+  policy: Policy,
+) -> Bool {
+  if not matches_nobody(account, staff) { return owned is not :nobody }
+  if account.kind is :person and is_live(account, policy) {
+    owned is :in_doubt(:no_match_but_live)
+  } else {
+    owned is :nobody
+  }
+}
+
+// It finds every leaver that the directory shows, and no others. The account's use or its name can
+// put that in doubt.
+spec fn is_right_about_leavers(
+  owned: Ownership,
+  account: Account,
+  staff: Directory,
+  policy: Policy,
+) -> Bool {
+  today = policy.today
+  if owned is :left(owner, last_day)
+      and not shows_a_leaver(staff, owner.id, last_day, account.clues, account.last_used, today) {
+    return false
+  }
+
+  every person: PersonId {
+    every day: Date {
+      if shows_a_leaver(staff, person, day, account.clues, account.last_used, today) {
+        if account.kind is :person
+            and not is_suspended_and_free(account)
+            and (is_in_use_after(account, day, policy)
+              or bears_a_holders_name(account, staff, today)) {
+          owned is :in_doubt(:may_not_have_left(leaver, left_on, _))
+            and leaver.id == person
+            and left_on == day
+        } else {
+          owned is :left(leaver, left_on) and leaver.id == person and left_on == day
+        }
+      }
+    }
+  }
+}
+
+// It finds every employee that the directory shows, and no others. A handover can put that in
+// doubt.
+spec fn is_right_about_employees(
+  owned: Ownership,
+  account: Account,
+  staff: Directory,
+  today: Date,
+) -> Bool {
+  if owned is :employed(owner, since)
+      and not (shows_an_employee(staff, owner.id, account.clues, today)
+        and is_employed_since(owner.id, since, staff.records, today)) {
+    return false
+  }
+
+  every person: PersonId {
+    if shows_an_employee(staff, person, account.clues, today) {
+      if suggests_a_handover(account, person, staff, today) {
+        owned is :in_doubt(:may_be_handed_over(employee, _)) and employee.id == person
+      } else {
+        owned is :employed(employee, _) and employee.id == person
+      }
+    }
+  }
+}
 
 // Whether the directory shows that the account is this person's, and that they left on this day,
 // and raises no doubt about that.

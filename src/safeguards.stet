@@ -1,6 +1,6 @@
-// What must never happen to anyone, put plainly. Most of these follow from the exact rules in
-// rules.stet, and stay on purpose: they don't share those rules' wording, so they'd catch a mistake
-// in a change to one. NOTES.md lists them among the rules that must always hold.
+// The audit's must-hold rules from NOTES.md, put plainly. Most of them also follow from the exact
+// rules in rules.stet. They stay on purpose: if an exact rule and its code are both changed in a
+// way that does harm, one of these still fails.
 import time { Date }
 import ./accounts { Account, Policy, is_in_use_after, is_live, is_recent, is_suspended_and_free }
 import ./addresses { has_an_earlier_holder, suggests_a_handover }
@@ -17,10 +17,14 @@ pub spec fn does_no_harm(finding: Finding, staff: Directory, policy: Policy) -> 
     and spares_a_working_account(finding, policy)
     and match finding.account.decided_owner {
       some(number) => is_not_harmed_by_its_decision(finding, :numbered(number), staff, policy)
-      none => is_linked_by_number_or_address(finding, staff)
-        and never_takes_a_colleagues_account(finding, staff)
-        and never_saves_on_a_reused_address(finding, staff, policy.today)
+      none => is_not_harmed_by_its_clues(finding, staff, policy.today)
     }
+}
+
+pub spec fn is_not_harmed_by_its_clues(finding: Finding, staff: Directory, today: Date) -> Bool {
+  is_linked_by_number_or_address(finding, staff)
+    and never_takes_a_colleagues_account(finding, staff)
+    and never_saves_on_a_reused_address(finding, staff, today)
 }
 
 // The person who's listed as departed has no current employment in any of their records, and nor
@@ -62,7 +66,7 @@ spec fn spares_a_working_account(finding: Finding, policy: Policy) -> Bool {
 
 // No decision makes an account ownerless. None makes it departed if the directory is incomplete,
 // its owner works here, or it's been used lately and since every employment of theirs ended.
-spec fn is_not_harmed_by_its_decision(
+pub spec fn is_not_harmed_by_its_decision(
   finding: Finding,
   person: PersonId,
   staff: Directory,
@@ -80,6 +84,7 @@ spec fn is_not_harmed_by_its_decision(
     }
 }
 
+// A name never links an account to anyone.
 spec fn is_linked_by_number_or_address(finding: Finding, staff: Directory) -> Bool {
   if finding.ownership is :employed(owner, _)
       | :left(owner, _)
@@ -109,7 +114,7 @@ spec fn never_takes_a_colleagues_account(finding: Finding, staff: Directory) -> 
   }
 }
 
-// Another holder of its address may depend on such an account.
+// If another holder of its address may depend on an account, it's never a saving.
 spec fn never_saves_on_a_reused_address(finding: Finding, staff: Directory, today: Date) -> Bool {
   not may_be_another_holders(finding.account, staff, today)
     or (finding.category is :needs_review and finding.saving == 0)
