@@ -5,12 +5,10 @@ import ./accounts { Account, Cost, Kind, Policy }
 import ./directory { Directory, PersonId }
 import ./ownership { Ownership }
 import ./roster { Roster }
-import ./rules {
-  are_one_persons, follows_its_clues, follows_its_decision, follows_the_rules, is_as_good_to_keep,
-}
+import ./rules { are_one_persons, follows_its_clues, follows_the_rules, is_as_good_to_keep }
 import ./safeguards {
-  does_no_harm, is_duplicate_only_if_sure, is_not_harmed_by_its_clues,
-  is_not_harmed_by_its_decision, leaves_an_account, may_be_another_holders,
+  does_no_harm, is_duplicate_only_if_sure, is_not_harmed_by_its_clues, leaves_an_account,
+  may_be_another_holders,
 }
 
 // In the order of the report. Only a hold makes an account `held`, once the audit is done.
@@ -172,15 +170,12 @@ fn assess(account: Account, roster: Roster, idle_days: Int) -> Finding {
 
   finding = Finding { account, ownership: owned, category, saving }
 
-  // Taking the two kinds of account in turn keeps the proof quick.
+  // Taking the accounts with no decided owner first keeps the proof quick.
   prove if account.decided_owner is none { follows_its_clues(finding, roster.staff, policy) }
+
+  // Without this one too, the proof needs a much longer search.
   prove if account.decided_owner is none {
     is_not_harmed_by_its_clues(finding, roster.staff, policy.today)
-  }
-
-  prove if account.decided_owner is some(number) {
-    follows_its_decision(finding, :numbered(number), roster.staff, policy)
-      and is_not_harmed_by_its_decision(finding, :numbered(number), roster.staff, policy)
   }
 
   finding

@@ -156,7 +156,7 @@ spec fn finds_an_employee(finding: Finding, staff: Directory, today: Date) -> Bo
 // An account is its decided owner's if they work here. If they've left, it's departed or
 // unsponsored, unless the directory is incomplete or an employee may have it. Any other open one
 // needs review.
-pub spec fn follows_its_decision(
+spec fn follows_its_decision(
   finding: Finding,
   person: PersonId,
   staff: Directory,

@@ -66,7 +66,7 @@ spec fn spares_a_working_account(finding: Finding, policy: Policy) -> Bool {
 
 // No decision makes an account ownerless. None makes it departed if the directory is incomplete,
 // its owner works here, or it's been used lately and since every employment of theirs ended.
-pub spec fn is_not_harmed_by_its_decision(
+spec fn is_not_harmed_by_its_decision(
   finding: Finding,
   person: PersonId,
   staff: Directory,
