@@ -121,7 +121,7 @@ The file needs the column `account`, which has an exact id, and at least one of 
   - If they work here, the account is judged like any other with their number.
   - If they've left, it's `departed` or an `unsponsored_robot`. But it needs review if the directory
     is incomplete. So does a person's account that's still in use, has a current employee's number,
-    or links to a current employee by its address.
+    or would be linked to a current employee without the decision.
   - If they aren't in the directory, or their dates don't show whether they've left, it needs
     review.
 - **`keep_until`** is the last day of a hold. The evidence gives the category that a `held` account

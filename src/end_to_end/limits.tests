@@ -13,16 +13,12 @@ with Peers = Services {}
 
 fn cats_account() -> json.Writer { account_entry("cat", "cat@example.com", used: 1) }
 
+fn with_placeholder(id: Str, name: Str, address: Str) -> Text {
+  person_entry(id, name, [address], 1000).replace(`number":"` + id, `number":"N/A`)
+}
+
 test "a placeholder employee number makes several people one" {
-  placeholder = `"employee_number":"N/A"`
-  people = [
-    person_entry("E1", "Ann Lee", ["ann"], 1000),
-    person_entry("E3", "Cat Hall", ["cat"], 1000),
-  ].map(
-    entry => entry
-      .replace(`"employee_number":"E1"`, placeholder)
-      .replace(`"employee_number":"E3"`, placeholder)
-  )
+  people = [with_placeholder("E1", "Ann Lee", "ann"), with_placeholder("E3", "Cat Hall", "cat")]
   expect audited(people, [anns_account(), cats_account()]).outcomes()
     == "ann duplicate 10.00, cat keep 0.00"
 }
